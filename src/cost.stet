@@ -1,0 +1,57 @@
+// The published cost table. Every operation costs 1, plus 1 for each of its items.
+
+// Whether an operation can share its items out among parallel workers.
+pub type Sharing = serial | if_marked | always
+
+pub table Operation | sharing: Sharing | written: Str                       | items: Str = "" {
+  arithmetic        | :serial          | "+ - * / % min max abs"
+  comparison        | :serial          | "== != < <= > >="
+  logic             | :serial          | "and or not"
+  assignment        | :serial          | "let x = v, x = v"
+  test              | :serial          | "each test of if, while or for"
+  call              | :serial          | "f(a, b)"                          | "arguments"
+  fork              | :always          | "par(a, b), par for"               | "branches"
+  literal           | :serial          | "[a, b], list(a, b)"               | "items"
+  item_access       | :serial          | "a[i], a[i] = v"
+  array_size        | :serial          | "len(array)"
+  push              | :serial          | "push(array, v)"                   | "items copied, if it's full"
+  pop               | :serial          | "pop(array)"
+  fill              | :if_marked       | "array(n, v), range(n)"            | "items made"
+  copy_array        | :if_marked       | "slice, concat, reverse of arrays" | "items copied"
+  list_cell         | :serial          | "cons head tail"
+  list_size         | :serial          | "len(list)"                        | "items walked"
+  join_lists        | :serial          | "concat(list, list)"               | "items of the first list"
+  copy_list         | :serial          | "reverse(list), to_list, to_array" | "items copied"
+  randomness        | :serial          | "random shuffle"                   | "items made"
+}
+
+// The steps that an operation takes, and how many of them have to follow one another.
+pub data Cost { work: Int, chain: Int } where 1 <= chain <= work
+
+pub fn price(operation: Operation, items: Size = 0, is_marked: Bool = false) -> Cost {
+  // An operation pays for every item, however it's marked.
+  claim result.work == 1 + items
+
+  // Nothing runs in parallel unless the program says so.
+  claim if operation is not :fork and not is_marked { result.chain == result.work }
+
+  is_shared = match operation.sharing {
+    :serial => false
+    :if_marked => is_marked
+    :always => true
+  }
+
+  // Shared items are the nodes of a balanced binary tree, so their chain is its height.
+  Cost { work: 1 + items, chain: 1 + if is_shared { items.bit_width() } else { items } }
+}
+
+test "shared items add the height of a balanced tree to the chain" {
+  chains = [0, 1, 2, 3, 4, 7, 8, 1000].map(branches => price(:fork, branches).chain)
+  expect chains == [1, 2, 3, 3, 4, 4, 5, 11]
+}
+
+test "a mark only helps an operation that can share its items" {
+  expect price(:copy_array, 1000, is_marked: true) == Cost { work: 1001, chain: 11 }
+  expect price(:copy_array, 1000) == Cost { work: 1001, chain: 1001 }
+  expect price(:copy_list, 1000, is_marked: true) == Cost { work: 1001, chain: 1001 }
+}
