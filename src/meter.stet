@@ -1,0 +1,75 @@
+// Adds up work and follows the longest chain. Parallel branches are run one after another, so the
+// chain is wound back to the fork at the end of each, and the join goes on from the longest.
+import ./cost { Cost }
+
+// The chain's length where a fork's branches start, and at the end of its longest branch so far.
+pub data Fork { start: Int, longest: Int }
+
+pub type Meter {
+  pub readonly work: Int = 0,
+  pub readonly chain: Int = 0,
+  pub readonly max_work: Int,
+  pub readonly work_by_line: List<Int>,
+  pub readonly forks: List<Fork> = [],
+}
+  claim 0 <= @chain <= @work <= @max_work
+  claim every fork in @forks { 0 <= fork.start <= fork.longest <= @work }
+  claim @work == @work_by_line.sum()
+
+// Lines are counted from 1.
+pub fn Meter.new(last_line: Size, max_work: Int) -> Meter {
+  require max_work >= 0
+  claim result.work == 0 and result.chain == 0
+
+  Meter { max_work, work_by_line: List.filled(last_line + 1, 0) }
+}
+
+// Returns false, and charges nothing, if that would take the work past its limit.
+pub fn Meter.charge(edit self, line: Size, cost: Cost) -> Bool {
+  claim result == (old @work + cost.work <= @max_work)
+  claim if result {
+    @work == old @work + cost.work and @chain == old @chain + cost.chain
+  }
+
+  claim if not result { @work == old @work and @chain == old @chain }
+  claim @forks == old @forks
+
+  if cost.work > @max_work - @work { return false }
+  @work += cost.work
+  @chain += cost.chain
+  @work_by_line[line] += cost.work
+  true
+}
+
+// Opens a fork, and starts its first branch.
+pub fn Meter.fork(edit self) {
+  claim @work == old @work and @chain == old @chain
+  claim @forks == old @forks + [Fork { start: @chain, longest: @chain }]
+
+  @forks.push(Fork { start: @chain, longest: @chain })
+}
+
+// Ends a branch of the innermost fork, and starts the next one where that one started.
+pub fn Meter.end_branch(edit self) {
+  require not @forks.is_empty()
+  spec top = (old @forks).size - 1
+  spec before = (old @forks)[top]
+  claim @work == old @work and @chain == before.start
+  claim @forks
+    == (old @forks)[..top] + [Fork { ..before, longest: max(before.longest, old @chain) }]
+
+  edit fork = @forks[@forks.size - 1]
+  fork.longest = max(fork.longest, @chain)
+  @chain = fork.start
+}
+
+// Closes the innermost fork, once all its branches have ended.
+pub fn Meter.join(edit self) {
+  require not @forks.is_empty()
+  spec top = (old @forks).size - 1
+  claim @work == old @work and @chain == (old @forks)[top].longest
+  claim @forks == (old @forks)[..top]
+
+  fork = @forks.pop() else panic("a join follows its fork")
+  @chain = fork.longest
+}
