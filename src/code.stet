@@ -1,0 +1,32 @@
+// A compiled program: instructions for a machine with one stack, which holds both the variables of
+// the calls in progress and the values that expressions are working on.
+import ./operators { Arithmetic, Comparison }
+
+pub type Op =
+  | number(Int)
+  | truth(Bool)
+  | nil
+  | load(slot: Size)  // A slot is counted from the call's first parameter.
+  | discard(count: Size)
+  | negate
+  | invert
+  | calculate(Arithmetic)
+  | compare(Comparison)
+  | short_circuit(on: Bool, target: Size)  // Jumps if the top value is `on`, or else drops it.
+  | check_truth
+  | call(function: Size)
+  | leave
+
+pub data Instruction { op: Op, line: Size }
+
+pub data Function {
+  name: Text,
+  line: Size,
+  parameters: Size,
+  variables: Size = 0,  // How many names it declares, with its parameters.
+  start: Size = 0,
+}
+
+pub data Program { instructions: List<Instruction>, functions: List<Function>, last_line: Size }
+
+pub fn Program.find(self, name: Str) -> Size? { @functions.find_where(each => each.name == name) }

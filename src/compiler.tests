@@ -1,0 +1,40 @@
+fn refusal(source: Str) -> Text {
+  _ = compile(source) catch mistake { return "{mistake.line}: {mistake.message}" }
+  "accepted"
+}
+
+// Braces are awkward in Stet's strings, so most cases give just the body of `f(a)`.
+fn body_refusal(body: Str) -> Text { refusal("fn f(a) \{ {body} }") }
+
+test "products bind tighter than sums, and each operator keeps its own line" {
+  program = compile("fn f(a) \{ return a -\n 2 * -3 }")
+  expect program.instructions[..5].map(each => (each.op, Int(each.line))) == [
+    (:load(0), 1),
+    (:number(2), 2),
+    (:number(-3), 2),
+    (:calculate(:multiply), 2),
+    (:calculate(:subtract), 1),
+  ]
+}
+
+test "a function may be called before it's defined, but is defined once" {
+  expect refusal(`fn f() { g(1) }; fn g(a) {}`) == "accepted"
+  expect refusal("fn f() \{}\nfn f() \{}") == "2: there's already a function called `f`"
+}
+
+test "mistakes in expressions are explained" {
+  expect body_refusal("return b") == "1: there's no variable called `b`"
+  expect body_refusal("\ng()") == "2: there's no function called `g`"
+  expect body_refusal("f(1, 2)") == "1: `f` takes 1 argument, but is given 2"
+  expect body_refusal("f(1 2)") == "1: expected `,` or `)`, but found `2`"
+  expect body_refusal("return 1 +") == "1: expected a value, but found `}`"
+  expect body_refusal("return 1 < a < 3") == "1: expected the end of the line, but found `<`"
+  expect body_refusal("return 9223372036854775808")
+    == "1: `9223372036854775808` isn't a whole number of 64 bits"
+  expect refusal(`fn f(a, a) {}`) == "1: there's already a variable called `a`"
+  expect refusal(`fn f() {`) == "1: expected a statement or `}`, but found the end of the text"
+}
+
+test "deep nesting is refused before the stack runs out" {
+  expect body_refusal("return {"(".repeat(100_000)}") == "1: this is nested too deeply"
+}
