@@ -1,0 +1,158 @@
+// Runs a compiled program, and charges each operation as it goes.
+import ./code { Op, Program }
+import ./cost { Operation }
+import ./lexer { Mistake }
+import ./meter { Meter }
+import ./operators { Arithmetic, Comparison }
+import ./values { Value }
+
+// The run was stopped at this line, because it would have passed its limit on work.
+pub data OutOfWork { line: Size, max_work: Int }
+
+pub data Outcome { answer: Value, meter: Meter }
+
+// Where a caller goes on when its call returns.
+data Frame { base: Size, resume_at: Size }
+
+type Machine {
+  program: read Program,
+  meter: Meter,
+  stack: List<Value>,
+  frames: List<Frame> = [],
+  base: Size = 0,  // Where the current call's slots start.
+  at: Size = 0,
+  line: Size = 0,
+}
+
+// Calls one function. It can't reach a clock, a file or a source of randomness, so its costs depend
+// on its parameters alone.
+pub fn run(program: Program, function: Size, take arguments: List<Value>, max_work: Int) -> Outcome
+    uses nothing {
+  require arguments.size == program.functions[function].parameters
+
+  var machine = Machine { program, meter: Meter(program.last_line, max_work), stack: arguments }
+  machine.enter(function)
+  while not machine.frames.is_empty() {
+    instruction = program.instructions[machine.at]
+    machine.at += 1
+    machine.line = instruction.line
+    machine.execute(instruction.op)
+  }
+
+  Outcome { answer: machine.top(), meter: take machine.meter }
+}
+
+inline fn Machine.execute(edit self, op: Op) {
+  match op {
+    :number(number) => @stack.push(:number(number))
+    :truth(truth) => @stack.push(:truth(truth))
+    :nil => @stack.push(:nil)
+    :load(slot) => @stack.push(@stack[@base + slot])
+    :discard(count) => @discard(count)
+    :negate => {
+      number = @pop_number()
+      @calculate(:subtract, 0, number)
+    }
+    :invert => {
+      @charge(:logic)
+      truth = @truth(@pop())
+      @stack.push(:truth(not truth))
+    }
+    :calculate(operator) => {
+      right = @pop_number()
+      left = @pop_number()
+      @calculate(operator, left, right)
+    }
+    :compare(comparison) => @compare(comparison)
+    :short_circuit(on, target) => {
+      @charge(:logic)
+      if @truth(@top()) == on { @at = target } else { @discard(1) }
+    }
+    :check_truth => _ = @truth(@top())
+    :call(function) => {
+      @charge(:call, @program.functions[function].parameters)
+      @enter(function)
+    }
+    :leave => @leave()
+  }
+}
+
+inline fn Machine.charge(edit self, operation: Operation, items: Size = 0) {
+  if not @meter.charge(@line, cost.price(operation, items)) {
+    fail OutOfWork { line: @line, max_work: @meter.max_work }
+  }
+}
+
+fn Machine.calculate(edit self, operator: Arithmetic, left: Int, right: Int) {
+  @charge(:arithmetic)
+  answer = operator.apply(left, right) else {
+    problem = if right == 0 { "divides by zero" } else { "doesn't fit in 64 bits" }
+    fail @mistake("{left} {operator.symbol} {right} {problem}")
+  }
+
+  @stack.push(:number(answer))
+}
+
+fn Machine.compare(edit self, comparison: Comparison) {
+  @charge(:comparison)
+  right = @pop()
+  left = @pop()
+  holds = match (left, right) {
+    (:number(a), :number(b)) => comparison.holds(a, b)
+    (:truth(_), :truth(_)) | (:nil, _) | (_, :nil) if comparison is :equal | :unequal =>
+      (left == right) == (comparison is :equal)
+    else => fail @mistake(
+      "`{comparison.symbol}` can't compare {left.description()} with {right.description()}"
+    )
+  }
+
+  @stack.push(:truth(holds))
+}
+
+// The function's arguments are on the stack, where they become its first slots.
+fn Machine.enter(edit self, index: Size) {
+  function = @program.functions[index]
+  @frames.push(Frame { base: @base, resume_at: @at })
+  @base = @stack.size - function.parameters
+  @at = function.start
+}
+
+fn Machine.leave(edit self) {
+  @replace_top(@stack.size - @base, @top())
+  frame = @frames.pop() else panic("only a call can return")
+  @base = frame.base
+  @at = frame.resume_at
+}
+
+fn Machine.top(self) -> Value { @stack[@stack.size - 1] }
+
+inline fn Machine.pop(edit self) -> Value {
+  @stack.pop() else panic("the compiler pushes each operand")
+}
+
+inline fn Machine.pop_number(edit self) -> Int { @number(@pop()) }
+
+fn Machine.discard(edit self, count: Size) {
+  for _ in 0..count { _ = @pop() }
+}
+
+fn Machine.replace_top(edit self, count: Size, value: Value) {
+  @discard(count)
+  @stack.push(value)
+}
+
+inline fn Machine.number(self, value: Value) -> Int {
+  :number(number) = value else fail @wrong_kind("a number", value)
+  number
+}
+
+inline fn Machine.truth(self, value: Value) -> Bool {
+  :truth(truth) = value else fail @wrong_kind("true or false", value)
+  truth
+}
+
+fn Machine.wrong_kind(self, wanted: Str, found: Value) -> Mistake {
+  @mistake("expected {wanted}, but found {found.description()}")
+}
+
+fn Machine.mistake(self, message: Str) -> Mistake { Mistake { line: @line, message } }

@@ -1,0 +1,53 @@
+import ./compiler
+
+// Runs a program's first function, which has no parameters.
+fn outcome_of(source: Str) -> Outcome { run(compiler.compile(source), 0, [], 1_000_000) }
+
+fn in_main(body: Str) -> Text { "fn main() \{\n{body}\n}\nfn second(a, b) \{ return b }" }
+
+// What a function with this body returns, or the mistake that stops it.
+fn answer(body: Str) -> Text {
+  outcome = outcome_of(in_main(body)) catch Mistake(mistake) { return mistake.message }
+  match outcome.answer {
+    :number(number) => "{number}"
+    :truth(truth) => "{truth}"
+    :nil => "nil"
+  }
+}
+
+fn work(body: Str) -> Int { outcome_of(in_main(body)).meter.work }
+
+test "expressions have their usual values" {
+  expect answer("return 1 + 2 * 3 - 8 / 2 % 3") == "6"
+  expect answer("return -(1 - 4) * -2") == "-6"
+  expect answer("return 1 < 2 and not 2 <= 1 or false") == "true"
+  expect answer("return 1 != 1 or 1 > 1 or 0 >= 1 or true == false or 0 == nil") == "false"
+  expect answer("return second(1, second(2, 3)) + 1") == "4"
+  expect answer("second(1, 2)") == "nil"
+}
+
+test "and and or skip a right side that can't matter, and its cost" {
+  expect answer("return false and 1 / 0 == 0") == "false"
+  expect work("return true or 1 < 2") == 1 and work("return false or 1 < 2") == 2
+}
+
+test "operators cost 1, a call pays for its arguments, and constants are free" {
+  expect work("return -1") == 0
+  expect work("return -(1 + 2 * 3)") == 3
+  expect work("return not 1 == 2") == 2
+  expect work("second(1, 2)") == 3
+}
+
+test "a bad operand stops the run" {
+  expect answer("return 1 / 0") == "1 / 0 divides by zero"
+  expect answer("return 9223372036854775807 + 1")
+    == "9223372036854775807 + 1 doesn't fit in 64 bits"
+  expect answer("return 1 + true") == "expected a number, but found true or false"
+  expect answer("return true and 1") == "expected true or false, but found a number"
+  expect answer("return nil < 1") == "`<` can't compare nil with a number"
+  expect answer("return 1 == true") == "`==` can't compare a number with true or false"
+}
+
+test "endless recursion is stopped by the limit on work" {
+  expect outcome_of(in_main("main()")) fails OutOfWork { line: 2, max_work: 1_000_000 }
+}
