@@ -7,6 +7,8 @@ pub type Op =
   | truth(Bool)
   | nil
   | load(slot: Size)  // A slot is counted from the call's first parameter.
+  | store(slot: Size)
+  | declare  // The value on top becomes a variable where it is.
   | discard(count: Size)
   | negate
   | invert
@@ -14,6 +16,9 @@ pub type Op =
   | compare(Comparison)
   | short_circuit(on: Bool, target: Size)  // Jumps if the top value is `on`, or else drops it.
   | check_truth
+  | jump(target: Size)
+  | jump_unless(target: Size)
+  | next_number(exit: Size)  // Pushes the next value of a `for` over a range, or else jumps.
   | call(function: Size)
   | leave
 

@@ -15,6 +15,7 @@ type Compiler {
   functions: List<Function> = [],
   slots: List<Text> = [],  // The names in scope, in the order that they have on the stack.
   variables: Size = 0,     // How many names the current function has declared.
+  loops: List<Loop> = [],
 }
 
 pub fn compile(source: Str) -> Program {

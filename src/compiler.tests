@@ -38,3 +38,12 @@ test "mistakes in expressions are explained" {
 test "deep nesting is refused before the stack runs out" {
   expect body_refusal("return {"(".repeat(100_000)}") == "1: this is nested too deeply"
 }
+
+test "mistakes in statements are explained" {
+  expect body_refusal("let a = 1") == "1: there's already a variable called `a`"
+  expect body_refusal("let b = b") == "1: there's no variable called `b`"
+  expect body_refusal("a + 1") == "1: expected `=`, but found `+`"
+  expect body_refusal("f(1) = 2") == "1: expected the end of the line, but found `=`"
+  expect body_refusal("break") == "1: `break` and `continue` belong in a loop"
+  expect body_refusal(`if a {`.repeat(100_000)) == "1: this is nested too deeply"
+}

@@ -48,6 +48,12 @@ inline fn Machine.execute(edit self, op: Op) {
     :truth(truth) => @stack.push(:truth(truth))
     :nil => @stack.push(:nil)
     :load(slot) => @stack.push(@stack[@base + slot])
+    :store(slot) => {
+      @charge(:assignment)
+      value = @pop()
+      @stack[@base + slot] = value
+    }
+    :declare => @charge(:assignment)
     :discard(count) => @discard(count)
     :negate => {
       number = @pop_number()
@@ -69,6 +75,15 @@ inline fn Machine.execute(edit self, op: Op) {
       if @truth(@top()) == on { @at = target } else { @discard(1) }
     }
     :check_truth => _ = @truth(@top())
+    :jump(target) => @at = target
+    :jump_unless(target) => {
+      @charge(:test)
+      if not @truth(@pop()) { @at = target }
+    }
+    :next_number(exit) => {
+      @charge(:test)
+      @next_number(exit)
+    }
     :call(function) => {
       @charge(:call, @program.functions[function].parameters)
       @enter(function)
@@ -107,6 +122,19 @@ fn Machine.compare(edit self, comparison: Comparison) {
   }
 
   @stack.push(:truth(holds))
+}
+
+// The top two slots are the next number and the range's end.
+fn Machine.next_number(edit self, exit: Size) {
+  slot = @stack.size - 2
+  next = @number(@stack[slot])
+  if next >= @number(@top()) {
+    @at = exit
+    return
+  }
+
+  @stack[slot] = :number(next + 1)
+  @stack.push(:number(next))
 }
 
 // The function's arguments are on the stack, where they become its first slots.

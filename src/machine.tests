@@ -51,3 +51,40 @@ test "a bad operand stops the run" {
 test "endless recursion is stopped by the limit on work" {
   expect outcome_of(in_main("main()")) fails OutOfWork { line: 2, max_work: 1_000_000 }
 }
+
+test "variables are assigned, and end with their block" {
+  expect answer(`let a = 1; if true { let b = 5; a += b }; let b = 2; a *= b; a -= 1; return a`)
+    == "11"
+  expect answer(`if true { let b = 5 }; return b`) == "there's no variable called `b`"
+}
+
+test "an if takes just one of its arms" {
+  a = each(1, 2, 3)
+  body =
+    "let x = 0\nif {a} <= 1 \{ x += 1 } else if {a} <= 2 \{ x += 2 }\nelse \{ x += 3 }\nreturn x"
+  expect answer(body) == "{a}"
+}
+
+test "break and continue leave the innermost loop's turn" {
+  body = `
+    let sum = 0
+    for i in 0..10 {
+      let j = 0
+      while true { let k = j; j += 1; if k == i { break } }
+      if i == 1 { continue }
+      if i == 4 { break }
+      sum += j
+    }
+    let last = sum
+    return last
+    `
+  expect answer(body) == "8"
+}
+
+test "a loop pays for each test, including the one that ends it" {
+  expect work(`for i in 0..3 {}`) == 4 and work(`for i in 3..0 {}`) == 1
+  expect work(`let i = 0; while i < 3 { i += 1 }`) == 1 + 4 * 2 + 3 * 2
+  expect outcome_of(in_main("for i in 0..3 \{\nlet x = i + 1\n}")).meter.work_by_line[2..4]
+    == [4, 6]
+  expect outcome_of(in_main(`while true {}`)) fails OutOfWork { .. }
+}
