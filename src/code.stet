@@ -19,6 +19,11 @@ pub type Op =
   | jump(target: Size)
   | jump_unless(target: Size)
   | next_number(exit: Size)  // Pushes the next value of a `for` over a range, or else jumps.
+  | next_item(exit: Size)    // The same, for an array or a list.
+  | literal(count: Size, is_list: Bool)
+  | get_item
+  | set_item
+  | repeat_place  // Pushes the array and the index on top again, for `a[i] += v`.
   | call(function: Size)
   | leave
 

@@ -78,6 +78,17 @@ fn Compiler.signed(edit self) {
 }
 
 fn Compiler.operand(edit self) {
+  @atom()
+  while @eat("[") {
+    line = @last_line()
+    @expression()
+    @need("]")
+    @emit(:get_item, line)
+  }
+}
+
+fn Compiler.atom(edit self) {
+  line = @next().line
   if @next().kind is :number {
     @number(sign: "")
   } else if @next().kind is :name {
@@ -89,6 +100,11 @@ fn Compiler.operand(edit self) {
     @emit(:truth(false))
   } else if @eat("nil") {
     @emit(:nil)
+  } else if @eat("[") {
+    @emit(:literal(count: @expressions_until("]"), is_list: false), line)
+  } else if @eat("list") {
+    @need("(")
+    @emit(:literal(count: @expressions_until(")"), is_list: true), line)
   } else if @eat("(") {
     @expression()
     @need(")")

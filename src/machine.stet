@@ -1,15 +1,18 @@
 // Runs a compiled program, and charges each operation as it goes.
+part items
+
 import ./code { Op, Program }
 import ./cost { Operation }
+import ./heap { Heap }
 import ./lexer { Mistake }
 import ./meter { Meter }
 import ./operators { Arithmetic, Comparison }
-import ./values { Value }
+import ./values { Id, Value }
 
 // The run was stopped at this line, because it would have passed its limit on work.
 pub data OutOfWork { line: Size, max_work: Int }
 
-pub data Outcome { answer: Value, meter: Meter }
+pub data Outcome { answer: Value, heap: Heap, meter: Meter }
 
 // Where a caller goes on when its call returns.
 data Frame { base: Size, resume_at: Size }
@@ -18,6 +21,7 @@ type Machine {
   program: read Program,
   meter: Meter,
   stack: List<Value>,
+  heap: Heap = Heap(),
   frames: List<Frame> = [],
   base: Size = 0,  // Where the current call's slots start.
   at: Size = 0,
@@ -39,7 +43,7 @@ pub fn run(program: Program, function: Size, take arguments: List<Value>, max_wo
     machine.execute(instruction.op)
   }
 
-  Outcome { answer: machine.top(), meter: take machine.meter }
+  Outcome { answer: machine.top(), heap: take machine.heap, meter: take machine.meter }
 }
 
 inline fn Machine.execute(edit self, op: Op) {
@@ -84,6 +88,11 @@ inline fn Machine.execute(edit self, op: Op) {
       @charge(:test)
       @next_number(exit)
     }
+    :next_item(exit) => @next_item(exit)
+    :literal(count, is_list) => @literal(count, is_list)
+    :get_item => @get_item()
+    :set_item => @set_item()
+    :repeat_place => for _ in 0..2 { @stack.push(@stack[@stack.size - 2]) }
     :call(function) => {
       @charge(:call, @program.functions[function].parameters)
       @enter(function)

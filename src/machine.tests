@@ -1,4 +1,5 @@
 import ./compiler
+import ./show
 
 // Runs a program's first function, which has no parameters.
 fn outcome_of(source: Str) -> Outcome { run(compiler.compile(source), 0, [], 1_000_000) }
@@ -8,11 +9,7 @@ fn in_main(body: Str) -> Text { "fn main() \{\n{body}\n}\nfn second(a, b) \{ ret
 // What a function with this body returns, or the mistake that stops it.
 fn answer(body: Str) -> Text {
   outcome = outcome_of(in_main(body)) catch Mistake(mistake) { return mistake.message }
-  match outcome.answer {
-    :number(number) => "{number}"
-    :truth(truth) => "{truth}"
-    :nil => "nil"
-  }
+  show.text_of(outcome.heap, outcome.answer)
 }
 
 fn work(body: Str) -> Int { outcome_of(in_main(body)).meter.work }
@@ -87,4 +84,34 @@ test "a loop pays for each test, including the one that ends it" {
   expect outcome_of(in_main("for i in 0..3 \{\nlet x = i + 1\n}")).meter.work_by_line[2..4]
     == [4, 6]
   expect outcome_of(in_main(`while true {}`)) fails OutOfWork { .. }
+}
+
+test "arrays are shared, and changed in place" {
+  expect answer("let a = [1, [2, 3]]; let b = a[1]; b[0] = 7; a[1][1] += 2; return a")
+    == "[1, [7, 5]]"
+  expect answer("return [list(1, []), list(), true]") == "[list(1, []), nil, true]"
+  expect answer("let a = [0]; let b = [0, a, a]; b[0] = b; return b") == "[..., [0], [0]]"
+}
+
+test "for goes over the items of an array or a list" {
+  items = each("[1, 2, 3]", "list(1, 2, 3)")
+  body = "let n = 0; for x in {items} \{ n = n * 10 + x }; return n"
+  expect answer(body) == "123" and work(body) == 1 + 4 + 4 + 3 * 3
+}
+
+test "a literal pays for its items, and reading or writing one costs 1" {
+  expect work("let a = [1, 2, 3]; a[0] = a[1]") == 5 + 2
+  expect work("let a = [1, 2, 3]; a[0] += 1") == 5 + 3
+}
+
+test "misusing an array stops the run" {
+  expect answer("return [1][1]") == "index 1 is outside an array of 1 item"
+  expect answer("let a = []; a[-1] = 0") == "index -1 is outside an array of 0 items"
+  expect answer("return list(1)[0]") == "expected an array, but found a list"
+  expect answer("return [1] == [1]") == "`==` can't compare an array with an array"
+  expect answer(`for x in 3 {}`) == "expected an array, a list or a range, but found a number"
+}
+
+test "a value can be shown however deeply it nests" {
+  expect answer(`let a = 0; for i in 0..50000 { a = [a] }; return a`).size == 100_001
 }

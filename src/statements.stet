@@ -77,6 +77,17 @@ fn Compiler.call_or_assignment(edit self) {
       @assigned_value(operator, last.line)
       @emit(:store(slot), last.line)
     }
+    :get_item => {
+      operator = @assignment_sign()
+      _ = @instructions.pop()
+      if operator is not none {
+        @emit(:repeat_place)
+        @emit(:get_item, last.line)
+      }
+
+      @assigned_value(operator, last.line)
+      @emit(:set_item, last.line)
+    }
     else => @emit(:discard(1))
   }
 }
@@ -137,19 +148,19 @@ fn Compiler.while_statement(edit self) {
   @fill(exit, :jump_unless(@here()))
 }
 
-// Two slots with no name hold how far the loop has got, and where it ends.
+// Two slots with no name hold what the loop goes over, and how far it has got.
 fn Compiler.for_statement(edit self) {
   line = @last_line()
   outer_slots = @slots.size
   variable = @name()
   @need("in")
   @expression()
-  @need("..")
-  @expression()
+  is_range = @eat("..")
+  if is_range { @expression() } else { @emit(:number(0)) }
   @slots.append(["", ""])
   start = @leave_room(line)
   @loop_body(start, variable)
-  @fill(start, :next_number(exit: @here()))
+  @fill(start, if is_range { :next_number(exit: @here()) } else { :next_item(exit: @here()) })
   @end_scope(outer_slots)
 }
 

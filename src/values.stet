@@ -1,6 +1,10 @@
 // The values that a candidate's program works on.
 
-pub type Value = number(Int) | truth(Bool) | nil
+// An object's place in the heap.
+pub type Id = Size
+
+// nil is also the empty list. Copying an array or a list only copies its Id.
+pub type Value = number(Int) | truth(Bool) | nil | array(Id) | list(Id)
 
 // Names the kind of a value, for a message.
 pub fn Value.description(self) -> Str {
@@ -8,5 +12,7 @@ pub fn Value.description(self) -> Str {
     :number(_) => "a number"
     :truth(_) => "true or false"
     :nil => "nil"
+    :array(_) => "an array"
+    :list(_) => "a list"
   }
 }

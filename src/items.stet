@@ -1,0 +1,62 @@
+// The instructions that make arrays and lists, or reach their items.
+part of machine
+
+fn Machine.literal(edit self, count: Size, is_list: Bool) {
+  @charge(:literal, count)
+  items = @stack.last_items(count)
+  made = if is_list { @heap.new_list(items) } else { @heap.new_array(copy items) }
+  @replace_top(count, made)
+}
+
+fn Machine.get_item(edit self) {
+  @charge(:item_access)
+  (array, index) = @pop_place()
+  @stack.push(@heap.items(array)[index])
+}
+
+fn Machine.set_item(edit self) {
+  @charge(:item_access)
+  value = @pop()
+  (array, index) = @pop_place()
+  @heap.set(array, index, value)
+}
+
+inline fn Machine.pop_place(edit self) -> (Id, Size) {
+  index = @pop_number()
+  array = @array(@pop())
+  size = @heap.items(array).size
+  if not 0 <= index < size {
+    fail @mistake("index {index} is outside an array of {size.with_noun("item")}")
+  }
+
+  (array, index)
+}
+
+// The top two slots are an array and the next index, or the rest of a list and a spare.
+fn Machine.next_item(edit self, exit: Size) {
+  @charge(:test)
+  slot = @stack.size - 2
+  match @stack[slot] {
+    :array(array) => {
+      index = @number(@top())
+      if index >= @heap.items(array).size {
+        @at = exit
+        return
+      }
+
+      @stack[slot + 1] = :number(index + 1)
+      @stack.push(@heap.items(array)[index])
+    }
+    :list(cell) => {
+      @stack[slot] = @heap.items(cell)[1]
+      @stack.push(@heap.items(cell)[0])
+    }
+    :nil => @at = exit
+    :number(_) | :truth(_) => fail @wrong_kind("an array, a list or a range", @stack[slot])
+  }
+}
+
+inline fn Machine.array(self, value: Value) -> Id {
+  :array(array) = value else fail @wrong_kind("an array", value)
+  array
+}
