@@ -2,6 +2,27 @@
 // the calls in progress and the values that expressions are working on.
 import ./operators { Arithmetic, Comparison }
 
+pub table Builtin | parameters: Size {
+  min             | 2
+  max             | 2
+  abs             | 1
+  len             | 1
+  array           | 2
+  range           | 1
+  push            | 2
+  pop             | 1
+  slice           | 3
+  concat          | 2
+  reverse         | 1
+  cons            | 2
+  head            | 1
+  tail            | 1
+  to_list         | 1
+  to_array        | 1
+  random          | 3
+  shuffle         | 2
+}
+
 pub type Op =
   | number(Int)
   | truth(Bool)
@@ -25,6 +46,7 @@ pub type Op =
   | set_item
   | repeat_place  // Pushes the array and the index on top again, for `a[i] += v`.
   | call(function: Size)
+  | builtin(Builtin)
   | leave
 
 pub data Instruction { op: Op, line: Size }

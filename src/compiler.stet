@@ -1,7 +1,7 @@
 // Turns source into instructions, in one pass. This file has the functions and the token handling.
 part expressions, statements
 
-import ./code { Function, Instruction, Op, Program }
+import ./code { Builtin, Function, Instruction, Op, Program }
 import ./lexer { Mistake, Token }
 import ./operators { Arithmetic, Comparison }
 

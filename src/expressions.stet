@@ -125,14 +125,20 @@ fn Compiler.slot_of(self, name: Str) -> Size {
     else fail Mistake { line: @last_line(), message: "there's no variable called `{name}`" }
 }
 
+// A program's own function hides a built-in of the same name.
 fn Compiler.call(edit self, name: Str) {
   line = @last_line()
   @need("(")
   count = @expressions_until(")")
-  index = @find_function(name)
+  if @find_function(name) is some(index) {
+    check_argument_count(name, @functions[index].parameters, count, line)
+    return @emit(:call(index), line)
+  }
+
+  builtin = Builtin.from_name(name)
     else fail Mistake { line, message: "there's no function called `{name}`" }
-  check_argument_count(name, @functions[index].parameters, count, line)
-  @emit(:call(index), line)
+  check_argument_count(name, builtin.parameters, count, line)
+  @emit(:builtin(builtin), line)
 }
 
 pub fn check_argument_count(name: Str, wanted: Size, given: Size, line: Size) {

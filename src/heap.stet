@@ -41,6 +41,16 @@ pub fn Heap.set(edit self, array: Id, index: Size, value: Value) {
   @objects[array].items[index] = value
 }
 
+pub fn Heap.is_full(self, array: Id) -> Bool { @objects[array].words == 1 + @items(array).size }
+
+pub fn Heap.push(edit self, array: Id, value: Value) {
+  if @is_full(array) { @objects[array].words += max(@items(array).size, 1) }
+  @objects[array].items.push(value)
+}
+
+// The array keeps its room.
+pub fn Heap.pop(edit self, array: Id) -> Value? { @objects[array].items.pop() }
+
 fn Heap.allocate(edit self, words: Size, take items: List<Value>) -> Id {
   @objects.push(Object { items, words })
   @objects.size - 1

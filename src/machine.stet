@@ -1,7 +1,8 @@
 // Runs a compiled program, and charges each operation as it goes.
-part items
+part builtins, items
 
-import ./code { Op, Program }
+import random
+import ./code { Builtin, Op, Program }
 import ./cost { Operation }
 import ./heap { Heap }
 import ./lexer { Mistake }
@@ -97,6 +98,7 @@ inline fn Machine.execute(edit self, op: Op) {
       @charge(:call, @program.functions[function].parameters)
       @enter(function)
     }
+    :builtin(builtin) => @builtin(builtin)
     :leave => @leave()
   }
 }

@@ -115,3 +115,61 @@ test "misusing an array stops the run" {
 test "a value can be shown however deeply it nests" {
   expect answer(`let a = 0; for i in 0..50000 { a = [a] }; return a`).size == 100_001
 }
+
+// The answer of a call, and the work of that call alone. `a` and `l` have 4 items, and `b` and `m`
+// have 2.
+fn called(call: Str) -> (Text, Int) {
+  setup = "let a = [1, 2, 3, 4]; let b = [5, 6]; let l = list(1, 2, 3, 4); let m = list(5, 6)"
+  (answer("{setup}; return {call}"), work("{setup}; return {call}") - work(setup))
+}
+
+test "each built-in gives its answer, and pays for what it copies" {
+  expect called("min(3, -4)") == ("-4", 1) and called("max(3, -4)") == ("3", 1)
+  expect called("abs(-4)") == ("4", 1)
+  expect called("len(a)") == ("4", 1) and called("len(l)") == ("4", 5)
+  expect called("len(nil)") == ("0", 1)
+  expect called("array(3, true)") == ("[true, true, true]", 4)
+  expect called("range(3)") == ("[0, 1, 2]", 4)
+  expect called("pop(a)") == ("4", 1)
+  expect called("slice(a, 1, 3)") == ("[2, 3]", 3) and called("slice(a, 4, 4)") == ("[]", 1)
+  expect called("concat(a, b)") == ("[1, 2, 3, 4, 5, 6]", 7)
+  expect called("concat(m, l)") == ("list(5, 6, 1, 2, 3, 4)", 3)
+  expect called("reverse(a)") == ("[4, 3, 2, 1]", 5)
+  expect called("reverse(l)") == ("list(4, 3, 2, 1)", 5)
+  expect called("cons(0, m)") == ("list(0, 5, 6)", 1)
+  expect called("head(m)") == ("5", 1) and called("tail(m)") == ("list(6)", 1)
+  expect called("to_list(b)") == ("list(5, 6)", 3) and called("to_array(m)") == ("[5, 6]", 3)
+}
+
+test "a push only pays for a copy when the array is full" {
+  pushes = `let a = []; for i in 0..9 { push(a, i) }; return a`
+  expect answer(pushes) == "[0, 1, 2, 3, 4, 5, 6, 7, 8]"
+  expect work(pushes) == 2 + 10 + 9 + (1 + 2 + 4 + 8)
+  expect work("let a = [1, 2]; pop(a); push(a, 3)") == 4 + 1 + 1
+}
+
+// Recorded costs depend on these staying the same, on every machine and in every release.
+test "a seed always gives the same numbers" {
+  expect called("random(5, 100, 1)") == ("[70, 52, 57, 39, 69]", 6)
+  expect called("shuffle(a, 1)") == ("[1, 4, 2, 3]", 5)
+}
+
+test "a built-in refuses what it can't work on" {
+  expect answer("head(nil)") == "expected a list that isn't empty, but found nil"
+  expect answer("cons(1, [])") == "expected a list, but found an array"
+  expect answer("concat([], nil)") == "expected an array, but found nil"
+  expect answer("len(3)") == "expected an array or a list, but found a number"
+  expect answer("pop([])") == "can't pop from an empty array"
+  expect answer("slice([1], 1, 0)") == "can't slice 1..0 from an array of 1 item"
+  expect answer("array(-1, 0)") == "an array can't have -1 items"
+  expect answer("range(9223372036854775807)") == "an array can't have 9223372036854775807 items"
+  expect answer("random(1, 0, 0)") == "there's no number from 0 to below 0"
+  expect answer("abs(-9223372036854775808)") == "abs(-9223372036854775808) doesn't fit in 64 bits"
+  expect answer("len(1, 2)") == "`len` takes 1 argument, but is given 2"
+  expect outcome_of(in_main("array(1000000000000, 0)")) fails OutOfWork { .. }
+}
+
+test "a program's own function hides a built-in" {
+  expect outcome_of(`fn main() { return len(1, 2) }; fn len(a, b) { return 7 }`).answer
+    == :number(7)
+}

@@ -1,0 +1,146 @@
+// The built-in functions. Each is charged before it makes anything, so that a limit on work also
+// limits memory.
+part of machine
+
+fn Machine.builtin(edit self, builtin: Builtin) {
+  first_slot = @stack.size - builtin.parameters
+  first = @stack[first_slot]
+  last = @top()
+  answer: Value = match builtin {
+    :min | :max | :abs => :number(@numeric(builtin, @number(first), @number(last)))
+    :len => :number(@length(first))
+    :array => {
+      count = @count(first)
+      @charge(:fill, count)
+      @heap.new_array(List.filled(count, last))
+    }
+    :range => {
+      count = @count(first)
+      @charge(:fill, count)
+      @heap.new_array(List.filled_by(count, number => Value.number(number)))
+    }
+    :push => @push_item(@array(first), last)
+    :pop => {
+      @charge(:pop)
+      @heap.pop(@array(first)) else fail @mistake("can't pop from an empty array")
+    }
+    :slice => @slice(@array(first), @number(@stack[first_slot + 1]), @number(last))
+    :concat => @concat(first, last)
+    :reverse => @reverse(first)
+    :cons => {
+      @charge(:list_cell)
+      @heap.cons(first, @list(last))
+    }
+    :head | :tail => {
+      @charge(:list_cell)
+      :list(cell) = first else fail @wrong_kind("a list that isn't empty", first)
+      @heap.items(cell)[if builtin is :head { 0 } else { 1 }]
+    }
+    :to_list => {
+      items = @read_all(@array(first))
+      @charge(:copy_list, items.size)
+      @heap.new_list(items)
+    }
+    :to_array => {
+      items = @heap.list_items(@list(first))
+      @charge(:copy_list, items.size)
+      @heap.new_array(items)
+    }
+    :random => @random(@count(first), @number(@stack[first_slot + 1]), @number(last))
+    :shuffle => {
+      var items = @read_all(@array(first)), generator = random.new(@number(last))
+      @charge(:randomness, items.size)
+      generator.shuffle(edit items)
+      @heap.new_array(items)
+    }
+  }
+
+  @replace_top(builtin.parameters, answer)
+}
+
+fn Machine.numeric(edit self, builtin: Builtin, a: Int, b: Int) -> Int {
+  @charge(:arithmetic)
+  if builtin is :min { return min(a, b) }
+  if builtin is :max { return max(a, b) }
+  if a == Int.min_value() { fail @mistake("abs({a}) doesn't fit in 64 bits") }
+  a.abs()
+}
+
+fn Machine.length(edit self, value: Value) -> Size {
+  if value is :array(array) {
+    @charge(:array_size)
+    return @heap.items(array).size
+  }
+
+  if value is not :list(_) | :nil { fail @wrong_kind("an array or a list", value) }
+  size = @heap.list_items(value).size
+  @charge(:list_size, size)
+  size
+}
+
+fn Machine.push_item(edit self, array: Id, item: Value) -> Value {
+  @charge(:push, if @heap.is_full(array) { @heap.items(array).size } else { 0 })
+  @heap.push(array, item)
+  :nil
+}
+
+fn Machine.slice(edit self, array: Id, start: Int, end: Int) -> Value {
+  size = @heap.items(array).size
+  if not 0 <= start <= end <= size {
+    fail @mistake("can't slice {start}..{end} from an array of {size.with_noun("item")}")
+  }
+
+  @charge(:copy_array, end - start)
+  @heap.new_array(@read_items(array, start, end))
+}
+
+fn Machine.concat(edit self, front: Value, back: Value) -> Value {
+  if front is :array(array) {
+    items = @read_all(array) + @read_all(@array(back))
+    @charge(:copy_array, items.size)
+    return @heap.new_array(items)
+  }
+
+  items = @heap.list_items(@list(front))
+  @charge(:join_lists, items.size)
+  @heap.new_list(items, tail: @list(back))
+}
+
+fn Machine.reverse(edit self, value: Value) -> Value {
+  if value is :array(array) {
+    items = @read_all(array)
+    @charge(:copy_array, items.size)
+    return @heap.new_array(items.reversed())
+  }
+
+  items = @heap.list_items(@list(value))
+  @charge(:copy_list, items.size)
+  @heap.new_list(items.reversed())
+}
+
+// The seed is an argument, since a generator with state would tie parallel branches together.
+fn Machine.random(edit self, count: Size, below: Int, seed: Int) -> Value {
+  if below < 1 { fail @mistake("there's no number from 0 to below {below}") }
+  @charge(:randomness, count)
+  var generator = random.new(seed)
+  @heap.new_array(List.filled_by(count, _ => Value.number(generator.below(below))))
+}
+
+fn Machine.read_items(edit self, array: Id, start: Size, end: Size) -> List<Value> {
+  copy @heap.items(array)[start..end]
+}
+
+fn Machine.read_all(edit self, array: Id) -> List<Value> {
+  @read_items(array, 0, @heap.items(array).size)
+}
+
+fn Machine.count(self, value: Value) -> Size {
+  count = @number(value)
+  if not 0 <= count <= Size.max_items() { fail @mistake("an array can't have {count} items") }
+  count
+}
+
+fn Machine.list(self, value: Value) -> Value {
+  if value is not :list(_) | :nil { fail @wrong_kind("a list", value) }
+  value
+}
