@@ -55,7 +55,7 @@ fn Machine.builtin(edit self, builtin: Builtin) {
     }
   }
 
-  @replace_top(builtin.parameters, answer)
+  @give(builtin.parameters, answer)
 }
 
 fn Machine.numeric(edit self, builtin: Builtin, a: Int, b: Int) -> Int {

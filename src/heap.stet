@@ -1,10 +1,30 @@
-// Holds a run's arrays and list cells.
+// Holds a run's arrays and list cells, and finds the most words that were reachable at one time.
+//
+// Tracing the heap at every allocation would be far too slow, and counting references would miss
+// cycles. So this uses the Merlin algorithm: it notes when each reference is let go, and at the
+// next collection works out from those notes exactly when each dead object became unreachable.
 import ./values { Id, Value }
 
 // An array, or a list cell, whose two items are its head and its tail.
-data Object { items: List<Value>, words: Size }
+data Object {
+  items: List<Value>,
+  words: Size,            // This is 0 if the place is free.
+  released_at: Size = 0,  // How many samples there were when a reference to it was last let go.
+}
 
-pub type Heap { objects: List<Object> = [] }
+// Garbage is left to build up by at least this many words between collections.
+const slack = 1024
+
+pub type Heap {
+  objects: List<Object> = [],
+  free: List<Id> = [],
+  words: Size = 0,  // With the garbage that hasn't been collected.
+
+  // The words in use, garbage and all, at each moment since the last collection that could turn
+  // out to be a new peak.
+  samples: List<Size> = [],
+  peak: Size = 0,  // As of the last collection.
+}
 
 pub fn Heap.new() -> Heap { Heap {} }
 
@@ -38,13 +58,19 @@ pub fn Heap.list_items(self, list: Value) -> List<Value> {
 }
 
 pub fn Heap.set(edit self, array: Id, index: Size, value: Value) {
+  @release(@items(array)[index])
   @objects[array].items[index] = value
 }
 
 pub fn Heap.is_full(self, array: Id) -> Bool { @objects[array].words == 1 + @items(array).size }
 
 pub fn Heap.push(edit self, array: Id, value: Value) {
-  if @is_full(array) { @objects[array].words += max(@items(array).size, 1) }
+  if @is_full(array) {
+    added = max(@items(array).size, 1)
+    @objects[array].words += added
+    @words += added
+  }
+
   @objects[array].items.push(value)
 }
 
@@ -52,6 +78,82 @@ pub fn Heap.push(edit self, array: Id, value: Value) {
 pub fn Heap.pop(edit self, array: Id) -> Value? { @objects[array].items.pop() }
 
 fn Heap.allocate(edit self, words: Size, take items: List<Value>) -> Id {
+  @words += words
+  if @free.pop() is some(id) {
+    @objects[id] = Object { items, words }
+    return id
+  }
+
   @objects.push(Object { items, words })
   @objects.size - 1
+}
+
+// Has to be called whenever a root lets go of a value.
+pub inline fn Heap.release(edit self, value: Value) {
+  if value is :array(id) | :list(id) { @objects[id].released_at = @samples.size }
+}
+
+// Has to be called whenever the words in use may have risen. Anything that `roots` doesn't reach
+// may be freed.
+pub inline fn Heap.sample(edit self, call_words: Size, roots: [Value]) {
+  in_use = @words + call_words
+  if in_use <= (@samples.last() else @peak) { return }
+  @samples.push(in_use)
+  if in_use > 2 * @peak + roots.size + slack { @collect(roots) }
+}
+
+pub fn Heap.peak_words(edit self, roots: [Value]) -> Size {
+  @collect(roots)
+  @peak
+}
+
+fn Heap.collect(edit self, roots: [Value]) {
+  var is_seen = List.filled(@objects.size, false), found = List<Id>()
+  for root in roots { @find_unseen(root, edit is_seen, edit found) }
+  for id in found { @objects[id].released_at = 0 }
+
+  // An object lives as long as anything that reaches it, so the last to be released go first, and
+  // take what they reach with them.
+  var dead = List<Id>()
+  for id, object in @objects {
+    if not is_seen[id] and object.words > 0 { dead.push(id) }
+  }
+
+  dead.sort_by_int(id => @objects[id].released_at)
+  var lost_before = List.filled(@samples.size + 1, 0)
+  for id in reverse dead {
+    found.clear()
+    @find_unseen(:array(id), edit is_seen, edit found)
+    lost_before[@objects[id].released_at] += found.sum(each => @objects[each].words)
+  }
+
+  var garbage = 0
+  for index, in_use in @samples {
+    garbage += lost_before[index]
+    @peak = max(@peak, in_use - garbage)
+  }
+
+  @samples.clear()
+  for id in dead {
+    @words -= @objects[id].words
+    @objects[id] = Object { items: [], words: 0 }
+    @free.push(id)
+  }
+}
+
+// Marks the unseen objects that a value reaches, and adds them to `found`.
+fn Heap.find_unseen(self, start: Value, edit is_seen: [Bool], edit found: List<Id>) {
+  var next = found.size
+  note_if_unseen(start, edit is_seen, edit found)
+  while next < found.size {
+    for item in @items(found[next]) { note_if_unseen(item, edit is_seen, edit found) }
+    next += 1
+  }
+}
+
+fn note_if_unseen(value: Value, edit is_seen: [Bool], edit found: List<Id>) {
+  if value is :array(id) | :list(id) and not is_seen[id] {
+    is_seen[id] = true
+    found.push(id)
+  }
 }

@@ -5,7 +5,7 @@ fn Machine.literal(edit self, count: Size, is_list: Bool) {
   @charge(:literal, count)
   items = @stack.last_items(count)
   made = if is_list { @heap.new_list(items) } else { @heap.new_array(copy items) }
-  @replace_top(count, made)
+  @give(count, made)
 }
 
 fn Machine.get_item(edit self) {
@@ -44,11 +44,11 @@ fn Machine.next_item(edit self, exit: Size) {
         return
       }
 
-      @stack[slot + 1] = :number(index + 1)
+      @overwrite(slot + 1, :number(index + 1))
       @stack.push(@heap.items(array)[index])
     }
     :list(cell) => {
-      @stack[slot] = @heap.items(cell)[1]
+      @overwrite(slot, @heap.items(cell)[1])
       @stack.push(@heap.items(cell)[0])
     }
     :nil => @at = exit

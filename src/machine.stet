@@ -13,10 +13,10 @@ import ./values { Id, Value }
 // The run was stopped at this line, because it would have passed its limit on work.
 pub data OutOfWork { line: Size, max_work: Int }
 
-pub data Outcome { answer: Value, heap: Heap, meter: Meter }
+pub data Outcome { answer: Value, heap: Heap, meter: Meter, peak_words: Size }
 
-// Where a caller goes on when its call returns.
-data Frame { base: Size, resume_at: Size }
+// What a caller goes back to when its call returns.
+data Frame { base: Size, resume_at: Size, call_words: Size }
 
 type Machine {
   program: read Program,
@@ -24,7 +24,8 @@ type Machine {
   stack: List<Value>,
   heap: Heap = Heap(),
   frames: List<Frame> = [],
-  base: Size = 0,  // Where the current call's slots start.
+  call_words: Size = 0,  // The memory that the calls in progress count as.
+  base: Size = 0,        // Where the current call's slots start.
   at: Size = 0,
   line: Size = 0,
 }
@@ -44,7 +45,8 @@ pub fn run(program: Program, function: Size, take arguments: List<Value>, max_wo
     machine.execute(instruction.op)
   }
 
-  Outcome { answer: machine.top(), heap: take machine.heap, meter: take machine.meter }
+  peak_words = machine.heap.peak_words(machine.stack)
+  Outcome { answer: machine.top(), heap: take machine.heap, meter: take machine.meter, peak_words }
 }
 
 inline fn Machine.execute(edit self, op: Op) {
@@ -56,7 +58,7 @@ inline fn Machine.execute(edit self, op: Op) {
     :store(slot) => {
       @charge(:assignment)
       value = @pop()
-      @stack[@base + slot] = value
+      @overwrite(@base + slot, value)
     }
     :declare => @charge(:assignment)
     :discard(count) => @discard(count)
@@ -144,16 +146,18 @@ fn Machine.next_number(edit self, exit: Size) {
     return
   }
 
-  @stack[slot] = :number(next + 1)
+  @overwrite(slot, :number(next + 1))
   @stack.push(:number(next))
 }
 
 // The function's arguments are on the stack, where they become its first slots.
 fn Machine.enter(edit self, index: Size) {
   function = @program.functions[index]
-  @frames.push(Frame { base: @base, resume_at: @at })
+  @frames.push(Frame { base: @base, resume_at: @at, call_words: @call_words })
   @base = @stack.size - function.parameters
   @at = function.start
+  @call_words += 1 + function.variables
+  @heap.sample(@call_words, @stack)
 }
 
 fn Machine.leave(edit self) {
@@ -161,12 +165,21 @@ fn Machine.leave(edit self) {
   frame = @frames.pop() else panic("only a call can return")
   @base = frame.base
   @at = frame.resume_at
+  @call_words = frame.call_words
 }
 
 fn Machine.top(self) -> Value { @stack[@stack.size - 1] }
 
+// Values only leave the stack through this and `overwrite`, since the heap has to be told.
 inline fn Machine.pop(edit self) -> Value {
-  @stack.pop() else panic("the compiler pushes each operand")
+  value = @stack.pop() else panic("the compiler pushes each operand")
+  @heap.release(value)
+  value
+}
+
+inline fn Machine.overwrite(edit self, slot: Size, value: Value) {
+  @heap.release(@stack[slot])
+  @stack[slot] = value
 }
 
 inline fn Machine.pop_number(edit self) -> Int { @number(@pop()) }
@@ -178,6 +191,13 @@ fn Machine.discard(edit self, count: Size) {
 fn Machine.replace_top(edit self, count: Size, value: Value) {
   @discard(count)
   @stack.push(value)
+}
+
+// Ends an operation that may have allocated. Its operands count as reachable until it's done.
+fn Machine.give(edit self, operands: Size, made: Value) {
+  @stack.push(made)
+  @heap.sample(@call_words, @stack)
+  @replace_top(operands + 1, made)
 }
 
 inline fn Machine.number(self, value: Value) -> Int {

@@ -173,3 +173,30 @@ test "a program's own function hides a built-in" {
   expect outcome_of(`fn main() { return len(1, 2) }; fn len(a, b) { return 7 }`).answer
     == :number(7)
 }
+
+fn peak(body: Str) -> Int { outcome_of(in_main(body)).peak_words }
+
+test "memory counts what's reachable at the worst moment" {
+  expect peak("") == 1
+  expect peak("array(100, 0); array(100, 0)") == 1 + 101
+  expect peak("let a = array(100, 0); a = array(100, 0)") == 2 + 202
+  expect peak("let a = array(100, 0); a = nil; a = array(100, 0)") == 2 + 101
+  expect peak(`if true { let a = array(100, 0) }; array(100, 0)`) == 2 + 101
+  expect peak("second(array(100, 0), 0); array(50, 0)") == 1 + 3 + 101
+  expect peak("let a = list(1, 2, 3); let b = cons(0, a); let c = cons(0, a)") == 4 + 10
+  expect peak(`let a = []; for i in 0..5 { push(a, i) }`) == 3 + 9
+}
+
+test "a loop over a list lets go of the cells that it has passed" {
+  expect peak(`for x in list(1, 2, 3) { array(100, 0) }`) == 2 + 4 + 101
+  expect peak(`for x in list(1, 2, 3) { array(100 * x, 0) }`) == 2 + 301
+}
+
+test "cycles that can't be reached are garbage too" {
+  expect peak(`for i in 0..5000 { let a = array(10, 0); a[0] = a }`) == 3 + 11
+}
+
+test "each call in progress counts" {
+  deep = `fn main() { down(999) }; fn down(n) { if n > 0 { down(n - 1) } }`
+  expect outcome_of(deep).peak_words == 1 + 1000 * 2
+}
