@@ -24,12 +24,32 @@ pub fn compile(source: Str) -> Program {
   compiler.list_functions()
   compiler.skip_separators()
   while compiler.next().kind is not :end {
-    compiler.function() catch TooDeep(_) { fail compiler.mistake("this is nested too deeply") }
+    compiler.function() catch TooDeep(_) { fail compiler.too_deep() }
     compiler.skip_separators()
   }
 
   compiler.finish()
 }
+
+// Compiles expressions with commas between them, to a function of `n` that returns them in an
+// array.
+pub fn compile_arguments(source: Str) -> Program {
+  tokens = lexer.tokenize(source).filter(token => token.kind is not :line_end)
+  input = Function { name: "input", line: 1, parameters: 1, variables: 1 }
+  var compiler = Compiler { tokens, functions: [input], slots: ["n"] }
+  var count: Size = 0
+  while compiler.next().kind is not :end {
+    if count > 0 { compiler.need(",") }
+    compiler.expression() catch TooDeep(_) { fail compiler.too_deep() }
+    count += 1
+  }
+
+  compiler.emit(:literal(count, is_list: false), line: 1)
+  compiler.emit(:leave, line: 1)
+  compiler.finish()
+}
+
+fn Compiler.too_deep(self) -> Mistake { @mistake("this is nested too deeply") }
 
 fn Compiler.finish(self) -> Program {
   Program { instructions: @instructions, functions: @functions, last_line: @next().line }

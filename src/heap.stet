@@ -99,7 +99,16 @@ pub inline fn Heap.sample(edit self, call_words: Size, roots: [Value]) {
   in_use = @words + call_words
   if in_use <= (@samples.last() else @peak) { return }
   @samples.push(in_use)
-  if in_use > 2 * @peak + roots.size + slack { @collect(roots) }
+
+  // A collection visits every root and place, so it waits for enough garbage to be worth that.
+  if in_use > 2 * @peak + roots.size + @objects.size / 2 + slack { @collect(roots) }
+}
+
+// Forgets what an earlier run did, and returns how many words the roots reach.
+pub fn Heap.restart(edit self, roots: [Value]) -> Size {
+  @collect(roots)
+  @peak = @words
+  @words
 }
 
 pub fn Heap.peak_words(edit self, roots: [Value]) -> Size {

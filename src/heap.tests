@@ -103,7 +103,7 @@ fn expect_same_peak(steps: [Step]) {
     if model.perform(step) is some(statement) { body.add("{statement}\n") }
   }
 
-  outcome = machine.run(compiler.compile("fn main() \{ {body} }"), 0, [], Int.max_value())
+  outcome = machine.run(compiler.compile("fn main() \{ {body} }"), 0, Heap(), [], Int.max_value())
   expect outcome.peak_words == 4 + model.peak
 }
 

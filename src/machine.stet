@@ -13,7 +13,7 @@ import ./values { Id, Value }
 // The run was stopped at this line, because it would have passed its limit on work.
 pub data OutOfWork { line: Size, max_work: Int }
 
-pub data Outcome { answer: Value, heap: Heap, meter: Meter, peak_words: Size }
+pub data Outcome { answer: Value, heap: Heap, meter: Meter, input_words: Size, peak_words: Size }
 
 // What a caller goes back to when its call returns.
 data Frame { base: Size, resume_at: Size, call_words: Size }
@@ -22,7 +22,7 @@ type Machine {
   program: read Program,
   meter: Meter,
   stack: List<Value>,
-  heap: Heap = Heap(),
+  heap: Heap,
   frames: List<Frame> = [],
   call_words: Size = 0,  // The memory that the calls in progress count as.
   base: Size = 0,        // Where the current call's slots start.
@@ -32,11 +32,25 @@ type Machine {
 
 // Calls one function. It can't reach a clock, a file or a source of randomness, so its costs depend
 // on its parameters alone.
-pub fn run(program: Program, function: Size, take arguments: List<Value>, max_work: Int) -> Outcome
-    uses nothing {
+pub fn run(
+  program: Program,
+  function: Size,
+  take heap: Heap,
+  arguments: [Value],
+  max_work: Int,
+) -> Outcome uses nothing {
   require arguments.size == program.functions[function].parameters
 
-  var machine = Machine { program, meter: Meter(program.last_line, max_work), stack: arguments }
+  input_words = heap.restart(arguments)
+
+  // The first copy of the arguments is the caller's, which holds on to the input until the end.
+  var machine = Machine {
+    program,
+    heap,
+    meter: Meter(program.last_line, max_work),
+    stack: arguments + arguments,
+  }
+
   machine.enter(function)
   while not machine.frames.is_empty() {
     instruction = program.instructions[machine.at]
@@ -46,7 +60,13 @@ pub fn run(program: Program, function: Size, take arguments: List<Value>, max_wo
   }
 
   peak_words = machine.heap.peak_words(machine.stack)
-  Outcome { answer: machine.top(), heap: take machine.heap, meter: take machine.meter, peak_words }
+  Outcome {
+    answer: machine.top(),
+    heap: take machine.heap,
+    meter: take machine.meter,
+    input_words,
+    peak_words,
+  }
 }
 
 inline fn Machine.execute(edit self, op: Op) {

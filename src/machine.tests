@@ -2,7 +2,7 @@ import ./compiler
 import ./show
 
 // Runs a program's first function, which has no parameters.
-fn outcome_of(source: Str) -> Outcome { run(compiler.compile(source), 0, [], 1_000_000) }
+fn outcome_of(source: Str) -> Outcome { run(compiler.compile(source), 0, Heap(), [], 1_000_000) }
 
 fn in_main(body: Str) -> Text { "fn main() \{\n{body}\n}\nfn second(a, b) \{ return b }" }
 

@@ -1,11 +1,76 @@
 // These tests run the real main on a simulated machine.
-import server/scenarios { run_command }
+import server/scenarios { CommandResult, run_command, write_file }
 
-fn with_tool(scene: fn()) { scenarios.run(main, autostart: false, scene) }
+const sum = `
+  fn solve(xs) {
+    let total = 0
+    for x in xs { total += x }
+    return total
+  }
+  `
+
+fn with_tool(scene: fn()) {
+  scenarios.run(main, autostart: false, files: [("sum.ws", sum)], scene)
+}
+
+fn failed(message: Str) -> CommandResult { CommandResult { exit_code: 1, stderr: "{message}\n" } }
 
 test "costs prints the table" with scenarios {
   with_tool(() => {
     printed = run_command("costs")
     expect printed.exit_code == 0 and printed.stdout.contains("1 + k items copied")
   })
+}
+
+test "run prints the answer and its costs" with scenarios {
+  expected = """
+    answer  6
+    work    11
+    chain   11
+    memory  8 words at the peak, 4 beyond the input
+
+    """
+  with_tool(() => {
+    expect run_command("run sum.ws --input '[1, 2, 3]'") == CommandResult { stdout: expected }
+    expect run_command("run sum.ws -n 100").stdout.starts_with("answer  4950\n")
+  })
+}
+
+test "making the input isn't charged, and nor is its garbage" with scenarios {
+  with_tool(() => {
+    write_file("input.ws", `fn input(n) { let big = range(9999); return [slice(big, 1, n + 1)] }`)
+    expect run_command("run sum.ws --input-file input.ws -n 3")
+      == run_command("run sum.ws --input '[1, 2, 3]'")
+  })
+}
+
+test "a failure names its file and shows its line" with scenarios {
+  with_tool(() => {
+    expect run_command("run sum.ws -i '[nil]'")
+      == failed("sum.ws:3: expected a number, but found nil\n    for x in xs \{ total += x }")
+    expect run_command("run sum.ws -i 'n, n'")
+      == failed("sum.ws:1: `solve` takes 1 argument, but is given 2\n    fn solve(xs) \{")
+    expect run_command("run sum.ws -i m")
+      == failed("--input:1: there's no variable called `m`\n    m")
+    expect run_command("run sum.ws --max-work 20")
+      == failed("sum.ws:3: stopped, as the work would pass 20\n    for x in xs \{ total += x }")
+    expect run_command("run sum.ws --input-file sum.ws")
+      == failed("sum.ws: there's no function called `input`")
+    write_file("input.ws", `fn input(n) { return n }`)
+    expect run_command("run sum.ws --input-file input.ws").stderr
+      .starts_with("input.ws:1: `input` has to return an array of arguments, but returned a number")
+  })
+}
+
+test "a solution can't send escapes to the interviewer's terminal" with scenarios {
+  with_tool(() => {
+    write_file("red.ws", "\u{1b}[31m")
+    expect run_command("run red.ws")
+      == failed("red.ws:1: `\u{fffd}` isn't part of the language\n    \u{fffd}[31m")
+  })
+}
+
+test "a wrong command line or a missing file exits with 2" with scenarios {
+  arguments = each("run x.ws", "run sum.ws -n -1", "run sum.ws -i n --input-file sum.ws", "")
+  with_tool(() => { expect run_command(arguments).exit_code == 2 })
 }

@@ -1,6 +1,8 @@
 // Words the results for a terminal.
 import unicode
 import ./cost { Operation }
+import ./machine { Outcome }
+import ./show
 
 pub fn cost_table() -> Text {
   var rows: List<List<Text>> = [["operation", "work", "chain"]]
@@ -28,4 +30,15 @@ pub fn cost_table() -> Text {
     """
 
   "{unicode.format_table(rows, [:left, :left, :left])}\n{notes}\n"
+}
+
+pub fn one_run(outcome: Outcome) -> Text {
+  beyond_input = outcome.peak_words - outcome.input_words
+  """
+    answer  {show.text_of(outcome.heap, outcome.answer)}
+    work    {outcome.meter.work.with_commas()}
+    chain   {outcome.meter.chain.with_commas()}
+    memory  {outcome.peak_words.with_commas()} words at the peak, {beyond_input.with_commas()} beyond the input
+
+    """
 }

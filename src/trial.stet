@@ -1,0 +1,92 @@
+// Runs a solution on an input of one size. The input is made by a program in the same language,
+// which is run first and isn't charged to the solution.
+import printf
+import ./code { Program }
+import ./compiler
+import ./heap { Heap }
+import ./lexer { Mistake }
+import ./machine { OutOfWork, Outcome }
+import ./values { Value }
+
+// A compiled file, and the function that a run of it starts with.
+pub data Script { name: Text, lines: List<Text>, program: Program, entry: Size }
+
+// Why there's no result. The message is ready for a terminal.
+pub data Failure { message: Text, is_out_of_work: Bool = false }
+
+pub fn load_solution(name: Str, source: Str) -> Script { load(name, source, entry: "solve") }
+
+// The file's `input(n)` returns an array of the solution's arguments.
+pub fn load_input_file(name: Str, source: Str) -> Script {
+  script = load(name, source, entry: "input")
+  script.check_arguments(1)
+  script
+}
+
+// The text is the solution's arguments, as they would be written in a call, and may use `n`.
+pub fn load_arguments(text: Str) -> Script {
+  name = "--input"
+  lines = lines_of(text)
+  program = compiler.compile_arguments(text) catch mistake { fail explain(name, lines, mistake) }
+  Script { name, lines, program, entry: 0 }
+}
+
+fn load(name: Str, source: Str, entry: Str) -> Script {
+  shown_name = printf.replace_control_chars(name)
+  lines = lines_of(source)
+  program = compiler.compile(source) catch mistake { fail explain(shown_name, lines, mistake) }
+  index = program.find(entry)
+    else fail Failure { message: "{shown_name}: there's no function called `{entry}`" }
+  Script { name: shown_name, lines, program, entry: index }
+}
+
+// The candidate wrote these, and the interviewer's terminal will show them.
+fn lines_of(source: Str) -> List<Text> {
+  source.lines().map(line => printf.replace_control_chars(line.trim().replace("\t", " ")))
+}
+
+pub fn run(solution: Script, input: Script, size: Size, max_work: Int) -> Outcome {
+  var made = input.call(Heap(), [:number(size)], max_work)
+  :array(array) = made.answer else {
+    message =
+      "`input` has to return an array of arguments, but returned {made.answer.description()}"
+    fail input.explain(Mistake { line: input.entry_line(), message })
+  }
+
+  arguments = copy made.heap.items(array)
+  solution.check_arguments(arguments.size)
+  solution.call(take made.heap, arguments, max_work)
+}
+
+fn Script.call(self, take heap: Heap, arguments: [Value], max_work: Int) -> Outcome {
+  machine.run(@program, @entry, heap, arguments, max_work) catch stop {
+    fail match stop {
+      Mistake(mistake) => @explain(mistake)
+      OutOfWork(out) => {
+        message = "stopped, as the work would pass {out.max_work.with_commas()}"
+        Failure { ..@explain(Mistake { line: out.line, message }), is_out_of_work: true }
+      }
+    }
+  }
+}
+
+fn Script.check_arguments(self, given: Size) {
+  function = @program.functions[@entry]
+  compiler.check_argument_count(
+    function.name, function.parameters, given, function.line,
+  ) catch mistake {
+    fail @explain(mistake)
+  }
+}
+
+fn Script.entry_line(self) -> Size { @program.functions[@entry].line }
+fn Script.explain(self, mistake: Mistake) -> Failure { explain(@name, @lines, mistake) }
+
+fn explain(name: Str, lines: [Text], mistake: Mistake) -> Failure {
+  var message = "{name}:{mistake.line}: {printf.replace_control_chars(mistake.message)}"
+  if lines.get(mistake.line - 1) is some(line) and not line.is_empty() {
+    message.add("\n    {line}")
+  }
+
+  Failure { message }
+}
