@@ -2,7 +2,7 @@
 // limits memory.
 part of machine
 
-fn Machine.builtin(edit self, builtin: Builtin) {
+fn Machine.builtin(edit self, builtin: Builtin, is_marked: Bool) {
   first_slot = @stack.size - builtin.parameters
   first = @stack[first_slot]
   last = @top()
@@ -11,12 +11,12 @@ fn Machine.builtin(edit self, builtin: Builtin) {
     :len => :number(@length(first))
     :array => {
       count = @count(first)
-      @charge(:fill, count)
+      @charge(:fill, count, is_marked)
       @heap.new_array(List.filled(count, last))
     }
     :range => {
       count = @count(first)
-      @charge(:fill, count)
+      @charge(:fill, count, is_marked)
       @heap.new_array(List.filled_by(count, number => Value.number(number)))
     }
     :push => @push_item(@array(first), last)
@@ -24,9 +24,9 @@ fn Machine.builtin(edit self, builtin: Builtin) {
       @charge(:pop)
       @heap.pop(@array(first)) else fail @mistake("can't pop from an empty array")
     }
-    :slice => @slice(@array(first), @number(@stack[first_slot + 1]), @number(last))
-    :concat => @concat(first, last)
-    :reverse => @reverse(first)
+    :slice => @slice(@array(first), @number(@stack[first_slot + 1]), @number(last), is_marked)
+    :concat => @concat(first, last, is_marked)
+    :reverse => @reverse(first, is_marked)
     :cons => {
       @charge(:list_cell)
       @heap.cons(first, @list(last))
@@ -84,20 +84,20 @@ fn Machine.push_item(edit self, array: Id, item: Value) -> Value {
   :nil
 }
 
-fn Machine.slice(edit self, array: Id, start: Int, end: Int) -> Value {
+fn Machine.slice(edit self, array: Id, start: Int, end: Int, is_marked: Bool) -> Value {
   size = @heap.items(array).size
   if not 0 <= start <= end <= size {
     fail @mistake("can't slice {start}..{end} from an array of {size.with_noun("item")}")
   }
 
-  @charge(:copy_array, end - start)
+  @charge(:copy_array, end - start, is_marked)
   @heap.new_array(@read_items(array, start, end))
 }
 
-fn Machine.concat(edit self, front: Value, back: Value) -> Value {
+fn Machine.concat(edit self, front: Value, back: Value, is_marked: Bool) -> Value {
   if front is :array(array) {
     items = @read_all(array) + @read_all(@array(back))
-    @charge(:copy_array, items.size)
+    @charge(:copy_array, items.size, is_marked)
     return @heap.new_array(items)
   }
 
@@ -106,10 +106,10 @@ fn Machine.concat(edit self, front: Value, back: Value) -> Value {
   @heap.new_list(items, tail: @list(back))
 }
 
-fn Machine.reverse(edit self, value: Value) -> Value {
+fn Machine.reverse(edit self, value: Value, is_marked: Bool) -> Value {
   if value is :array(array) {
     items = @read_all(array)
-    @charge(:copy_array, items.size)
+    @charge(:copy_array, items.size, is_marked)
     return @heap.new_array(items.reversed())
   }
 

@@ -2,18 +2,18 @@
 // the calls in progress and the values that expressions are working on.
 import ./operators { Arithmetic, Comparison }
 
-pub table Builtin | parameters: Size {
+pub table Builtin | parameters: Size | can_be_marked: Bool = false {
   min             | 2
   max             | 2
   abs             | 1
   len             | 1
-  array           | 2
-  range           | 1
+  array           | 2                | true
+  range           | 1                | true
   push            | 2
   pop             | 1
-  slice           | 3
-  concat          | 2
-  reverse         | 1
+  slice           | 3                | true
+  concat          | 2                | true
+  reverse         | 1                | true
   cons            | 2
   head            | 1
   tail            | 1
@@ -46,8 +46,13 @@ pub type Op =
   | set_item
   | repeat_place  // Pushes the array and the index on top again, for `a[i] += v`.
   | call(function: Size)
-  | builtin(Builtin)
+  | builtin(Builtin, is_marked: Bool)
   | leave
+  | fork(branches: Size)
+  | fork_over_range          // There's a branch for each number in the range on top.
+  | next_branch(exit: Size)  // This is `next_number` for a `par for`, whose fork has paid for it.
+  | end_branch
+  | join
 
 pub data Instruction { op: Op, line: Size }
 

@@ -1,5 +1,5 @@
 // Turns source into instructions, in one pass. This file has the functions and the token handling.
-part expressions, statements
+part expressions, parallel, statements
 
 import ./code { Builtin, Function, Instruction, Op, Program }
 import ./lexer { Mistake, Token }

@@ -47,3 +47,25 @@ test "mistakes in statements are explained" {
   expect body_refusal("break") == "1: `break` and `continue` belong in a loop"
   expect body_refusal(`if a {`.repeat(100_000)) == "1: this is nested too deeply"
 }
+
+test "the turns of a par for can't affect each other through a variable or by leaving" {
+  expect body_refusal(`par for i in 0..2 { a += i }`)
+    == "1: a `par for` can't assign to `a`, which all its turns share"
+  expect body_refusal(`par for i in 0..2 { let b = 0; par for j in 0..2 { while true { b = j } } }`)
+    == "1: a `par for` can't assign to `b`, which all its turns share"
+  expect body_refusal(`par for i in 0..2 { while true { return } }`)
+    == "1: a `par for` can't be left by `return`"
+  expect body_refusal(`while true { par for i in 0..2 { break } }`)
+    == "1: a `par for` can't be left by `break`"
+  expect body_refusal(`par for i in 0..2 { let b = 0; while true { b = i; break } }; a = 1`)
+    == "accepted"
+}
+
+test "mistakes with par are explained" {
+  expect body_refusal("let b, c = par(1, 2, 3)") == "1: this has 2 names for 3 values"
+  expect body_refusal("let b, c = 1") == "1: this has 2 names for 1 value"
+  expect body_refusal("return par(1, 2)")
+    == "1: `par(a, b)` goes on a line of its own, or after `let x, y =`"
+  expect body_refusal("return par f(1)").starts_with("1: only these can follow `par`")
+  expect body_refusal("return par len(a)").starts_with("1: only these can follow `par`")
+}

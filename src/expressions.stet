@@ -105,6 +105,8 @@ fn Compiler.atom(edit self) {
   } else if @eat("list") {
     @need("(")
     @emit(:literal(count: @expressions_until(")"), is_list: true), line)
+  } else if @eat("par") {
+    @marked_call()
   } else if @eat("(") {
     @expression()
     @need(")")
@@ -138,7 +140,7 @@ fn Compiler.call(edit self, name: Str) {
   builtin = Builtin.from_name(name)
     else fail Mistake { line, message: "there's no function called `{name}`" }
   check_argument_count(name, builtin.parameters, count, line)
-  @emit(:builtin(builtin), line)
+  @emit(:builtin(builtin, is_marked: false), line)
 }
 
 pub fn check_argument_count(name: Str, wanted: Size, given: Size, line: Size) {

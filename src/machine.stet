@@ -120,13 +120,23 @@ inline fn Machine.execute(edit self, op: Op) {
       @charge(:call, @program.functions[function].parameters)
       @enter(function)
     }
-    :builtin(builtin) => @builtin(builtin)
+    :builtin(builtin, is_marked) => @builtin(builtin, is_marked)
     :leave => @leave()
+    :fork(branches) => @fork(branches)
+    :fork_over_range => @fork(@range_size())
+    :next_branch(exit) => @next_number(exit)
+    :end_branch => @meter.end_branch()
+    :join => @meter.join()
   }
 }
 
-inline fn Machine.charge(edit self, operation: Operation, items: Size = 0) {
-  if not @meter.charge(@line, cost.price(operation, items)) {
+inline fn Machine.charge(
+  edit self,
+  operation: Operation,
+  items: Size = 0,
+  is_marked: Bool = false,
+) {
+  if not @meter.charge(@line, cost.price(operation, items, is_marked)) {
     fail OutOfWork { line: @line, max_work: @meter.max_work }
   }
 }
@@ -168,6 +178,19 @@ fn Machine.next_number(edit self, exit: Size) {
 
   @overwrite(slot, :number(next + 1))
   @stack.push(:number(next))
+}
+
+fn Machine.range_size(self) -> Size {
+  start = @number(@stack[@stack.size - 2])
+  end = @number(@top())
+  if end <= start { return 0 }
+  if end.checked_sub(start) is some(count) and Size.of(count) is some(size) { return size }
+  fail @mistake("{start}..{end} has too many numbers to count their cost")
+}
+
+fn Machine.fork(edit self, branches: Size) {
+  @charge(:fork, branches)
+  @meter.fork()
 }
 
 // The function's arguments are on the stack, where they become its first slots.

@@ -200,3 +200,38 @@ test "each call in progress counts" {
   deep = `fn main() { down(999) }; fn down(n) { if n > 0 { down(n - 1) } }`
   expect outcome_of(deep).peak_words == 1 + 1000 * 2
 }
+
+fn costs(body: Str) -> (Int, Int) {
+  meter = outcome_of(in_main(body)).meter
+  (meter.work, meter.chain)
+}
+
+test "par gives each branch's value, and adds only the longest to the chain" {
+  body = "let a, b = par(1 + 2 + 3 + 4, 2 * 3); return a - b"
+  expect answer(body) == "4"
+  expect costs(body) == (3 + (3 + 1) + 2 + 1, 3 + 3 + 2 + 1)
+  expect costs("par(1 + 1, 1 + 1, 1 + 1, 1 + 1); par()") == (5 + 4 + 1, 4 + 1 + 1)
+}
+
+test "par for runs a branch for each number" {
+  body = `let a = range(4); par for i in 0..4 { if i == 2 { continue }; a[i] = i * i }; return a`
+  expect answer(body) == "[0, 1, 2, 9]"
+  expect costs(body) == (6 + 5 + 3 * 4 + 2, 6 + 4 + 4)
+  expect costs(`par for i in 5..0 { let x = 1 }`) == (1, 1)
+  expect answer(`par for i in -2..9223372036854775807 {}`)
+    == "-2..9223372036854775807 has too many numbers to count their cost"
+}
+
+test "a marked built-in does the same work on a shorter chain" {
+  (call, work_done) = each(
+    ("array(1000, 0)", 1001),
+    ("range(1000)", 1001),
+    ("slice(a, 0, 512)", 513),
+    ("reverse(a)", 513),
+    ("concat(a, [])", 513),
+  )
+  (plain_work, plain_chain) = costs("let a = range(512); return {call}")
+  expect plain_chain == plain_work
+  expect costs("let a = range(512); return par {call}")
+    == (plain_work, plain_chain - work_done + 11)
+}

@@ -4,6 +4,7 @@ part of compiler
 // A loop that's being compiled, with the jumps that wait for its end.
 data Loop {
   slots: Size,  // How many slots outlive a turn.
+  is_parallel: Bool,
   continues: List<Size> = [],
   breaks: List<Size> = [],
 }
@@ -42,11 +43,14 @@ fn Compiler.statement(edit self) {
     @while_statement()
   } else if @eat("for") {
     @for_statement()
+  } else if @eat("par") {
+    @par_statement()
   } else if @eat("break") {
     @leave_turn(is_break: true)
   } else if @eat("continue") {
     @leave_turn(is_break: false)
   } else if @eat("return") {
+    if @innermost_par_for() is not none { fail @mistake("a `par for` can't be left by `return`") }
     if @sees_statement_end() { @emit(:nil) } else { @expression() }
     @emit(:leave)
   } else if @next().kind is :name {
@@ -58,11 +62,20 @@ fn Compiler.statement(edit self) {
 
 fn Compiler.let_statement(edit self) {
   line = @last_line()
-  name = @name()
+  var names: List<Text> = [@name()]
+  while @eat(",") { names.push(@name()) }
   @need("=")
-  @expression()
-  @emit(:declare, line)
-  @declare(name)
+  var values: Size = 1
+  if @eat_par_before_branches() { values = @branches() } else { @expression() }
+  if values != names.size {
+    message = "this has {names.size.with_noun("name")} for {values.with_noun("value")}"
+    fail Mistake { line, message }
+  }
+
+  for name in names {
+    @emit(:declare, line)
+    @declare(name)
+  }
 }
 
 // The left side is compiled as a value, and its last instruction then says what kind of place it
@@ -72,6 +85,7 @@ fn Compiler.call_or_assignment(edit self) {
   last = @instructions[@here() - 1]
   match last.op {
     :load(slot) => {
+      @check_assignable(slot)
       operator = @assignment_sign()
       if operator is none { _ = @instructions.pop() }
       @assigned_value(operator, last.line)
@@ -164,14 +178,15 @@ fn Compiler.for_statement(edit self) {
   @end_scope(outer_slots)
 }
 
-fn Compiler.loop_body(edit self, start: Size, variable: Str?) {
+fn Compiler.loop_body(edit self, start: Size, variable: Str?, is_parallel: Bool = false) {
   outer_slots = @slots.size
-  @loops.push(Loop { slots: outer_slots })
+  @loops.push(Loop { slots: outer_slots, is_parallel })
   if variable is some(name) { @declare(name) }
   @block()
   @end_scope(outer_slots)
   finished = @loops.pop() else panic("it was pushed above")
   for jump in finished.continues { @fill(jump, :jump(@here())) }
+  if is_parallel { @emit(:end_branch) }
   @emit(:jump(start))
   for jump in finished.breaks { @fill(jump, :jump(@here())) }
 }
@@ -181,5 +196,6 @@ fn Compiler.leave_turn(edit self, is_break: Bool) {
   @emit(:discard(@slots.size - @loops[@loops.size - 1].slots))
   jump = @leave_room()
   edit innermost = @loops[@loops.size - 1]
+  if is_break and innermost.is_parallel { fail @mistake("a `par for` can't be left by `break`") }
   if is_break { innermost.breaks.push(jump) } else { innermost.continues.push(jump) }
 }
