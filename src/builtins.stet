@@ -22,6 +22,7 @@ fn Machine.builtin(edit self, builtin: Builtin, is_marked: Bool) {
     :push => @push_item(@array(first), last)
     :pop => {
       @charge(:pop)
+      @touch(@array(first), none, :write)
       @heap.pop(@array(first)) else fail @mistake("can't pop from an empty array")
     }
     :slice => @slice(@array(first), @number(@stack[first_slot + 1]), @number(last), is_marked)
@@ -69,7 +70,7 @@ fn Machine.numeric(edit self, builtin: Builtin, a: Int, b: Int) -> Int {
 fn Machine.length(edit self, value: Value) -> Size {
   if value is :array(array) {
     @charge(:array_size)
-    return @heap.items(array).size
+    return @read_size(array)
   }
 
   if value is not :list(_) | :nil { fail @wrong_kind("an array or a list", value) }
@@ -80,12 +81,13 @@ fn Machine.length(edit self, value: Value) -> Size {
 
 fn Machine.push_item(edit self, array: Id, item: Value) -> Value {
   @charge(:push, if @heap.is_full(array) { @heap.items(array).size } else { 0 })
+  @touch(array, none, :write)
   @heap.push(array, item)
   :nil
 }
 
 fn Machine.slice(edit self, array: Id, start: Int, end: Int, is_marked: Bool) -> Value {
-  size = @heap.items(array).size
+  size = @read_size(array)
   if not 0 <= start <= end <= size {
     fail @mistake("can't slice {start}..{end} from an array of {size.with_noun("item")}")
   }
@@ -127,11 +129,12 @@ fn Machine.random(edit self, count: Size, below: Int, seed: Int) -> Value {
 }
 
 fn Machine.read_items(edit self, array: Id, start: Size, end: Size) -> List<Value> {
+  for index in start..end { @touch(array, index, :read) }
   copy @heap.items(array)[start..end]
 }
 
 fn Machine.read_all(edit self, array: Id) -> List<Value> {
-  @read_items(array, 0, @heap.items(array).size)
+  @read_items(array, 0, @read_size(array))
 }
 
 fn Machine.count(self, value: Value) -> Size {

@@ -3,13 +3,15 @@
 // Tracing the heap at every allocation would be far too slow, and counting references would miss
 // cycles. So this uses the Merlin algorithm: it notes when each reference is let go, and at the
 // next collection works out from those notes exactly when each dead object became unreachable.
+import ./races { Access, Branches, Clash, Watch }
 import ./values { Id, Value }
 
 // An array, or a list cell, whose two items are its head and its tail.
 data Object {
   items: List<Value>,
-  words: Size,            // This is 0 if the place is free.
-  released_at: Size = 0,  // How many samples there were when a reference to it was last let go.
+  words: Size,                // This is 0 if the place is free.
+  released_at: Size = 0,      // How many samples there were when a reference to it was last let go.
+  watches: List<Watch> = [],  // Only as many as parallel branches have needed.
 }
 
 // Garbage is left to build up by at least this many words between collections.
@@ -77,6 +79,22 @@ pub fn Heap.push(edit self, array: Id, value: Value) {
 // The array keeps its room.
 pub fn Heap.pop(edit self, array: Id) -> Value? { @objects[array].items.pop() }
 
+// Notes a use of an array's item, or of its length if there's no index. The notes are kept with the
+// array so that they're forgotten when its Id is used again.
+pub fn Heap.touch(
+  edit self,
+  branches: Branches,
+  array: Id,
+  index: Size?,
+  access: Access,
+  line: Size,
+) -> Clash? {
+  position = if index is some(item) { 1 + item } else { 0 }
+  edit watches = @objects[array].watches
+  if position >= watches.size { watches.grow_to(position + 1, Watch {}) }
+  branches.touch(edit watches[position], access, line)
+}
+
 fn Heap.allocate(edit self, words: Size, take items: List<Value>) -> Id {
   @words += words
   if @free.pop() is some(id) {
@@ -107,6 +125,7 @@ pub inline fn Heap.sample(edit self, call_words: Size, roots: [Value]) {
 // Forgets what an earlier run did, and returns how many words the roots reach.
 pub fn Heap.restart(edit self, roots: [Value]) -> Size {
   @collect(roots)
+  for edit object in @objects { object.watches.clear() }
   @peak = @words
   @words
 }

@@ -11,20 +11,21 @@ fn Machine.literal(edit self, count: Size, is_list: Bool) {
 fn Machine.get_item(edit self) {
   @charge(:item_access)
   (array, index) = @pop_place()
-  @stack.push(@heap.items(array)[index])
+  @stack.push(@read_item(array, index))
 }
 
 fn Machine.set_item(edit self) {
   @charge(:item_access)
   value = @pop()
   (array, index) = @pop_place()
+  @touch(array, index, :write)
   @heap.set(array, index, value)
 }
 
 inline fn Machine.pop_place(edit self) -> (Id, Size) {
   index = @pop_number()
   array = @array(@pop())
-  size = @heap.items(array).size
+  size = @read_size(array)
   if not 0 <= index < size {
     fail @mistake("index {index} is outside an array of {size.with_noun("item")}")
   }
@@ -39,13 +40,13 @@ fn Machine.next_item(edit self, exit: Size) {
   match @stack[slot] {
     :array(array) => {
       index = @number(@top())
-      if index >= @heap.items(array).size {
+      if index >= @read_size(array) {
         @at = exit
         return
       }
 
       @overwrite(slot + 1, :number(index + 1))
-      @stack.push(@heap.items(array)[index])
+      @stack.push(@read_item(array, index))
     }
     :list(cell) => {
       @overwrite(slot, @heap.items(cell)[1])
@@ -54,6 +55,30 @@ fn Machine.next_item(edit self, exit: Size) {
     :nil => @at = exit
     :number(_) | :truth(_) => fail @wrong_kind("an array, a list or a range", @stack[slot])
   }
+}
+
+inline fn Machine.read_size(edit self, array: Id) -> Size {
+  @touch(array, none, :read)
+  @heap.items(array).size
+}
+
+inline fn Machine.read_item(edit self, array: Id, index: Size) -> Value {
+  @touch(array, index, :read)
+  @heap.items(array)[index]
+}
+
+// Every use of an array's item, or with no index its length, is reported here. Each use of an item
+// reads the length, so `push` and `pop` only have to write that.
+inline fn Machine.touch(edit self, array: Id, index: Size?, access: Access) {
+  if not @branches.is_forked() { return }
+  clash = @heap.touch(@branches, array, index, access, @line) else return
+  fail @race(index, access, clash)
+}
+
+fn Machine.race(self, index: Size?, access: Access, clash: Clash) -> Mistake {
+  place = if index is some(item) { "item {item}" } else { "the length" }
+  other = "a parallel branch {clash.access.verb} at line {clash.line}"
+  @mistake("this {access.verb} {place} of an array, which {other}")
 }
 
 inline fn Machine.array(self, value: Value) -> Id {

@@ -8,6 +8,7 @@ import ./heap { Heap }
 import ./lexer { Mistake }
 import ./meter { Meter }
 import ./operators { Arithmetic, Comparison }
+import ./races { Access, Branches, Clash }
 import ./values { Id, Value }
 
 // The run was stopped at this line, because it would have passed its limit on work.
@@ -24,6 +25,7 @@ type Machine {
   stack: List<Value>,
   heap: Heap,
   frames: List<Frame> = [],
+  branches: Branches = Branches(),
   call_words: Size = 0,  // The memory that the calls in progress count as.
   base: Size = 0,        // Where the current call's slots start.
   at: Size = 0,
@@ -125,8 +127,14 @@ inline fn Machine.execute(edit self, op: Op) {
     :fork(branches) => @fork(branches)
     :fork_over_range => @fork(@range_size())
     :next_branch(exit) => @next_number(exit)
-    :end_branch => @meter.end_branch()
-    :join => @meter.join()
+    :end_branch => {
+      @meter.end_branch()
+      @branches.end_branch()
+    }
+    :join => {
+      @meter.join()
+      @branches.join()
+    }
   }
 }
 
@@ -191,6 +199,7 @@ fn Machine.range_size(self) -> Size {
 fn Machine.fork(edit self, branches: Size) {
   @charge(:fork, branches)
   @meter.fork()
+  @branches.fork()
 }
 
 // The function's arguments are on the stack, where they become its first slots.

@@ -235,3 +235,32 @@ test "a marked built-in does the same work on a shorter chain" {
   expect costs("let a = range(512); return par {call}")
     == (plain_work, plain_chain - work_done + 11)
 }
+
+test "a sum through one shared item can't pass as parallel" {
+  expect answer("let s = [0]\npar for i in 0..4 \{\ns[0] += i\n}")
+    == "this reads item 0 of an array, which a parallel branch changes at line 4"
+}
+
+test "every way of using an array is watched" {
+  use = each(
+    "slice(a, 1, 2)",
+    "concat(a, [])",
+    "concat([], a)",
+    "reverse(a)",
+    "to_list(a)",
+    "shuffle(a, 1)",
+    `for x in a {}`,
+    "let x = a[1]",
+    "a[1] = 0",
+    "push(a, 0)",
+    "pop(a)",
+  )
+  change = each("a[1] = 5", "push(a, 5)", "pop(a)")
+  changer = each(0, 1)
+  body = "let a = range(4); par for i in 0..2 \{ if i == {changer} \{ {change} } else \{ {use} } }"
+  expect answer(body).contains("parallel branch")
+}
+
+test "a branch's own arrays never clash, though their Ids are used again" {
+  expect answer(`par for i in 0..2000 { let a = array(10, 0); a[0] = i }; return 1`) == "1"
+}

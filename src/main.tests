@@ -74,3 +74,14 @@ test "a wrong command line or a missing file exits with 2" with scenarios {
   arguments = each("run x.ws", "run sum.ws -n -1", "run sum.ws -i n --input-file sum.ws", "")
   with_tool(() => { expect run_command(arguments).exit_code == 2 })
 }
+
+test "the input's branches aren't mistaken for the solution's" with scenarios {
+  with_tool(() => {
+    write_file(
+      "input.ws",
+      `fn input(n) { let a = range(n); par for i in 0..n { a[i] = 1 }; return [a] }`,
+    )
+    write_file("look.ws", `fn solve(a) { let x, y = par(a[1], a[0]); return x + y }`)
+    expect run_command("run look.ws --input-file input.ws").stdout.starts_with("answer  2\n")
+  })
+}
