@@ -1,5 +1,6 @@
 // Adds up work and follows the longest chain. Parallel branches are run one after another, so the
 // chain is wound back to the fork at the end of each, and the join goes on from the longest.
+import ./chain_lines { ChainLines }
 import ./cost { Cost }
 
 // The chain's length where a fork's branches start, and at the end of its longest branch so far.
@@ -11,6 +12,7 @@ pub type Meter {
   pub readonly max_work: Int,
   pub readonly work_by_line: List<Int>,
   pub readonly forks: List<Fork> = [],
+  chain_lines: ChainLines,
 }
   claim 0 <= @chain <= @work <= @max_work
   claim every fork in @forks { 0 <= fork.start <= fork.longest <= @work }
@@ -21,8 +23,16 @@ pub fn Meter.new(last_line: Size, max_work: Int) -> Meter {
   require max_work >= 0
   claim result.work == 0 and result.chain == 0
 
-  Meter { max_work, work_by_line: List.filled(last_line + 1, 0) }
+  Meter {
+    max_work,
+    work_by_line: List.filled(last_line + 1, 0),
+    chain_lines: ChainLines(last_line),
+  }
 }
+
+// Says where the longest chain's steps were taken, once every fork has been joined. Of branches
+// that tie, the first counts.
+pub fn Meter.chain_by_line(self) -> [Int] { @chain_lines.steps }
 
 // Returns false, and charges nothing, if that would take the work past its limit.
 pub fn Meter.charge(edit self, line: Size, cost: Cost) -> Bool {
@@ -38,6 +48,7 @@ pub fn Meter.charge(edit self, line: Size, cost: Cost) -> Bool {
   @work += cost.work
   @chain += cost.chain
   @work_by_line[line] += cost.work
+  @chain_lines.add(line, cost.chain)
   true
 }
 
@@ -47,6 +58,7 @@ pub fn Meter.fork(edit self) {
   claim @forks == old @forks + [Fork { start: @chain, longest: @chain }]
 
   @forks.push(Fork { start: @chain, longest: @chain })
+  @chain_lines.fork()
 }
 
 // Ends a branch of the innermost fork, and starts the next one where that one started.
@@ -59,6 +71,7 @@ pub fn Meter.end_branch(edit self) {
     == (old @forks)[..top] + [Fork { ..before, longest: max(before.longest, old @chain) }]
 
   edit fork = @forks[@forks.size - 1]
+  @chain_lines.end_branch(is_longest: @chain > fork.longest)
   fork.longest = max(fork.longest, @chain)
   @chain = fork.start
 }
@@ -72,4 +85,5 @@ pub fn Meter.join(edit self) {
 
   fork = @forks.pop() else panic("a join follows its fork")
   @chain = fork.longest
+  @chain_lines.join()
 }

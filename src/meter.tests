@@ -47,3 +47,25 @@ test "work may reach its limit, but not pass it" {
   expect not meter.charge(1, Cost { work: 1, chain: 1 })
   expect meter.work == 5 and meter.chain == 2
 }
+
+// The steps that a line takes, in the whole task or just along its longest chain.
+fn steps_at(line: Line, task: Task, is_chain: Bool) -> Int {
+  match task {
+    :steps(at, count) => if at == line { count } else { 0 }
+    :parallel(branches) if is_chain => {
+      longest = branches.first_where(branch => chain_of(branch) == chain_of(task)) else return 0
+      steps_at(line, longest, is_chain)
+    }
+    :sequence(tasks) | :parallel(tasks) => tasks.map(inner => steps_at(line, inner, is_chain)).sum()
+  }
+}
+
+test "each line gets its own share of the work and of the chain" (task: Task) {
+  var meter = Meter(3, Int.max_value())
+  meter.perform(task)
+  expect meter.chain_by_line().sum() == meter.chain
+  for line in 1..=3 {
+    expect meter.work_by_line[line] == steps_at(line, task, is_chain: false)
+    expect meter.chain_by_line()[line] == steps_at(line, task, is_chain: true)
+  }
+}
