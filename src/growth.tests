@@ -1,0 +1,44 @@
+fn label_at(sizes: [Int], cost: fn(F64) -> F64) -> Text {
+  points = sizes.map(size => Point { size, cost: cost(F64(size)).to_int() else panic("too large") })
+  estimate(points).label()
+}
+
+fn label_of(cost: fn(F64) -> F64) -> Text {
+  label_at([32, 64, 128, 256, 512, 1024, 2048, 4096], cost)
+}
+
+test "familiar curves are named, in spite of their lower terms" {
+  expect label_of(_ => 7.0) == "~1" and label_of(_ => 0.0) == "~1"
+  expect label_of(n => 9.0 * n.log2() + 40.0) == "~log n"
+  expect label_of(n => n.log2() * (n.log2() + 1.0) * 4.0 + 9.0) == "~log^2 n"
+  expect label_of(n => 5.0 * n.sqrt() + 3.0) == "~sqrt n"
+  expect label_of(n => 3.0 * n + 2000.0) == "~n"
+  expect label_of(n => 30.0 * n + 8.0 * n.log2()) == "~n"
+  expect label_of(n => 10.0 * n * n.log2() - 9.0 * n) == "~n log n"
+  expect label_of(n => 10.0 * n * n.log2() + 25.0 * n) == "~n log n"
+  expect label_of(n => n * n / 2.0 + 9.0 * n) == "~n^2"
+  expect label_of(n => n * n * n / 6.0 + n * n) == "~n^3"
+}
+
+test "other powers are read off the measurements" {
+  expect label_of(n => n.pow(1.585)) == "~n^1.6" and label_of(n => n.pow(2.807)) == "~n^2.8"
+  expect label_of(n => n.pow(4.0)) == "~n^4.0"
+}
+
+test "exponential growth is told from a high power, whether sizes double or count up" {
+  sizes: List<Int> = if each(true, false) { [1, 2, 4, 8, 16] } else { [10, 11, 12, 13, 14] }
+  expect label_at(sizes, n => 10.0 * 1.618.pow(n)) == "~exponential"
+  expect label_at(sizes, n => n.pow(5.0)) == "~n^5.0"
+}
+
+test "no rate is named without enough to go on" {
+  expect label_at([10, 100, 1000], n => n) == "unclear"
+  expect label_of(n => if n > 2000.0 { n } else { 0.0 }) == "unclear"
+  expect label_of(n => if n == 1024.0 { 900.0 } else { 10.0 }) == "unclear"
+}
+
+test "any measurements get a label and a rank" (costs: List<Size>, first_size: u32) {
+  growth =
+    estimate(List.filled_by(costs.size, at => Point { size: 1 + at + first_size, cost: costs[at] }))
+  expect growth.rank() >= 0.0 and not growth.label().contains("NaN")
+}
