@@ -1,13 +1,13 @@
-// Estimates how a cost grows, from a few measurements. This is the only floating-point arithmetic
-// in the program, and it never affects a cost.
+// Estimates how a cost grows, from a few measurements. This uses floating point, but nothing here
+// feeds back into a cost.
 
 pub data Point { size: Int, cost: Int } where size >= 1 and cost >= 0
 
-// Each is n^power × (log n)^logs. The simpler of two similar curves comes first.
+// Each is n^power × (log n)^logs. The slowest come first.
 pub table Curve | label: Str  | power: F64 | logs: Int {
+  constant      | "1"         | 0.0        | 0
   logarithmic   | "log n"     | 0.0        | 1
   log_squared   | "log^2 n"   | 0.0        | 2
-  log_cubed     | "log^3 n"   | 0.0        | 3
   square_root   | "sqrt n"    | 0.5        | 0
   linear        | "n"         | 1.0        | 0
   n_log_n       | "n log n"   | 1.0        | 1
@@ -17,101 +17,114 @@ pub table Curve | label: Str  | power: F64 | logs: Int {
   cubic         | "n^3"       | 3.0        | 0
 }
 
-pub type Growth = unclear | constant | curve(Curve) | power(F64) | exponential
+pub type Growth = unclear | curve(Curve) | power(F64) | exponential
 
 // Small inputs are mostly overhead, so only this many of the largest are looked at.
 const points_used = 6
 const fewest_points = 4
 
-// A curve that's typically further than this from the measurements doesn't describe them.
-const worst_error = 0.08
+// Errors are the typical distance between a fit and a measurement, as a fraction of its cost.
+const exact_error = 0.002
+const worst_error = 0.4
 
-// A power that's read off the measurements has to be this many times closer than a familiar curve.
-const familiarity = 6.0
+// A power of n that's further than this from every curve is named by its number.
+const power_tolerance = 0.12
 
 // The points are in order of size, and no two have the same one.
 pub fn estimate(all_points: [Point]) -> Growth {
-  points = all_points.last_items(points_used)
-  if points.size < fewest_points { return :unclear }
-  if stays_level(points) { return :constant }
+  recent = all_points.last_items(points_used)
+  if recent.size < fewest_points { return :unclear }
+  if recent.last_items(fewest_points).all(point => point.cost == recent[recent.size - 1].cost) {
+    return :curve(:constant)
+  }
 
   // A line that only runs on large inputs is judged by those.
-  first_used = (points.find_last_where(point => point.cost == 0) else -1) + 1
-  if points.size - first_used < fewest_points { return :unclear }
-  fit_rising(points[first_used..])
-}
-
-// Whether the larger half of the inputs cost no more than the smaller half, give or take 2%.
-fn stays_level(points: [Point]) -> Bool {
-  half = points.size / 2
-  highest(points[half..]) <= 1.02 * highest(points[..half])
-}
-
-fn highest(points: [Point]) -> F64 {
-  F64(points.map(point => point.cost).max() else panic("each half has points"))
-}
-
-fn fit_rising(points: [Point]) -> Growth {
-  power = fit_logarithm(points, size => size.ln())
-  exponential = fit_logarithm(points, size => size)
-  if power.slope > 1.5 and exponential.error < power.error / 2.0 and last_power(points) > 4.0 {
-    return :exponential
+  points = recent[(recent.find_last_where(point => point.cost == 0) else -1) + 1..]
+  if points.size < fewest_points { return :unclear }
+  if is_exponential(points) { return :exponential }
+  if Curve.all.first_where(curve => fits_exactly(points, curve)) is some(curve) {
+    return :curve(curve)
   }
 
-  var best: Growth = :unclear, best_error = worst_error
-  for curve in Curve.all {
-    fit = fit_curve(points, curve)
-    if fit.slope > 0.0 and fit.error < best_error {
-      (best, best_error) = (:curve(curve), fit.error)
-    }
+  nearest_by_slope(points)
+}
+
+// The cost rises faster than any curve, and its logarithm follows n better than log n.
+fn is_exponential(points: [Point]) -> Bool {
+  by_size = fit_line(points.map(point => F64(point.size)), log_costs(points))
+  fit_power(points.last_items(2)).slope > 3.5 and by_size.error() < fit_power(points).error()
+}
+
+// Most costs are a formula in n, and then a curve can be recognized even under large lower terms.
+// This fits a + b × curve, and for a curve with a logarithm, the term with one fewer as well.
+fn fits_exactly(points: [Point], curve: Curve) -> Bool {
+  if curve is :constant { return false }
+  weights = points.map(point => F64(point.cost).powi(-2))
+  var costs = points.map(point => F64(point.cost))
+  var terms = points.map(point => curve.at(point.size))
+  if curve.logs > 0 and curve is not :logarithmic and points.size > fewest_points {
+    lower = points.map(point => curve.at(point.size, logs_dropped: 1))
+    costs = fit_line(lower, costs, weights).residuals
+    terms = fit_line(lower, terms, weights).residuals
   }
 
-  is_closer = best is :unclear or power.error * familiarity < best_error
-  if power.slope > 0.1 and power.error < worst_error and is_closer {
-    :power(power.slope)
-  } else {
-    best
+  fit = fit_line(terms, costs, weights)
+  fit.slope > 0.0 and fit.error(weights) < exact_error
+}
+
+// A cost that depends on the data is too noisy for that, so this goes by its slope on log-log axes.
+fn nearest_by_slope(points: [Point]) -> Growth {
+  fit = fit_power(points)
+  if not fit.error() < worst_error { return :unclear }
+
+  // A logarithm's curve is 0 at n = 1, which has no place on those axes.
+  sizes = points.map(point => point.size).filter(size => size > 1)
+  distances = Curve.all.map(curve => {
+    line = fit_line(sizes.map(size => F64(size).ln()), sizes.map(size => curve.at(size).ln()))
+    (line.slope - max(fit.slope, 0.0)).abs()
+  })
+
+  nearest = distances.find_min_by(distance => distance) else panic("there are curves")
+  if distances[nearest] < power_tolerance { :curve(Curve.all[nearest]) } else { :power(fit.slope) }
+}
+
+fn Curve.at(self, size: Int, logs_dropped: Int = 0) -> F64 {
+  F64(size).pow(@power) * F64(size).ln().powi(@logs - logs_dropped)
+}
+
+fn log_costs(points: [Point]) -> List<F64> { points.map(point => F64(point.cost).ln()) }
+
+fn fit_power(points: [Point]) -> Fit {
+  fit_line(points.map(point => F64(point.size).ln()), log_costs(points))
+}
+
+data Fit { slope: F64, residuals: List<F64> }
+
+// Least squares. With no weights, every point counts the same.
+fn fit_line(xs: [F64], ys: [F64], weights: [F64] = []) -> Fit {
+  total = weighted_sum(xs.size, weights, _ => 1.0)
+  mean_x = weighted_sum(xs.size, weights, at => xs[at]) / total
+  mean_y = weighted_sum(xs.size, weights, at => ys[at]) / total
+  slope = weighted_sum(xs.size, weights, at => (xs[at] - mean_x) * (ys[at] - mean_y))
+    / weighted_sum(xs.size, weights, at => (xs[at] - mean_x).powi(2))
+  Fit {
+    slope,
+    residuals: List.filled_by(xs.size, at => ys[at] - mean_y - slope * (xs[at] - mean_x)),
   }
 }
 
-// The power of n that would explain the rise between the two largest inputs.
-fn last_power(points: [Point]) -> F64 {
-  (before, last) = (points[points.size - 2], points[points.size - 1])
-  (F64(last.cost) / F64(before.cost)).ln() / (F64(last.size) / F64(before.size)).ln()
+fn Fit.error(self, weights: [F64] = []) -> F64 {
+  count = @residuals.size
+  (weighted_sum(count, weights, at => @residuals[at].powi(2)) / F64(count)).sqrt()
 }
 
-data Observation { x: F64, y: F64, weight: F64 }
+fn weighted_sum(count: Size, weights: [F64], term: fn(Int) -> F64) -> F64 {
+  var sum = 0.0
+  for at in 0..count {
+    sum += term(at) * if weights.is_empty() { 1.0 } else { weights[at] }
+  }
 
-// `error` is the typical distance from a measurement, as a fraction of its cost.
-data Fit { slope: F64, error: F64 }
-
-// Fits cost = a + b × curve(n).
-fn fit_curve(points: [Point], curve: Curve) -> Fit {
-  fit_line(points.map(point => {
-    (size, cost) = (F64(point.size), F64(point.cost))
-    x = size.pow(curve.power) * size.ln().powi(curve.logs)
-    Observation { x, y: cost, weight: 1.0 / (cost * cost) }
-  }))
-}
-
-// Fits log cost = a + b × scale(n).
-fn fit_logarithm(points: [Point], scale: fn(F64) -> F64) -> Fit {
-  fit_line(points.map(point => Observation {
-    x: scale(F64(point.size)),
-    y: F64(point.cost).ln(),
-    weight: 1.0,
-  }))
-}
-
-// Weighted least squares.
-fn fit_line(seen: [Observation]) -> Fit {
-  total = seen.sum(each => each.weight)
-  mean_x = seen.sum(each => each.weight * each.x) / total
-  mean_y = seen.sum(each => each.weight * each.y) / total
-  slope = seen.sum(each => each.weight * (each.x - mean_x) * (each.y - mean_y))
-    / seen.sum(each => each.weight * (each.x - mean_x).powi(2))
-  squares = seen.sum(each => each.weight * (each.y - mean_y - slope * (each.x - mean_x)).powi(2))
-  Fit { slope, error: (squares / F64(seen.size)).sqrt() }
+  sum
 }
 
 // Every label that names a rate starts with `~`, to mark it as an estimate.
@@ -120,17 +133,16 @@ pub fn Growth.label(self) -> Text {
 
   match self {
     :unclear => "unclear"
-    :constant => "~1"
     :curve(curve) => "~{curve.label}"
     :power(power) => "~n^{power.to_fixed(1)}"
     :exponential => "~exponential"
   }
 }
 
-// Faster growth has a higher rank. A cost that rises in no clear way comes just above a level one.
+// Faster growth has a higher rank. A cost that changes in no clear way comes just above a level
+// one.
 pub fn Growth.rank(self) -> F64 {
   match self {
-    :constant => 0.0
     :unclear => 0.001
     :curve(curve) => curve.power + 0.01 * F64(curve.logs)
     :power(power) => (power * 10.0).round() / 10.0

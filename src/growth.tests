@@ -16,6 +16,7 @@ test "familiar curves are named, in spite of their lower terms" {
   expect label_of(n => 30.0 * n + 8.0 * n.log2()) == "~n"
   expect label_of(n => 10.0 * n * n.log2() - 9.0 * n) == "~n log n"
   expect label_of(n => 10.0 * n * n.log2() + 25.0 * n) == "~n log n"
+  expect label_of(n => n * n.log2() + 13.0 * n - 13.0) == "~n log n"
   expect label_of(n => n * n / 2.0 + 9.0 * n) == "~n^2"
   expect label_of(n => n * n * n / 6.0 + n * n) == "~n^3"
 }
@@ -41,4 +42,22 @@ test "any measurements get a label and a rank" (costs: List<Size>, first_size: u
   growth =
     estimate(List.filled_by(costs.size, at => Point { size: 1 + at + first_size, cost: costs[at] }))
   expect growth.rank() >= 0.0 and not growth.label().contains("NaN")
+}
+
+fn label_of_costs(first_size: Int, costs: [Int]) -> Text {
+  estimate(List.filled_by(costs.size, at => Point { size: first_size << at, cost: costs[at] }))
+    .label()
+}
+
+test "costs that were measured from real solutions get the textbook's labels" {
+  fibonacci = [2, 16, 58, 530, 25_538]
+  expect label_of_costs(1, fibonacci) == "~exponential"
+  merge_sort = [18_599, 41_717, 92_320, 201_858, 438_858, 947_263]
+  expect label_of_costs(128, merge_sort) == "~n log n"
+  insertion_sort = [11_757, 44_378, 179_403, 688_480, 2_864_280, 11_345_715]
+  expect label_of_costs(64, insertion_sort) == "~n^2"
+}
+
+test "noise that's small beside the rise doesn't hide it" {
+  expect label_of_costs(128, [1300, 2100, 6400, 9100, 23_000, 38_000]) == "~n"
 }
