@@ -24,8 +24,12 @@ const points_used = 6
 const fewest_points = 4
 
 // Errors are the typical distance between a fit and a measurement, as a fraction of its cost.
-const exact_error = 0.002
+const exact_error = 0.0003
+const close_error = 0.05
 const worst_error = 0.4
+
+// A curve has to account for this much of the rise, or it may just be soaking up the error.
+const least_share = 0.1
 
 // A power of n that's further than this from every curve is named by its number.
 const power_tolerance = 0.12
@@ -41,11 +45,14 @@ pub fn estimate(all_points: [Point]) -> Growth {
   // A line that only runs on large inputs is judged by those.
   points = recent[(recent.find_last_where(point => point.cost == 0) else -1) + 1..]
   if points.size < fewest_points { return :unclear }
-  if is_exponential(points) { return :exponential }
-  if Curve.all.first_where(curve => fits_exactly(points, curve)) is some(curve) {
-    return :curve(curve)
-  }
+  if is_exponential(points.last_items(3)) { return :exponential }
 
+  // Most costs are a formula in n, and then a curve shows even under large lower terms.
+  if best_curve(points, exact_error, has_lower_term: true) is some(curve) { return :curve(curve) }
+
+  // Overhead flattens a slope, so look for a curve that does much better than any power.
+  better_error = min(fit_power(points).error() / 2.0, close_error)
+  if best_curve(points, better_error, has_lower_term: false) is some(curve) { return :curve(curve) }
   nearest_by_slope(points)
 }
 
@@ -55,21 +62,36 @@ fn is_exponential(points: [Point]) -> Bool {
   fit_power(points.last_items(2)).slope > 3.5 and by_size.error() < fit_power(points).error()
 }
 
-// Most costs are a formula in n, and then a curve can be recognized even under large lower terms.
-// This fits a + b × curve, and for a curve with a logarithm, the term with one fewer as well.
-fn fits_exactly(points: [Point], curve: Curve) -> Bool {
-  if curve is :constant { return false }
+// Returns the rising curve that fits best, if its error is below `max_error`.
+fn best_curve(points: [Point], max_error: F64, has_lower_term: Bool) -> Curve? {
   weights = points.map(point => F64(point.cost).powi(-2))
+  (first, last) = (points[0], points[points.size - 1])
+  rise = F64(last.cost - first.cost)
+  if rise <= 0.0 { return none }
+  var best: Curve? = none, to_beat = max_error
+  for curve in Curve.all[1..] {
+    fit = fit_curve(points, weights, curve, has_lower_term)
+    explained = fit.slope * (curve.at(last.size) - curve.at(first.size))
+    if explained > least_share * rise and fit.error(weights) < to_beat {
+      // A faster curve has to do clearly better, and by more than rounding.
+      (best, to_beat) = (curve, fit.error(weights) * 0.8 - 1e-9)
+    }
+  }
+
+  best
+}
+
+// Fits a + b × curve. A lower term is allowed for by taking its part out of both sides first.
+fn fit_curve(points: [Point], weights: [F64], curve: Curve, has_lower_term: Bool) -> Fit {
   var costs = points.map(point => F64(point.cost))
   var terms = points.map(point => curve.at(point.size))
-  if curve.logs > 0 and curve is not :logarithmic and points.size > fewest_points {
-    lower = points.map(point => curve.at(point.size, logs_dropped: 1))
+  if has_lower_term and curve.next_term() is some(next) {
+    lower = points.map(point => next.at(point.size))
     costs = fit_line(lower, costs, weights).residuals
     terms = fit_line(lower, terms, weights).residuals
   }
 
-  fit = fit_line(terms, costs, weights)
-  fit.slope > 0.0 and fit.error(weights) < exact_error
+  fit_line(terms, costs, weights)
 }
 
 // A cost that depends on the data is too noisy for that, so this goes by its slope on log-log axes.
@@ -88,8 +110,17 @@ fn nearest_by_slope(points: [Point]) -> Growth {
   if distances[nearest] < power_tolerance { :curve(Curve.all[nearest]) } else { :power(fit.slope) }
 }
 
-fn Curve.at(self, size: Int, logs_dropped: Int = 0) -> F64 {
-  F64(size).pow(@power) * F64(size).ln().powi(@logs - logs_dropped)
+fn Curve.at(self, size: Int) -> F64 { F64(size).pow(@power) * F64(size).ln().powi(@logs) }
+
+// The term that usually comes second in a formula that starts with this curve.
+fn Curve.next_term(self) -> Curve? {
+  match self {
+    :constant | :logarithmic | :square_root => none
+    :log_squared | :linear => :logarithmic
+    :n_log_n | :quadratic => :linear
+    :n_log_squared => :n_log_n
+    :n2_log_n | :cubic => :quadratic
+  }
 }
 
 fn log_costs(points: [Point]) -> List<F64> { points.map(point => F64(point.cost).ln()) }

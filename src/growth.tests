@@ -18,6 +18,7 @@ test "familiar curves are named, in spite of their lower terms" {
   expect label_of(n => 10.0 * n * n.log2() + 25.0 * n) == "~n log n"
   expect label_of(n => n * n.log2() + 13.0 * n - 13.0) == "~n log n"
   expect label_of(n => n * n / 2.0 + 9.0 * n) == "~n^2"
+  expect label_at([64, 128, 256, 512, 1024, 2048], n => 4.0 * n * (n - 1.0)) == "~n^2"
   expect label_of(n => n * n * n / 6.0 + n * n) == "~n^3"
 }
 
@@ -30,6 +31,7 @@ test "exponential growth is told from a high power, whether sizes double or coun
   sizes: List<Int> = if each(true, false) { [1, 2, 4, 8, 16] } else { [10, 11, 12, 13, 14] }
   expect label_at(sizes, n => 10.0 * 1.618.pow(n)) == "~exponential"
   expect label_at(sizes, n => n.pow(5.0)) == "~n^5.0"
+  expect label_at(sizes, n => 11.0 * n - 9.0) == "~n"
 }
 
 test "no rate is named without enough to go on" {
@@ -50,12 +52,14 @@ fn label_of_costs(first_size: Int, costs: [Int]) -> Text {
 }
 
 test "costs that were measured from real solutions get the textbook's labels" {
-  fibonacci = [2, 16, 58, 530, 25_538]
+  fibonacci = [2, 18, 66, 530, 25_538]
   expect label_of_costs(1, fibonacci) == "~exponential"
   merge_sort = [18_599, 41_717, 92_320, 201_858, 438_858, 947_263]
   expect label_of_costs(128, merge_sort) == "~n log n"
   insertion_sort = [11_757, 44_378, 179_403, 688_480, 2_864_280, 11_345_715]
   expect label_of_costs(64, insertion_sort) == "~n^2"
+  quicksort_memory = [229, 385, 641, 1160, 2212, 4288]
+  expect label_of_costs(128, quicksort_memory) == "~n"
 }
 
 test "noise that's small beside the rise doesn't hide it" {

@@ -2,6 +2,7 @@
 import cli
 import io
 import ./report
+import ./study { InputSize, Plan, Study }
 import ./trial { Failure, Script }
 
 // Counts the work, the longest chain and the peak memory of interview solutions.
@@ -14,15 +15,38 @@ data Options {
 } where input is none or input_file is none, "give --input or --input-file, but not both"
 
 type Command =
-  | run(file: cli.File, Run)  // print a solution's answer and costs for one input
-  | costs                     // print the table that operations are charged from
+  | run(file: cli.File, Run)          // print a solution's answer and costs for one input
+  | measure(file: cli.File, Measure)  // show how a solution's costs grow with its input
+  | costs                             // print the table that operations are charged from
 
 data Run {
   size: Size = 8,  // the value of n
 }
 
+data Measure {
+  sizes: Sizes?,    // values of n, as in 10,20,40,80 (default: 1, 2, 4 and so on, up to 4096)
+  lines: Size = 5,  // how many of the fastest growing lines to show
+}
+
+type Sizes { values: List<InputSize> }
+
+Sizes is Shown {
+  fn text(self) -> Text { @values.map(size => "{size}").join(",") }
+}
+
+Sizes is FromText {
+  misfit = "has to be whole numbers from 1 up, with commas between them"
+
+  fn read(text: Str) -> Sizes? {
+    var values = List<InputSize>()
+    for word in text.split(',') { values.push(try InputSize.of(try word.trim().to_int())) }
+    Sizes { values }
+  }
+}
+
 Options is cli.Cli { input as "-i --input ARGUMENTS", command as "COMMAND" }
 Run is cli.Cli { size as "-n --size" }
+Measure is cli.Cli { sizes as "--sizes LIST" }
 
 const default_input = "shuffle(range(n), 1)"
 
@@ -38,8 +62,20 @@ fn read_input(options: Options) -> Script {
   trial.load_arguments(options.input else default_input)
 }
 
-// What a command has to say. It may have a report even though it failed.
-data Response { report: Text, failure: Failure? = none }
+fn plan_of(options: Options, sizes: Sizes?) -> Plan {
+  study.plan(if sizes is some(given) { given.values } else { [] }, options.max_work)
+}
+
+// What a command has to say. The notes are for standard error, and a failure may have a report.
+data Response { report: Text, notes: List<Text> = [], has_failed: Bool = false }
+
+fn response_to(studies: [Study], take text: Text) -> Response {
+  Response {
+    report: text,
+    notes: studies.filter_map(each => report.stop_note(each)),
+    has_failed: studies.any(each => each.stop is some(stop) and not stop.is_planned),
+  }
+}
 
 fn respond(options: Options) -> Response {
   max_work: Int = options.max_work else Int.max_value()
@@ -47,6 +83,11 @@ fn respond(options: Options) -> Response {
     :run(file, run) => {
       outcome = trial.run(read_solution(file), read_input(options), run.size, max_work)
       Response { report: report.one_run(outcome) }
+    }
+    :measure(file, measure) => {
+      found =
+        study.measure(read_solution(file), read_input(options), plan_of(options, measure.sizes))
+      response_to([found], report.measurements(found, measure.lines))
     }
     :costs => Response { report: report.cost_table() }
   }
@@ -56,13 +97,12 @@ fn main() -> u8 {
   options = cli.read<Options>("workspan") catch e { return cli.report(e) }
   response = respond(options) catch e {
     match e {
-      Failure(failure) => Response { report: "", failure }
+      Failure(failure) => Response { report: "", notes: [failure.message], has_failed: true }
       io.Error(reason) => return io.report(2, "workspan: {reason}")
     }
   }
 
   io.write_stdout(response.report) catch e { return io.report(3, "workspan: output was lost: {e}") }
-  failure = response.failure else return 0
-  io.print_error(failure.message)
-  1
+  for note in response.notes { io.print_error(note) }
+  if response.has_failed { 1 } else { 0 }
 }

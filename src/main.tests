@@ -85,3 +85,64 @@ test "the input's branches aren't mistaken for the solution's" with scenarios {
     expect run_command("run look.ws --input-file input.ws").stdout.starts_with("answer  2\n")
   })
 }
+
+const pairs = `
+  fn solve(xs) {
+    let total = 1000 * len(array(1000, 0))
+    par for i in 0..len(xs) {
+      for x in xs {}
+    }
+    return total
+  }
+  `
+
+test "measure shows each size, the estimates, and the lines that grow fastest" with scenarios {
+  expected = """
+           n   work  chain  peak memory  beyond input
+           4  1,030  1,014        1,011         1,006
+           8  1,086  1,019        1,015         1,006
+          16  1,294  1,028        1,023         1,006
+          32  2,094  1,045        1,039         1,006
+    estimate   ~n^2     ~n           ~n            ~1
+
+    Lines whose work grows fastest, with their costs at n = 32:
+    line  estimate   work  share  source
+       4  ~n^2      1,056    50%  for x in xs \{}
+       3  ~n           34     2%  par for i in 0..len(xs) \{
+       2  ~1        1,004    48%  let total = 1000 * len(array(1000, 0))
+
+    Lines whose chain grows fastest, with their costs at n = 32:
+    line  estimate  chain  share  source
+       4  ~n           33     3%  for x in xs \{}
+       3  ~log n        8    <1%  par for i in 0..len(xs) \{
+       2  ~1        1,004    96%  let total = 1000 * len(array(1000, 0))
+
+    ~ marks an estimate from the largest sizes that were run. It isn't a proof.
+
+    """
+  with_tool(() => {
+    write_file("pairs.ws", pairs)
+    expect run_command("measure pairs.ws --sizes 32,4,8,16,8") == CommandResult { stdout: expected }
+  })
+}
+
+test "measure keeps the sizes that worked, and says where it failed" with scenarios {
+  with_tool(() => {
+    write_file("zero.ws", `fn solve(xs) { return 1 / (len(xs) - 4) }`)
+    result = run_command("measure zero.ws --lines 0")
+    expect result.exit_code == 1
+      and result.stdout.lines()[3].trim().starts_with("estimate  unclear")
+    expect result.stderr.starts_with("Failed at n = 4: zero.ws:1: 1 / 0 divides by zero\n")
+  })
+}
+
+test "running out of work is only a failure at a size that was asked for, or the first"
+    with scenarios {
+  with_tool(() => {
+    ours = run_command("measure sum.ws --max-work 100")
+    expect ours.exit_code == 0 and ours.stderr.starts_with("Left off at n = 64: ")
+    expect run_command("measure sum.ws --max-work 100 --sizes 1,64").exit_code == 1
+    expect run_command("measure sum.ws --max-work 1").exit_code == 1
+    expect run_command("measure sum.ws --sizes 1,0").exit_code == 2
+  })
+}

@@ -3,6 +3,7 @@ import unicode
 import ./cost { Operation }
 import ./machine { Outcome }
 import ./show
+import ./study { LineCost, Measure, Study }
 
 pub fn cost_table() -> Text {
   var rows: List<List<Text>> = [["operation", "work", "chain"]]
@@ -41,4 +42,65 @@ pub fn one_run(outcome: Outcome) -> Text {
     memory  {outcome.peak_words.with_commas()} words at the peak, {beyond_input.with_commas()} beyond the input
 
     """
+}
+
+const estimate_note =
+  "~ marks an estimate from the largest sizes that were run. It isn't a proof.\n"
+
+pub fn measurements(study: Study, lines_shown: Size) -> Text {
+  largest = study.rows.last() else return ""
+  var rows: List<List<Text>> = [["n"] + Measure.all.map(measure => "{measure.title}")]
+  for row in study.rows {
+    rows.push([row.size.with_commas()] + row.costs.map(cost => cost.with_commas()))
+  }
+
+  rows.push(
+    ["estimate"] + Measure.all.map(measure => study.growth(row => row.cost(measure)).label())
+  )
+  var sections: List<Text> = [
+    unicode.format_table(rows, List.filled(rows[0].size, unicode.Align.right)),
+  ]
+
+  by_work = study.ranked_lines((row, line) => row.work_by_line[line])
+  sections.push(line_table(study, :work, by_work.first_items(lines_shown)))
+
+  // With nothing in parallel, this would repeat the table above.
+  if largest.cost(:chain) < largest.cost(:work) {
+    by_chain = study.ranked_lines((row, line) => row.chain_by_line[line])
+    sections.push(line_table(study, :chain, by_chain.first_items(lines_shown)))
+  }
+
+  sections.push(estimate_note)
+  sections.filter(section => not section.is_empty()).join("\n")
+}
+
+fn line_table(study: Study, measure: Measure, lines: [LineCost]) -> Text {
+  if lines.is_empty() { return "" }
+  largest = study.rows[study.rows.size - 1]
+  var rows: List<List<Text>> = [["line", "estimate", measure.title, "share", "source"]]
+  for each in lines {
+    rows.push([
+      "{each.line}",
+      each.growth.label(),
+      each.cost.with_commas(),
+      percentage(each.cost, largest.cost(measure)),
+      study.solution.lines[each.line - 1],
+    ])
+  }
+
+  heading = "Lines whose {measure.title} grows fastest, with their costs at n = {largest.size.with_commas()}:"
+  "{heading}\n{unicode.format_table(rows, [:right, :left, :right, :right, :left])}"
+}
+
+fn percentage(share: Int, whole: Int) -> Text {
+  percent = 100.0 * F64(share) / F64(whole)
+  if percent < 1.0 { "<1%" } else { "{percent.to_fixed(0)}%" }
+}
+
+// Says why a study ended early, if it did.
+pub fn stop_note(study: Study) -> Text? {
+  stop = try study.stop
+  what = if stop.is_planned { "Left off" } else { "Failed" }
+  advice = if stop.is_planned { "\nTo go further, raise --max-work or give --sizes." } else { "" }
+  "{what} at n = {stop.size.with_commas()}: {stop.failure.message}{advice}"
 }

@@ -1,0 +1,105 @@
+// Measures a solution across inputs of increasing size.
+import ./growth { Growth, Point }
+import ./machine { Outcome }
+import ./trial { Failure, Script }
+
+pub type InputSize = Size where it >= 1
+
+// The sizes are increasing. If they were our choice and not the user's, running out of work just
+// means that we've gone far enough.
+pub data Plan { sizes: List<InputSize>, max_work: Int, are_sizes_ours: Bool }
+
+// This keeps each run under a second or so, even if the solution never ends.
+const default_max_work = 20_000_000
+
+pub fn plan(sizes: [InputSize], max_work: Int?) -> Plan {
+  if sizes.is_empty() {
+    doubling = List.filled_by(13, doublings => InputSize(1 << doublings))
+    return Plan { sizes: doubling, max_work: max_work else default_max_work, are_sizes_ours: true }
+  }
+
+  var increasing = sizes.sorted()
+  increasing.dedup()
+  Plan { sizes: increasing, max_work: max_work else Int.max_value(), are_sizes_ours: false }
+}
+
+pub table Measure | title: Str {
+  work            | "work"
+  chain           | "chain"
+  memory          | "peak memory"
+  extra_memory    | "beyond input"
+}
+
+// The costs of one run.
+pub data Row {
+  size: InputSize,
+  costs: List<Int>,
+  work_by_line: List<Int>,
+  chain_by_line: List<Int>,
+}
+
+pub fn Row.cost(self, measure: Measure) -> Int { @costs[Int(measure)] }
+
+fn row_of(size: InputSize, outcome: Outcome) -> Row {
+  costs = Measure.all.map(measure => match measure {
+    :work => outcome.meter.work
+    :chain => outcome.meter.chain
+    :memory => outcome.peak_words
+    :extra_memory => outcome.peak_words - outcome.input_words
+  })
+
+  Row {
+    size,
+    costs,
+    work_by_line: outcome.meter.work_by_line,
+    chain_by_line: outcome.meter.chain_by_line(),
+  }
+}
+
+// The size at which a study ended early.
+pub data Stop { size: InputSize, failure: Failure, is_planned: Bool }
+
+pub data Study { solution: Script, rows: List<Row> = [], stop: Stop? = none }
+
+pub fn measure(solution: Script, input: Script, plan: Plan) -> Study {
+  var study = Study { solution }
+  for size in plan.sizes { _ = study.add_size(size, input, plan) }
+  study
+}
+
+// Returns none if the study has stopped, at this size or an earlier one.
+fn Study.add_size(edit self, size: InputSize, input: Script, plan: Plan) -> Outcome? {
+  if @stop is not none { return none }
+  outcome = trial.run(@solution, input, size, plan.max_work) catch failure {
+    is_planned = failure.is_out_of_work and plan.are_sizes_ours and not @rows.is_empty()
+    @stop = Stop { size, failure, is_planned }
+    return none
+  }
+
+  @rows.push(row_of(size, outcome))
+  outcome
+}
+
+pub fn Study.growth(self, cost: fn(Row) -> Int) -> Growth {
+  growth.estimate(@rows.map(row => Point { size: row.size, cost: cost(row) }))
+}
+
+// A line's growth, and its cost on the largest input.
+pub data LineCost { line: Size, growth: Growth, cost: Int }
+
+// Returns the lines that cost anything on the largest input, with the fastest growing first, and
+// the costliest first among equals.
+pub fn Study.ranked_lines(self, cost: fn(Row, Size) -> Int) -> List<LineCost> {
+  largest = @rows.last() else return []
+  var lines = List<LineCost>()
+  for line in 1..=@solution.program.last_line {
+    if cost(largest, line) == 0 { continue }
+    lines.push(LineCost {
+      line,
+      growth: @growth(row => cost(row, line)),
+      cost: cost(largest, line),
+    })
+  }
+
+  lines.sorted_by(each => (-each.growth.rank(), -each.cost))
+}
