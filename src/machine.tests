@@ -1,5 +1,5 @@
 import ./compiler
-import ./show
+import ./answers
 
 // Runs a program's first function, which has no parameters.
 fn outcome_of(source: Str) -> Outcome { run(compiler.compile(source), 0, Heap(), [], 1_000_000) }
@@ -9,7 +9,7 @@ fn in_main(body: Str) -> Text { "fn main() \{\n{body}\n}\nfn second(a, b) \{ ret
 // What a function with this body returns, or the mistake that stops it.
 fn answer(body: Str) -> Text {
   outcome = outcome_of(in_main(body)) catch Mistake(mistake) { return mistake.message }
-  show.text_of(outcome.heap, outcome.answer)
+  answers.text_of(outcome.heap, outcome.answer)
 }
 
 fn work(body: Str) -> Int { outcome_of(in_main(body)).meter.work }
@@ -263,4 +263,18 @@ test "every way of using an array is watched" {
 
 test "a branch's own arrays never clash, though their Ids are used again" {
   expect answer(`par for i in 0..2000 { let a = array(10, 0); a[0] = i }; return 1`) == "1"
+}
+
+fn have_same_answer(first: Str, second: Str) -> Bool {
+  (a, b) = (outcome_of(in_main(first)), outcome_of(in_main(second)))
+  answers.are_same(a.heap, a.answer, b.heap, b.answer)
+}
+
+test "two runs' answers are compared by what they hold" {
+  expect have_same_answer("let a = [1]; return [a, a]", "return [[1], [1]]")
+  expect have_same_answer("let a = [0]; a[0] = a; return a", "let a = [0]; a[0] = [a]; return a")
+  doubling = `let a = nil; for i in 0..100 { a = [a, a] }; return a`
+  expect have_same_answer(doubling, doubling)
+  other = each("[1, list(3)]", "[1, [2, nil]]", "[1, list(2, 2)]", "[1]", "[true, list(2)]", "nil")
+  expect not have_same_answer("return [1, list(2)]", "return {other}")
 }

@@ -15,9 +15,10 @@ data Options {
 } where input is none or input_file is none, "give --input or --input-file, but not both"
 
 type Command =
-  | run(file: cli.File, Run)          // print a solution's answer and costs for one input
-  | measure(file: cli.File, Measure)  // show how a solution's costs grow with its input
-  | costs                             // print the table that operations are charged from
+  | run(file: cli.File, Run)            // print a solution's answer and costs for one input
+  | measure(file: cli.File, Measure)    // show how a solution's costs grow with its input
+  | compare(files: Solutions, Compare)  // measure solutions side by side, and check that they agree
+  | costs                               // print the table that operations are charged from
 
 data Run {
   size: Size = 8,  // the value of n
@@ -27,6 +28,12 @@ data Measure {
   sizes: Sizes?,    // values of n, as in 10,20,40,80 (default: 1, 2, 4 and so on, up to 4096)
   lines: Size = 5,  // how many of the fastest growing lines to show
 }
+
+data Compare {
+  sizes: Sizes?,  // values of n, as in 10,20,40,80 (default: 1, 2, 4 and so on, up to 4096)
+}
+
+type Solutions = List<cli.File> where it.size >= 2, "needs two or more solutions"
 
 type Sizes { values: List<InputSize> }
 
@@ -47,6 +54,7 @@ Sizes is FromText {
 Options is cli.Cli { input as "-i --input ARGUMENTS", command as "COMMAND" }
 Run is cli.Cli { size as "-n --size" }
 Measure is cli.Cli { sizes as "--sizes LIST" }
+Compare is cli.Cli { sizes as "--sizes LIST" }
 
 const default_input = "shuffle(range(n), 1)"
 
@@ -88,6 +96,14 @@ fn respond(options: Options) -> Response {
       found =
         study.measure(read_solution(file), read_input(options), plan_of(options, measure.sizes))
       response_to([found], report.measurements(found, measure.lines))
+    }
+    :compare(files, compare) => {
+      solutions = files.map(file => read_solution(file))
+      found = study.compare(solutions, read_input(options), plan_of(options, compare.sizes))
+      var response = response_to(found.studies, report.comparison(found.studies))
+      response.notes.append(found.disagreements.map(each => report.disagreement_note(each)))
+      if not found.disagreements.is_empty() { response.has_failed = true }
+      response
     }
     :costs => Response { report: report.cost_table() }
   }

@@ -146,3 +146,48 @@ test "running out of work is only a failure at a size that was asked for, or the
     expect run_command("measure sum.ws --sizes 1,0").exit_code == 2
   })
 }
+
+// Adds up its input as sum.ws does, but empties it, and is wrong from 5 items on.
+const draining_sum = `
+  fn solve(xs) {
+    let total = 0
+    for i in 0..min(len(xs), 4) { total += pop(xs) }
+    return total
+  }
+  `
+
+test "compare gives each solution its own copy of the input" with scenarios {
+  expected = """
+    Total work
+           n  drain.ws   sum.ws
+           2        12        8
+           4        20       14
+    estimate   unclear  unclear
+
+    Longest chain
+    """
+  with_tool(() => {
+    write_file("drain.ws", draining_sum)
+    result = run_command("compare drain.ws sum.ws --sizes 2,4")
+    expect result.exit_code == 0 and result.stderr == "" and result.stdout.starts_with(expected)
+  })
+}
+
+test "compare names the first size at which the answers differ" with scenarios {
+  with_tool(() => {
+    write_file("drain.ws", draining_sum)
+    result = run_command("compare sum.ws sum.ws drain.ws --sizes 4,8,16")
+    expect result.exit_code == 1
+    expect result.stderr == "sum.ws and drain.ws give different answers at n = 8\n"
+  })
+}
+
+test "compare carries on with the solutions that are still going" with scenarios {
+  with_tool(() => {
+    write_file("drain.ws", draining_sum)
+    result = run_command("compare sum.ws drain.ws -i 'array(n, 0)' --sizes 4,50 --max-work 100")
+    expect result.exit_code == 1 and result.stderr.starts_with("Failed at n = 50: sum.ws:3:")
+    expect result.stdout.lines()[3].words().list() == ["50", "-", "20"]
+    expect run_command("compare sum.ws").exit_code == 2
+  })
+}

@@ -2,8 +2,8 @@
 import unicode
 import ./cost { Operation }
 import ./machine { Outcome }
-import ./show
-import ./study { LineCost, Measure, Study }
+import ./answers
+import ./study { Disagreement, LineCost, Measure, Study }
 
 pub fn cost_table() -> Text {
   var rows: List<List<Text>> = [["operation", "work", "chain"]]
@@ -36,7 +36,7 @@ pub fn cost_table() -> Text {
 pub fn one_run(outcome: Outcome) -> Text {
   beyond_input = outcome.peak_words - outcome.input_words
   """
-    answer  {show.text_of(outcome.heap, outcome.answer)}
+    answer  {answers.text_of(outcome.heap, outcome.answer)}
     work    {outcome.meter.work.with_commas()}
     chain   {outcome.meter.chain.with_commas()}
     memory  {outcome.peak_words.with_commas()} words at the peak, {beyond_input.with_commas()} beyond the input
@@ -57,9 +57,7 @@ pub fn measurements(study: Study, lines_shown: Size) -> Text {
   rows.push(
     ["estimate"] + Measure.all.map(measure => study.growth(row => row.cost(measure)).label())
   )
-  var sections: List<Text> = [
-    unicode.format_table(rows, List.filled(rows[0].size, unicode.Align.right)),
-  ]
+  var sections: List<Text> = [right_aligned(rows)]
 
   by_work = study.ranked_lines((row, line) => row.work_by_line[line])
   sections.push(line_table(study, :work, by_work.first_items(lines_shown)))
@@ -95,6 +93,34 @@ fn line_table(study: Study, measure: Measure, lines: [LineCost]) -> Text {
 fn percentage(share: Int, whole: Int) -> Text {
   percent = 100.0 * F64(share) / F64(whole)
   if percent < 1.0 { "<1%" } else { "{percent.to_fixed(0)}%" }
+}
+
+// Makes a table for each measure, with a column for each solution.
+pub fn comparison(studies: [Study]) -> Text {
+  longest = studies.max_by(study => study.rows.size) else return ""
+  if longest.rows.is_empty() { return "" }
+  tables = Measure.all.map(measure => {
+    var rows: List<List<Text>> = [["n"] + studies.map(study => study.solution.name)]
+    for at, row in longest.rows {
+      costs = studies.map(
+        study => study.rows.get(at).map(own => own.cost(measure).with_commas()) else "-"
+      )
+      rows.push([row.size.with_commas()] + costs)
+    }
+
+    rows.push(["estimate"] + studies.map(study => study.growth(row => row.cost(measure)).label()))
+    "{measure.heading}\n{right_aligned(rows)}"
+  })
+
+  (tables + [estimate_note]).join("\n")
+}
+
+fn right_aligned(rows: [List<Text>]) -> Text {
+  unicode.format_table(rows, List.filled(rows[0].size, unicode.Align.right))
+}
+
+pub fn disagreement_note(found: Disagreement) -> Text {
+  "{found.first} and {found.second} give different answers at n = {found.size.with_commas()}"
 }
 
 // Says why a study ended early, if it did.

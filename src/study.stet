@@ -1,4 +1,5 @@
 // Measures a solution across inputs of increasing size.
+import ./answers
 import ./growth { Growth, Point }
 import ./machine { Outcome }
 import ./trial { Failure, Script }
@@ -23,11 +24,11 @@ pub fn plan(sizes: [InputSize], max_work: Int?) -> Plan {
   Plan { sizes: increasing, max_work: max_work else Int.max_value(), are_sizes_ours: false }
 }
 
-pub table Measure | title: Str {
-  work            | "work"
-  chain           | "chain"
-  memory          | "peak memory"
-  extra_memory    | "beyond input"
+pub table Measure | title: Str     | heading: Str {
+  work            | "work"         | "Total work"
+  chain           | "chain"        | "Longest chain"
+  memory          | "peak memory"  | "Peak memory, in words"
+  extra_memory    | "beyond input" | "Peak memory beyond the input, in words"
 }
 
 // The costs of one run.
@@ -65,6 +66,33 @@ pub fn measure(solution: Script, input: Script, plan: Plan) -> Study {
   var study = Study { solution }
   for size in plan.sizes { _ = study.add_size(size, input, plan) }
   study
+}
+
+// The first size at which two solutions gave different answers.
+pub data Disagreement { size: InputSize, first: Text, second: Text }
+
+pub data Comparison { studies: List<Study>, disagreements: List<Disagreement> = [] }
+
+// Each solution gets its own copy of each input, and its answer is checked against that of the
+// first solution that's still going.
+pub fn compare(solutions: [Script], input: Script, plan: Plan) -> Comparison {
+  var studies = solutions.map(solution => Study { solution })
+  var disagreements = Map<(Int, Int), Disagreement>()
+  for size in plan.sizes {
+    var reference: (Int, Outcome)? = none
+    for index in 0..studies.size {
+      outcome = studies[index].add_size(size, input, plan) else continue
+      if reference is some((first, known)) {
+        if answers.are_same(known.heap, known.answer, outcome.heap, outcome.answer) { continue }
+        found = Disagreement { size, first: solutions[first].name, second: solutions[index].name }
+        _ = disagreements.get_or_insert((first, index), found)
+      } else {
+        reference = (index, outcome)
+      }
+    }
+  }
+
+  Comparison { studies, disagreements: disagreements.values() }
 }
 
 // Returns none if the study has stopped, at this size or an earlier one.

@@ -1,12 +1,12 @@
-// Writes a value as a candidate would.
+// Shows and compares the values that runs return.
 import ./heap { Heap }
 import ./values { Id, Value }
 
 // An array or a list that's partly written.
 data Open { id: Id, items: List<Value>, closer: Str, written: Size = 0 }
 
-// Something that's met again inside itself is written as `...`. This keeps its own stack, since
-// a program can nest values to any depth.
+// Writes a value as a candidate would. Something that's met again inside itself is written as
+// `...`. This keeps its own stack, since a program can nest values to any depth.
 pub fn text_of(heap: Heap, root: Value) -> Text {
   var text = "", path = List<Open>(), open_ids = Set<Id>(), value = root
   loop {
@@ -39,4 +39,23 @@ pub fn text_of(heap: Heap, root: Value) -> Text {
     value = current.items[current.written]
     current.written += 1
   }
+}
+
+// Whether two runs' values look the same however far you follow them. Sharing makes no difference.
+pub fn are_same(left_heap: Heap, left: Value, right_heap: Heap, right: Value) -> Bool {
+  var waiting: List<(Value, Value)> = [(left, right)], compared = Set<(Id, Id)>()
+  while waiting.pop() is some(pair) {
+    match pair {
+      (:array(a), :array(b)) | (:list(a), :list(b)) => {
+        if compared.has((a, b)) { continue }
+        compared.add((a, b))
+        (these, those) = (left_heap.items(a), right_heap.items(b))
+        if these.size != those.size { return false }
+        for at, item in these { waiting.push((item, those[at])) }
+      }
+      (a, b) => if a != b { return false }
+    }
+  }
+
+  true
 }
