@@ -4,6 +4,7 @@ part builtins, items
 import random
 import ./code { Builtin, Op, Program }
 import ./cost { Operation }
+import ./graph { Graph }
 import ./heap { Heap }
 import ./lexer { Mistake }
 import ./meter { Meter }
@@ -14,7 +15,14 @@ import ./values { Id, Value }
 // The run was stopped at this line, because it would have passed its limit on work.
 pub data OutOfWork { line: Size, max_work: Int }
 
-pub data Outcome { answer: Value, heap: Heap, meter: Meter, input_words: Size, peak_words: Size }
+pub data Outcome {
+  answer: Value,
+  heap: Heap,
+  meter: Meter,
+  graph: Graph?,
+  input_words: Size,
+  peak_words: Size,
+}
 
 // What a caller goes back to when its call returns.
 data Frame { base: Size, resume_at: Size, call_words: Size }
@@ -23,6 +31,7 @@ type Machine {
   program: read Program,
   meter: Meter,
   stack: List<Value>,
+  graph: Graph?,
   heap: Heap,
   frames: List<Frame> = [],
   branches: Branches = Branches(),
@@ -40,6 +49,7 @@ pub fn run(
   take heap: Heap,
   arguments: [Value],
   max_work: Int,
+  wants_graph: Bool = false,  // A graph takes memory for every branch, unlike the meter.
 ) -> Outcome uses nothing {
   require arguments.size == program.functions[function].parameters
 
@@ -51,6 +61,7 @@ pub fn run(
     heap,
     meter: Meter(program.last_line, max_work),
     stack: arguments + arguments,
+    graph: if wants_graph { Graph() } else { none },
   }
 
   machine.enter(function)
@@ -66,6 +77,7 @@ pub fn run(
     answer: machine.top(),
     heap: take machine.heap,
     meter: take machine.meter,
+    graph: take machine.graph,
     input_words,
     peak_words,
   }
@@ -130,10 +142,12 @@ inline fn Machine.execute(edit self, op: Op) {
     :end_branch => {
       @meter.end_branch()
       @branches.end_branch()
+      if edit @graph is some(graph) { graph.end_branch() }
     }
     :join => {
       @meter.join()
       @branches.join()
+      if edit @graph is some(graph) { graph.join() }
     }
   }
 }
@@ -144,9 +158,9 @@ inline fn Machine.charge(
   items: Size = 0,
   is_marked: Bool = false,
 ) {
-  if not @meter.charge(@line, cost.price(operation, items, is_marked)) {
-    fail OutOfWork { line: @line, max_work: @meter.max_work }
-  }
+  price = cost.price(operation, items, is_marked)
+  if not @meter.charge(@line, price) { fail OutOfWork { line: @line, max_work: @meter.max_work } }
+  if edit @graph is some(graph) { graph.add(@line, price) }
 }
 
 fn Machine.calculate(edit self, operator: Arithmetic, left: Int, right: Int) {
@@ -200,6 +214,7 @@ fn Machine.fork(edit self, branches: Size) {
   @charge(:fork, branches)
   @meter.fork()
   @branches.fork()
+  if edit @graph is some(graph) { graph.fork() }
 }
 
 // The function's arguments are on the stack, where they become its first slots.

@@ -18,6 +18,7 @@ type Command =
   | run(file: cli.File, Run)            // print a solution's answer and costs for one input
   | measure(file: cli.File, Measure)    // show how a solution's costs grow with its input
   | compare(files: Solutions, Compare)  // measure solutions side by side, and check that they agree
+  | graph(file: cli.File, Graph)        // print which steps wait for which, for one input
   | costs                               // print the table that operations are charged from
 
 data Run {
@@ -31,6 +32,11 @@ data Measure {
 
 data Compare {
   sizes: Sizes?,  // values of n, as in 10,20,40,80 (default: 1, 2, 4 and so on, up to 4096)
+}
+
+data Graph {
+  size: Size = 4,  // the value of n
+  dot: Bool,       // write it for Graphviz
 }
 
 type Solutions = List<cli.File> where it.size >= 2, "needs two or more solutions"
@@ -55,6 +61,7 @@ Options is cli.Cli { input as "-i --input ARGUMENTS", command as "COMMAND" }
 Run is cli.Cli { size as "-n --size" }
 Measure is cli.Cli { sizes as "--sizes LIST" }
 Compare is cli.Cli { sizes as "--sizes LIST" }
+Graph is cli.Cli { size as "-n --size" }
 
 const default_input = "shuffle(range(n), 1)"
 
@@ -104,6 +111,19 @@ fn respond(options: Options) -> Response {
       response.notes.append(found.disagreements.map(each => report.disagreement_note(each)))
       if not found.disagreements.is_empty() { response.has_failed = true }
       response
+    }
+    :graph(file, wanted) => {
+      outcome = trial.run(
+        read_solution(file),
+        read_input(options),
+        wanted.size,
+        max_work,
+        wants_graph: true,
+      )
+      graph = outcome.graph else panic("a graph was asked for")
+      Response {
+        report: if wanted.dot { report.graph_dot(graph) } else { report.graph_table(graph) },
+      }
     }
     :costs => Response { report: report.cost_table() }
   }

@@ -191,3 +191,22 @@ test "compare carries on with the solutions that are still going" with scenarios
     expect run_command("compare sum.ws").exit_code == 2
   })
 }
+
+test "graph shows what each stretch waits for, as a table or for Graphviz" with scenarios {
+  as_table = """
+       stretch  work  chain  lines  waits for
+    *        0     3      3  2      -
+             1     1      1  2      0
+    *        2     2      2  2      0
+    *        3     3      3  2 3    1 2
+
+    A stretch is the steps between one fork or join and the next. * marks the longest chain.
+
+    """
+  with_tool(() => {
+    write_file("two.ws", "fn solve(n) \{\nlet a, b = par(n + 1, n * n * n)\nreturn a + b\n}")
+    expect run_command("graph two.ws -i n") == CommandResult { stdout: as_table }
+    dot = run_command("graph two.ws -i n --dot").stdout
+    expect dot.starts_with("digraph") and dot.ends_with("  s1 -> s3\n  s2 -> s3 [color=red]\n}\n")
+  })
+}

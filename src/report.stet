@@ -1,6 +1,7 @@
 // Words the results for a terminal.
 import unicode
 import ./cost { Operation }
+import ./graph { Graph, Stretch }
 import ./machine { Outcome }
 import ./answers
 import ./study { Disagreement, LineCost, Measure, Study }
@@ -129,4 +130,45 @@ pub fn stop_note(study: Study) -> Text? {
   what = if stop.is_planned { "Left off" } else { "Failed" }
   advice = if stop.is_planned { "\nTo go further, raise --max-work or give --sizes." } else { "" }
   "{what} at n = {stop.size.with_commas()}: {stop.failure.message}{advice}"
+}
+
+pub fn graph_table(graph: Graph) -> Text {
+  longest = graph.longest_chain()
+  var rows: List<List<Text>> = [["", "stretch", "work", "chain", "lines", "waits for"]]
+  for index, stretch in graph.stretches {
+    rows.push([
+      if longest.has(index) { "*" } else { "" },
+      "{index}",
+      stretch.work.with_commas(),
+      stretch.chain.with_commas(),
+      lines_of(stretch),
+      numbers(stretch.waits_for),
+    ])
+  }
+
+  table = unicode.format_table(rows, [:left, :right, :right, :right, :left, :left])
+  "{table}\nA stretch is the steps between one fork or join and the next. * marks the longest chain.\n"
+}
+
+// Writes the graph for Graphviz, with the longest chain in red.
+pub fn graph_dot(graph: Graph) -> Text {
+  longest = graph.longest_chain()
+  var dot = "digraph steps \{\n  node [shape=box]\n"
+  for index, stretch in graph.stretches {
+    label = "lines {lines_of(stretch)}\\nwork {stretch.work}, chain {stretch.chain}"
+    color = if longest.has(index) { ", color=red" } else { "" }
+    dot.add("  s{index} [label=\"{label}\"{color}]\n")
+    for earlier in stretch.waits_for {
+      is_on_chain = longest.has(index) and longest.has(earlier)
+      dot.add("  s{earlier} -> s{index}{if is_on_chain { " [color=red]" } else { "" }}\n")
+    }
+  }
+
+  dot + "}\n"
+}
+
+fn lines_of(stretch: Stretch) -> Text { numbers(stretch.lines.keys().sorted()) }
+
+fn numbers(values: [Size]) -> Text {
+  if values.is_empty() { "-" } else { values.map(value => "{value}").join(" ") }
 }

@@ -45,8 +45,14 @@ fn lines_of(source: Str) -> List<Text> {
   source.lines().map(line => printf.replace_control_chars(line.trim().replace("\t", " ")))
 }
 
-pub fn run(solution: Script, input: Script, size: Size, max_work: Int) -> Outcome {
-  var made = input.call(Heap(), [:number(size)], max_work)
+pub fn run(
+  solution: Script,
+  input: Script,
+  size: Size,
+  max_work: Int,
+  wants_graph: Bool = false,
+) -> Outcome {
+  var made = input.call(Heap(), [:number(size)], max_work, wants_graph: false)
   :array(array) = made.answer else {
     message =
       "`input` has to return an array of arguments, but returned {made.answer.description()}"
@@ -55,11 +61,17 @@ pub fn run(solution: Script, input: Script, size: Size, max_work: Int) -> Outcom
 
   arguments = copy made.heap.items(array)
   solution.check_arguments(arguments.size)
-  solution.call(take made.heap, arguments, max_work)
+  solution.call(take made.heap, arguments, max_work, wants_graph)
 }
 
-fn Script.call(self, take heap: Heap, arguments: [Value], max_work: Int) -> Outcome {
-  machine.run(@program, @entry, heap, arguments, max_work) catch stop {
+fn Script.call(
+  self,
+  take heap: Heap,
+  arguments: [Value],
+  max_work: Int,
+  wants_graph: Bool,
+) -> Outcome {
+  machine.run(@program, @entry, heap, arguments, max_work, wants_graph) catch stop {
     fail match stop {
       Mistake(mistake) => @explain(mistake)
       OutOfWork(out) => {
