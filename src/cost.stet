@@ -35,6 +35,9 @@ pub fn price(operation: Operation, items: Size = 0, is_marked: Bool = false) -> 
   // Nothing runs in parallel unless the program says so.
   claim if operation is not :fork and not is_marked { result.chain == result.work }
 
+  // No mark can make a chain shorter than it takes to split the items up by halves.
+  claim result.chain >= 1 + items.bit_width()
+
   is_shared = match operation.sharing {
     :serial => false
     :if_marked => is_marked

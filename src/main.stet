@@ -138,7 +138,10 @@ fn main() -> u8 {
     }
   }
 
-  io.write_stdout(response.report) catch e { return io.report(3, "workspan: output was lost: {e}") }
+  io.with_stdout(add => add(response.report)) catch e {
+    return io.report(3, "workspan: output was lost: {e}")
+  }
+
   for note in response.notes { io.print_error(note) }
   if response.has_failed { 1 } else { 0 }
 }

@@ -1,5 +1,5 @@
 // These tests run the real main on a simulated machine.
-import server/scenarios { CommandResult, run_command, write_file }
+import server/scenarios { CommandResult, run_command, start_command, write_file }
 
 const sum = `
   fn solve(xs) {
@@ -208,5 +208,13 @@ test "graph shows what each stretch waits for, as a table or for Graphviz" with 
     expect run_command("graph two.ws -i n") == CommandResult { stdout: as_table }
     dot = run_command("graph two.ws -i n --dot").stdout
     expect dot.starts_with("digraph") and dot.ends_with("  s1 -> s3\n  s2 -> s3 [color=red]\n}\n")
+  })
+}
+
+test "a reader that goes away ends the tool quietly" with scenarios {
+  with_tool(() => {
+    process = start_command("costs")
+    process.close_output()
+    expect process.wait_for_exit(1m) == 141
   })
 }

@@ -41,6 +41,7 @@ pub fn Meter.charge(edit self, line: Size, cost: Cost) -> Bool {
     @work == old @work + cost.work and @chain == old @chain + cost.chain
   }
 
+  claim if result { @work_by_line[line] == (old @work_by_line)[line] + cost.work }
   claim if not result { @work == old @work and @chain == old @chain }
   claim @forks == old @forks
 

@@ -17,9 +17,31 @@ pub table Comparison | symbol: Str {
   at_least           | ">="
 }
 
+// The answer with no limit on a number's size.
+spec fn exact(operator: Arithmetic, a: Int, b: Int) -> Int {
+  match operator {
+    :add => a + b
+    :subtract => a - b
+    :multiply => a * b
+    :divide => rounded_down(a, b)
+    :remainder => a - b * rounded_down(a, b)
+  }
+}
+
+spec fn rounded_down(a: Int, b: Int) -> Int {
+  if b == 0 { return 0 }
+  if a % b != 0 and (a < 0) != (b < 0) { a / b - 1 } else { a / b }
+}
+
+spec fn fits(number: Int) -> Bool { Int.min_value() <= number <= Int.max_value() }
+
 // Returns none for a division by zero, or an answer that doesn't fit in 64 bits. Division rounds
 // down, so `i % n` is an index even where i is negative.
 pub fn Arithmetic.apply(self, a: Int, b: Int) -> Int? {
+  claim (result is none)
+    == ((self is :divide | :remainder and b == 0) or not fits(exact(self, a, b)))
+  claim if result is some(answer) { answer == exact(self, a, b) }
+
   match self {
     :add => a.checked_add(b)
     :subtract => a.checked_sub(b)
