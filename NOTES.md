@@ -14,3 +14,17 @@
 5. Peak memory is the most that the program could reach at one time: garbage never counts, and nothing reachable is missed.
 6. The lines' costs add up to the totals.
 7. A growth label is always presented as an estimate.
+
+## Other rules
+- Of parallel branches whose chains tie, the first is the one shown as the longest.
+- Two branches that write the same value to one item are still refused.
+- Lines are ranked by their estimated growth, and then by their cost at the largest size. A line that costs nothing at that size isn't listed, and "unclear" ranks just above "~1".
+- A call's own charge goes to the line of the call, and what it does goes to the lines of its function.
+- A value that an expression is still working on is reachable, but takes no word of its own.
+- "Beyond input" is the peak less what the input took at the start.
+- Making an input has the same limit on work as the solution, counted separately.
+- `--sizes` are sorted, and repeats are dropped. After a solution fails at one size, it isn't run at larger ones.
+- `compare` checks each answer against that of the first solution that finished at that size. It looks at returned values only, so a solution that works in place has to return its array. An array never equals a list.
+- An array that's inside itself is printed as `...`.
+- Blocks and expressions can each nest 500 deep in the source, since the compiler recurses. Calls at run time have no such limit.
+- Control characters in a source line are replaced before the line is shown.
