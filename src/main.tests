@@ -71,7 +71,8 @@ test "a solution can't send escapes to the interviewer's terminal" with scenario
 }
 
 test "a wrong command line or a missing file exits with 2" with scenarios {
-  arguments = each("run x.ws", "run sum.ws -n -1", "run sum.ws -i n --input-file sum.ws", "")
+  arguments =
+    each("run x.ws", "run sum.ws -n -1 --max-work 99", "run sum.ws -i n --input-file sum.ws", "")
   with_tool(() => { expect run_command(arguments).exit_code == 2 })
 }
 
