@@ -28,9 +28,19 @@ pub table Operation | sharing: Sharing | written: Str                       | it
 // The steps that an operation takes, and how many of them have to follow one another.
 pub data Cost { work: Int, chain: Int } where 1 <= chain <= work
 
+// The rows where LANGUAGE.md gives a chain of 1 + bits(k). This doesn't read the `sharing` column,
+// so that a slip there is caught.
+spec fn runs_in_parallel(operation: Operation, is_marked: Bool) -> Bool {
+  operation is :fork or (is_marked and operation is :fill | :copy_array)
+}
+
 pub fn price(operation: Operation, items: Size = 0, is_marked: Bool = false) -> Cost {
   // An operation pays for every item, however it's marked.
   claim result.work == 1 + items
+
+  // The chain is the one number that the table gives, so a mark can't shorten a serial operation.
+  claim result.chain
+    == 1 + if runs_in_parallel(operation, is_marked) { items.bit_width() } else { items }
 
   // Nothing runs in parallel unless the program says so.
   claim if operation is not :fork and not is_marked { result.chain == result.work }
