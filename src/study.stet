@@ -42,6 +42,10 @@ pub data Row {
 pub fn Row.cost(self, measure: Measure) -> Int { @costs[Int(measure)] }
 
 fn row_of(size: InputSize, outcome: Outcome) -> Row {
+  // The lines' costs add up to the totals that are reported beside them.
+  claim result.work_by_line.sum() == result.cost(:work) == outcome.meter.work
+  claim result.chain_by_line.sum() == result.cost(:chain) == outcome.meter.chain
+
   costs = Measure.all.map(measure => match measure {
     :work => outcome.meter.work
     :chain => outcome.meter.chain
