@@ -187,6 +187,34 @@ test "memory counts what's reachable at the worst moment" {
   expect peak(`let a = []; for i in 0..5 { push(a, i) }`) == 3 + 9
 }
 
+test "a built-in's operands count until its result is made" {
+  expect peak("len(reverse(range(100)))") == 1 + 101 + 101
+  expect peak("slice(range(100), 0, 10)") == 1 + 101 + 11
+  expect peak("concat(range(100), range(10))") == 1 + 101 + 11 + 111
+  expect peak("shuffle(range(100), 1)") == 1 + 101 + 101
+  expect peak("to_list(range(100))") == 1 + 101 + 200
+  expect peak("reverse(to_list(range(100)))") == 1 + 200 + 200
+  expect peak("to_array(list(1, 2, 3))") == 1 + 6 + 4
+  expect peak("push(range(100), range(10))") == 1 + 201 + 11
+}
+
+// The words that a call takes at its peak, beyond its input `l`, which is a list of 100 items.
+fn beyond_list(call: Str) -> Int {
+  var heap = Heap()
+  list = heap.new_list(List.filled(100, Value.nil))
+  outcome = run(compiler.compile("fn main(l) \{ {call} }"), 0, heap, [list], 1_000_000)
+  outcome.peak_words - outcome.input_words
+}
+
+test "a list that's shared is neither copied nor counted twice" {
+  expect beyond_list("len(concat(list(1), l))") == 2 + 2 + 2
+  expect beyond_list("concat(nil, l)") == 2
+  expect beyond_list("concat(l, l)") == 2 + 200
+  expect beyond_list("cons(l, l)") == 2 + 2
+  expect beyond_list("tail(l)") == 2
+  expect beyond_list("array(3, l)") == 2 + 4
+}
+
 test "a loop over a list lets go of the cells that it has passed" {
   expect peak(`for x in list(1, 2, 3) { array(100, 0) }`) == 2 + 4 + 101
   expect peak(`for x in list(1, 2, 3) { array(100 * x, 0) }`) == 2 + 301
