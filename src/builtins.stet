@@ -3,6 +3,8 @@
 part of machine
 
 fn Machine.builtin(edit self, builtin: Builtin, is_marked: Bool) {
+  claim if succeeds { @unpaid_words() <= (old self).unpaid_words() }
+
   first_slot = @stack.size - builtin.parameters
   first = @stack[first_slot]
   last = @top()

@@ -20,7 +20,7 @@ const slack = 1024
 pub type Heap {
   objects: List<Object> = [],
   free: List<Id> = [],
-  words: Size = 0,  // With the garbage that hasn't been collected.
+  pub readonly words: Size = 0,  // With the garbage that hasn't been collected.
 
   // The words in use, garbage and all, at each moment since the last collection that could turn
   // out to be a new peak.
@@ -44,6 +44,8 @@ pub fn Heap.cons(edit self, head: Value, tail: Value) -> Value {
 
 // Makes cells for the items, in front of a list that they share.
 pub fn Heap.new_list(edit self, items: [Value], tail: Value = :nil) -> Value {
+  claim @words == old @words + 2 * items.size
+
   var list = tail
   for item in reverse items { list = @cons(item, list) }
   list
@@ -136,6 +138,8 @@ pub fn Heap.peak_words(edit self, roots: [Value]) -> Size {
 }
 
 fn Heap.collect(edit self, roots: [Value]) {
+  claim @words <= old @words
+
   var is_seen = List.filled(@objects.size, false), found = List<Id>()
   for root in roots { @find_unseen(root, edit is_seen, edit found) }
   for id in found { @objects[id].released_at = 0 }

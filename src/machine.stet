@@ -83,7 +83,13 @@ pub fn run(
   }
 }
 
+// A list cell takes the most words for one step of work, which is 2.
+spec fn Machine.unpaid_words(self) -> Int { @heap.words - 2 * @meter.work }
+
 inline fn Machine.execute(edit self, op: Op) {
+  // Nothing is made or copied for free.
+  claim if succeeds { @unpaid_words() <= (old self).unpaid_words() }
+
   match op {
     :number(number) => @stack.push(:number(number))
     :truth(truth) => @stack.push(:truth(truth))
