@@ -1,11 +1,14 @@
 // Runs programs on the real interpreter and on the model, which have to agree on everything.
+import ../code { Builtin }
 import ../trial
-import ../values { Value }
+import ../values { Id, Value }
 import ./interpreter { Model, Stop }
 import ./syntax
 
 data Measured {
-  answer: Value,
+  answer: List<List<Value>>,
+  input_words: Int,
+  peak_words: Int,
   work: Int,
   chain: Int,
   work_by_line: List<Int>,
@@ -14,12 +17,42 @@ data Measured {
 
 type Ending = finished(Measured) | stopped(Stop)
 
+// Lists the answer and then the items of each object that it reaches. Objects are numbered as
+// they're met, so two layouts are equal just if they hold the same things and share them in the
+// same way.
+fn layout(answer: Value, items_of: fn(Id) -> List<Value>) -> List<List<Value>> {
+  var rows: List<List<Value>> = [[answer]], numbers = Map<Id, Id>(), done = 0
+  while done < rows.size {
+    for at in 0..rows[done].size {
+      item = rows[done][at]
+      :array(id) | :list(id) = item else continue
+      if not numbers.has(id) {
+        numbers[id] = rows.size
+        rows.push(items_of(id))
+      }
+
+      rows[done][at] = if item is :array(_) { :array(numbers[id]) } else { :list(numbers[id]) }
+    }
+
+    done += 1
+  }
+
+  rows
+}
+
+// A source has both the solution and its input, which is made for this size.
+const size = 3
+
 fn modeled(source: Str) -> Ending {
   functions = syntax.parse(source)
   var model = Model(functions, source.lines().size)
-  answer = model.run("solve", []) catch stop { return :stopped(stop) }
+  input = model.run("input", [:number(size)]) catch stop { return :stopped(stop) }
+  :array(arguments) = input else panic("an input is an array")
+  answer = model.run("solve", copy model.items(arguments)) catch stop { return :stopped(stop) }
   :finished(Measured {
-    answer,
+    answer: layout(answer, id => copy model.items(id)),
+    input_words: model.input_words,
+    peak_words: model.peak_words,
     work: model.work_by_line.sum(),
     chain: model.chain_by_line.sum(),
     work_by_line: model.work_by_line,
@@ -28,8 +61,8 @@ fn modeled(source: Str) -> Ending {
 }
 
 fn real(source: Str) -> Ending {
-  (solution, input) = (trial.load_solution("test", source), trial.load_arguments(""))
-  outcome = trial.run(solution, input, 3, 1_000_000, wants_graph: true) catch failure {
+  (solution, input) = (trial.load_solution("test", source), trial.load_input_file("test", source))
+  outcome = trial.run(solution, input, size, 1_000_000, wants_graph: true) catch failure {
     line = failure.message.split(':').get(1)?.to_int() else panic("a failure has its line")
     expect not failure.is_out_of_work
     return :stopped(Stop { line, reason: :mistake })
@@ -39,7 +72,9 @@ fn real(source: Str) -> Ending {
   expect graph.stretches.sum(stretch => stretch.work) == outcome.meter.work
   expect graph.longest_chain().keys().sum(at => graph.stretches[at].chain) == outcome.meter.chain
   :finished(Measured {
-    answer: outcome.answer,
+    answer: layout(outcome.answer, id => copy outcome.heap.items(id)),
+    input_words: outcome.input_words,
+    peak_words: outcome.peak_words,
     work: outcome.meter.work,
     chain: outcome.meter.chain,
     work_by_line: outcome.meter.work_by_line,
@@ -54,15 +89,22 @@ fn expect_agreement(source: Str) -> Ending {
   ending
 }
 
-fn solving(body: Str) -> Text { "fn solve() \{\n{body}\n}" }
+fn solving(body: Str) -> Text {
+  """
+    fn solve(a, l) \{
+      {body}
+    }
+    fn input(n) \{ return [[[n], 2, list(3), 4], list([5, 6], 7, 8)] }
+    """
+}
 
 test "every operator agrees with the model, on every pair of these operands" {
-  operands: List<Text> = [
+  values: List<Text> = [
     "0", "2", "-1", "-7", "9223372036854775807", "-9223372036854775808", "true", "false", "nil",
   ]
   operator = each("+", "-", "*", "/", "%", "==", "!=", "<", "<=", ">", ">=", "and", "or")
-  for left in operands {
-    for right in operands {
+  for left in values {
+    for right in values {
       _ = expect_agreement(solving("return {left} {operator} {right}"))
     }
 
@@ -73,6 +115,7 @@ test "every operator agrees with the model, on every pair of these operands" {
 
 test "loops, calls and forks agree with the model, line by line" {
   source = `
+    fn input(n) { return [] }
     fn solve() {
       let total = 0
       for i in 0..9 {
@@ -97,5 +140,43 @@ test "loops, calls and forks agree with the model, line by line" {
       while true { if root * root >= n { return root }; root += 1 }
     }
     `
-  expect expect_agreement(source) is :finished(Measured { answer: :number(27), .. })
+  expect expect_agreement(source) is :finished(measured) and measured.answer == [[:number(27)]]
+}
+
+// Some of these are reachable from the input, some only while they're operands, and some in part.
+const operands: List<Text> = [
+  "-1", "0", "2", "true", "nil", "[]", "a", "l", "range(5)", "list(1, [2], 3)", "[a, [1]]",
+  "cons([1], l)",
+]
+
+fn argument_lists(count: Size) -> List<List<Text>> {
+  if count == 0 { return [[]] }
+  argument_lists(count - 1).flat_map(others => operands.map(last => others + [last]))
+}
+
+// A peak only shows one moment, so this looks during the call, and again after it.
+fn expect_agreement_on(call: Str) {
+  if expect_agreement(solving("return {call}")) is :stopped(_) { return }
+  _ = expect_agreement(solving("let kept = {call}; range(50); return [kept, a, l]"))
+  _ = expect_agreement(solving("{call}; range(50)"))
+}
+
+test "every built-in agrees with the model, on every choice of operands" {
+  builtin = each(Builtin.all)
+  for arguments in argument_lists(builtin.parameters) {
+    call = "{builtin.name}({arguments.join(", ")})"
+    expect_agreement_on(call)
+    if builtin.can_be_marked { _ = expect_agreement(solving("return par {call}")) }
+  }
+}
+
+test "so do literals, items and loops over items" {
+  for pair in argument_lists(2) {
+    (x, y) = (pair[0], pair[1])
+    _ = expect_agreement(solving("return list({x}, [{y}, {x}])"))
+    _ = expect_agreement(solving("let item = ({x})[{y}]; range(50); return item"))
+    _ = expect_agreement(solving("let b = {x}; b[0] = {y}; range(50); return b"))
+    _ = expect_agreement(solving("let b = {x}; b[{y}] += 1; return b"))
+    _ = expect_agreement(solving("for item in {x} \{ push(a, {y}); if len(a) > 6 \{ break } }"))
+  }
 }

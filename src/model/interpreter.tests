@@ -1,7 +1,8 @@
 // A slow, plain interpreter that's written from LANGUAGE.md, for tests to compare the real one
 // with. It mustn't use the real compiler, machine, cost table, meter, heap or race check.
-import ../values { Value }
-import ./syntax { Block, Expression, Function, Statement }
+import random
+import ../values { Id, Value }
+import ./syntax { Block, Expression, Form, Function, Statement }
 
 pub data Stop { line: Size, reason: Reason }
 pub type Reason = mistake
@@ -9,13 +10,20 @@ pub type Reason = mistake
 type Flow = onward | broke | continued | returned(Value)
 
 data Variable { name: Text, value: Value }
-data Call { variables: List<Variable> }
+data Call { variables: List<Variable>, words: Size }
+
+// An array, or a list cell with its head and its tail. None is ever freed.
+data Object { items: List<Value>, words: Size }
 
 pub type Model {
   pub readonly work_by_line: List<Int>,
   pub readonly chain_by_line: List<Int>,
+  pub readonly input_words: Size = 0,
+  pub readonly peak_words: Size = 0,
   functions: read Map<Text, Function>,
+  objects: List<Object> = [],
   calls: List<Call> = [],
+  held: List<Value> = [],  // The input, and what unfinished expressions and loops are working on.
   line: Size = 0,
 }
 
@@ -24,7 +32,36 @@ pub fn Model.new(functions: Map<Text, Function>, last_line: Size) -> Model {
   Model { functions, work_by_line: zeros, chain_by_line: zeros }
 }
 
-pub fn Model.run(edit self, name: Str, arguments: [Value]) -> Value { @call(name, arguments) }
+// Only the objects are kept from an earlier run.
+pub fn Model.run(edit self, name: Str, arguments: [Value]) -> Value {
+  for edit steps in @work_by_line { steps = 0 }
+  for edit steps in @chain_by_line { steps = 0 }
+  @held = copy arguments
+  @input_words = @reachable_words(also: [])
+  @peak_words = 0
+  @call(name, arguments)
+}
+
+pub fn Model.items(self, id: Id) -> [Value] { @objects[id].items }
+
+fn Model.reachable_words(self, also: [Value]) -> Size {
+  var words = @calls.sum(call => call.words), is_seen = List.filled(@objects.size, false)
+  var waiting = @held + also + @calls.flat_map(call => call.variables.map(each => each.value))
+  while waiting.pop() is some(value) {
+    if value is :array(id) | :list(id) and not is_seen[id] {
+      is_seen[id] = true
+      words += @objects[id].words
+      waiting.extend(@items(id))
+    }
+  }
+
+  words
+}
+
+// This traces the whole heap, at every call and after everything that could make an object.
+fn Model.measure(edit self, also: [Value] = []) {
+  @peak_words = max(@peak_words, @reachable_words(also))
+}
 
 fn Model.mistake(self) -> Stop { Stop { line: @line, reason: :mistake } }
 
@@ -37,8 +74,9 @@ fn Model.pay(edit self, k: Int = 0, is_parallel: Bool = false) {
 fn Model.call(edit self, name: Str, arguments: [Value]) -> Value {
   functions = @functions
   function = functions[name]
-  @calls.push(Call { variables: [] })
+  @calls.push(Call { variables: [], words: 1 + function.names })
   for at, parameter in function.parameters { @declare(parameter, arguments[at]) }
+  @measure()
   flow = @block(function.body)
   _ = @calls.pop()
   if flow is :returned(value) { value } else { :nil }
@@ -71,9 +109,9 @@ fn Model.perform(edit self, statement: Statement) -> Flow {
     :assign(target, operator, value) => @assign(target, operator, value)
     :evaluate(call) => _ = @evaluate(call)
     :fork(names, branches) => {
-      var results = List<Value>()
-      @fork(line, branches.size, (edit model, at) => results.push(model.evaluate(branches[at])))
-      @declare_all(names, results, line)
+      outer = @held.size
+      @fork(line, branches.size, (edit model, at) => model.hold(branches[at]))
+      @declare_all(names, @held.split_off(outer), line)
     }
     :choose(condition, then, otherwise) => return if @passes(condition, line) {
       @block(then)
@@ -84,7 +122,12 @@ fn Model.perform(edit self, statement: Statement) -> Flow {
       if after_turn(@block(body)) is some(flow) { return flow }
     }
     :count(name, bounds, body, is_parallel) => return @count(name, bounds, body, is_parallel, line)
-    :walk(_, _, _) => panic("the model has no arrays or lists yet")
+    :walk(name, items, body) => {
+      @hold(items)
+      flow = @walk(name, body, line)
+      _ = @held.pop()
+      return flow
+    }
     :give(value) => return :returned(@evaluate(value))
     :leave_turn(is_break) => return if is_break { :broke } else { :continued }
   }
@@ -119,14 +162,42 @@ fn Model.passes(edit self, condition: Expression, line: Size) -> Bool {
   @truth(value)
 }
 
+// An item's array and index are worked out once, and before the value.
 fn Model.assign(edit self, target: Expression, operator: Text?, source: Expression) {
-  before = if operator is none { Value.nil } else { @evaluate(target) }
+  outer = @held.size
+  for operand in target.operands { @hold(operand) }
+  @line = target.line
+  before = if operator is none { Value.nil } else { @apply(target.form, copy @held[outer..]) }
   var value = @evaluate(source)
+  place = @held.split_off(outer)
   @line = target.line
   if operator is some(symbol) { value = @operate(symbol, [before, value]) }
-  :variable(name) = target.form else panic("the model has no arrays yet")
   @pay()
-  @variable(name).value = value
+  if target.form is :variable(name) {
+    @variable(name).value = value
+  } else {
+    @set(@array(place[0]), @number(place[1]), value)
+  }
+}
+
+// Goes over the last value that's held. A list's cells are let go as they're passed.
+fn Model.walk(edit self, name: Str, body: Block, line: Size) -> Flow {
+  var index = 0
+  loop {
+    @pay_at(line)
+    item = match @held[@held.size - 1] {
+      :array(array) => if index < @length(array) { @get(array, index) } else { return :onward }
+      :list(cell) => {
+        @held[@held.size - 1] = @items(cell)[1]
+        @items(cell)[0]
+      }
+      :nil => return :onward
+      else => fail @mistake()
+    }
+
+    if after_turn(@block(body, Variable { name, value: item })) is some(flow) { return flow }
+    index += 1
+  }
 }
 
 fn Model.count(
@@ -173,8 +244,15 @@ fn Model.fork(edit self, line: Size, branches: Int, branch: fn(edit Model, Int) 
   @chain_by_line = longest
 }
 
+fn Model.hold(edit self, expression: Expression) {
+  value = @evaluate(expression)
+  @held.push(value)
+}
+
 fn Model.evaluate_all(edit self, expressions: [Expression]) -> List<Value> {
-  expressions.map(each => @evaluate(each))
+  outer = @held.size
+  for expression in expressions { @hold(expression) }
+  @held.split_off(outer)
 }
 
 fn Model.evaluate(edit self, expression: Expression) -> Value {
@@ -185,18 +263,30 @@ fn Model.evaluate(edit self, expression: Expression) -> Value {
 
   operands = @evaluate_all(expression.operands)
   @line = expression.line
-  match expression.form {
+  @apply(expression.form, operands)
+}
+
+fn Model.apply(edit self, form: Form, operands: [Value]) -> Value {
+  value: Value = match form {
     :number(number) => :number(number)
     :truth(truth) => :truth(truth)
     :nil => :nil
     :variable(name) => @variable(name).value
     :operator(symbol) => @operate(symbol, operands)
-    :call(name, _) => {
+    :call(name, _) if @functions.has(name) => {
       @pay(operands.size)
-      @call(name, operands)
+      return @call(name, operands)
     }
-    :item | :array => panic("the model has no arrays yet")
+    :call(name, is_marked) => @builtin(name, operands, is_marked)
+    :item => {
+      @pay()
+      @get(@array(operands[0]), @number(operands[1]))
+    }
+    :array => @paid_array(operands)
   }
+
+  if form is :call(_, _) | :array { @measure(also: operands + [value]) }
+  value
 }
 
 fn Model.operate(edit self, symbol: Str, operands: [Value]) -> Value {
@@ -235,4 +325,109 @@ fn Model.number(self, value: Value) -> Int {
 fn Model.truth(self, value: Value) -> Bool {
   :truth(truth) = value else fail @mistake()
   truth
+}
+
+fn Model.builtin(edit self, name: Str, operands: [Value], is_marked: Bool) -> Value {
+  match (name, operands) {
+    ("min", [a, b]) => @paid(:number(min(@number(a), @number(b))))
+    ("max", [a, b]) => @paid(:number(max(@number(a), @number(b))))
+    ("abs", [a]) => @paid(@fitted(max(i128(@number(a)), -i128(@number(a)))))
+    ("len", [:array(array)]) => @paid(:number(@length(array)))
+    ("len", [list]) => @paid(:number(@cells(list).size), k: @cells(list).size)
+    ("array", [:number(n), item]) if n >= 0 => @paid_array(List.filled(n, item), is_marked)
+    ("range", [:number(n)]) if n >= 0 =>
+      @paid_array(List.filled_by(n, at => Value.number(at)), is_marked)
+    ("push", [:array(array), item]) => {
+      size = @items(array).size
+      room = @objects[array].words - 1
+      if size == room { @objects[array].words = 1 + max(2 * room, 1) }
+      @objects[array].items.push(item)
+      @paid(:nil, k: if size == room { size } else { 0 })
+    }
+    ("pop", [:array(array)]) => @paid(@objects[array].items.pop() else fail @mistake())
+    ("slice", [:array(array), :number(low), :number(high)]) => {
+      size = @length(array)
+      if not 0 <= low <= high <= size { fail @mistake() }
+      @paid_array(List.filled_by(high - low, at => @get(array, low + at)), is_marked)
+    }
+    ("concat", [:array(a), :array(b)]) => @paid_array(@get_all(a) + @get_all(b), is_marked)
+    ("concat", [front, back]) => @paid_list(@cells(front), tail: @list(back))
+    ("reverse", [:array(array)]) => @paid_array(@get_all(array).reversed(), is_marked)
+    ("reverse", [list]) => @paid_list(@cells(list).reversed())
+    ("list", _) => @paid_list(operands)
+    ("cons", [head, tail]) => @paid(@cons(head, @list(tail)))
+    ("head", [:list(cell)]) => @paid(@items(cell)[0])
+    ("tail", [:list(cell)]) => @paid(@items(cell)[1])
+    ("to_list", [:array(array)]) => @paid_list(@get_all(array))
+    ("to_array", [list]) => @paid_array(@cells(list))
+    ("random", [:number(n), :number(below), :number(seed)]) if n >= 0 and below >= 1 => {
+      var generator = random.new(seed)
+      @paid_array(List.filled_by(n, _ => Value.number(generator.below(below))))
+    }
+    ("shuffle", [:array(array), :number(seed)]) => {
+      var items = @get_all(array), generator = random.new(seed)
+      generator.shuffle(edit items)
+      @paid_array(items)
+    }
+    else => fail @mistake()
+  }
+}
+
+fn Model.paid(edit self, value: Value, k: Int = 0) -> Value {
+  @pay(k)
+  value
+}
+
+fn Model.paid_array(edit self, items: [Value], is_marked: Bool = false) -> Value {
+  @pay(items.size, is_parallel: is_marked)
+  @objects.push(Object { items: copy items, words: 1 + items.size })
+  :array(@objects.size - 1)
+}
+
+fn Model.paid_list(edit self, items: [Value], tail: Value = :nil) -> Value {
+  @pay(items.size)
+  var list = tail
+  for item in reverse items { list = @cons(item, list) }
+  list
+}
+
+fn Model.cons(edit self, head: Value, tail: Value) -> Value {
+  @objects.push(Object { items: [head, tail], words: 2 })
+  :list(@objects.size - 1)
+}
+
+fn Model.cells(self, list: Value) -> List<Value> {
+  var heads = List<Value>(), rest = @list(list)
+  while rest is :list(cell) {
+    heads.push(@items(cell)[0])
+    rest = @items(cell)[1]
+  }
+
+  heads
+}
+
+fn Model.length(self, array: Id) -> Size { @items(array).size }
+
+fn Model.get(self, array: Id, index: Int) -> Value {
+  if not 0 <= index < @length(array) { fail @mistake() }
+  @items(array)[index]
+}
+
+fn Model.get_all(self, array: Id) -> List<Value> {
+  List.filled_by(@length(array), at => @get(array, at))
+}
+
+fn Model.set(edit self, array: Id, index: Int, value: Value) {
+  if not 0 <= index < @length(array) { fail @mistake() }
+  @objects[array].items[index] = value
+}
+
+fn Model.array(self, value: Value) -> Id {
+  :array(array) = value else fail @mistake()
+  array
+}
+
+fn Model.list(self, value: Value) -> Value {
+  if value is not :list(_) | :nil { fail @mistake() }
+  value
 }
