@@ -65,7 +65,8 @@ fn real(source: Str) -> Ending {
   outcome = trial.run(solution, input, size, 1_000_000, wants_graph: true) catch failure {
     line = failure.message.split(':').get(1)?.to_int() else panic("a failure has its line")
     expect not failure.is_out_of_work
-    return :stopped(Stop { line, reason: :mistake })
+    is_race = failure.message.contains("parallel branch")
+    return :stopped(Stop { line, reason: if is_race { :race } else { :mistake } })
   }
 
   graph = outcome.graph else panic("a graph was asked for")
@@ -178,5 +179,42 @@ test "so do literals, items and loops over items" {
     _ = expect_agreement(solving("let b = {x}; b[0] = {y}; range(50); return b"))
     _ = expect_agreement(solving("let b = {x}; b[{y}] += 1; return b"))
     _ = expect_agreement(solving("for item in {x} \{ push(a, {y}); if len(a) > 6 \{ break } }"))
+  }
+}
+
+const array_uses: List<Text> = [
+  "let x = a[1]",
+  "let x = a[3]",
+  "a[1] = 0",
+  "a[1] += 1",
+  "a[3] = a",
+  "a[0][0] = 1",
+  "let x = a[0][0]",
+  "len(a)",
+  "push(a, 0)",
+  "pop(a)",
+  "slice(a, 1, 1)",
+  "slice(a, 1, 3)",
+  "concat(a, [])",
+  "concat([], a)",
+  "reverse(a)",
+  "to_list(a)",
+  "shuffle(a, 1)",
+  "array(2, a)",
+  "head(l)[0] = 1",
+  "to_list(head(l))",
+  `for x in a { break }`,
+  `for x in a {}`,
+]
+
+test "any two uses of an array are refused in parallel just when the model finds that they clash" {
+  first = each(array_uses)
+  for second in array_uses {
+    branches = "if i == 0 \{ {first} }\nif i == 1 \{ {second} }"
+    _ = expect_agreement(solving("par for i in 0..2 \{ {branches} }"))
+
+    // With a join between them, they never clash.
+    ending = expect_agreement(solving("for i in 0..2 \{ par for j in 0..1 \{ {branches} } }"))
+    expect ending is not :stopped(Stop { reason: :race, .. })
   }
 }

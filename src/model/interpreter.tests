@@ -5,7 +5,7 @@ import ../values { Id, Value }
 import ./syntax { Block, Expression, Form, Function, Statement }
 
 pub data Stop { line: Size, reason: Reason }
-pub type Reason = mistake
+pub type Reason = mistake | race
 
 type Flow = onward | broke | continued | returned(Value)
 
@@ -14,6 +14,14 @@ data Call { variables: List<Variable>, words: Size }
 
 // An array, or a list cell with its head and its tail. None is ever freed.
 data Object { items: List<Value>, words: Size }
+
+// Which branch of which fork. Forks are numbered through the whole life of the model.
+data Branch { fork: Int, index: Int }
+
+type Place = length | item(Int) | whole
+
+// A use of an array, and the branches that it was inside, from the outermost in.
+data Use { place: Place, is_change: Bool, branches: List<Branch> }
 
 pub type Model {
   pub readonly work_by_line: List<Int>,
@@ -25,6 +33,9 @@ pub type Model {
   calls: List<Call> = [],
   held: List<Value> = [],  // The input, and what unfinished expressions and loops are working on.
   line: Size = 0,
+  forks: Int = 0,
+  branches: List<Branch> = [],
+  uses: Map<Id, List<Use>> = Map(),
 }
 
 pub fn Model.new(functions: Map<Text, Function>, last_line: Size) -> Model {
@@ -235,13 +246,32 @@ fn Model.fork(edit self, line: Size, branches: Int, branch: fn(edit Model, Int) 
   @pay(branches, is_parallel: true)
   at_fork = @chain_by_line
   var longest = at_fork
-  for at in 0..branches {
+  @forks += 1
+  fork = @forks
+  for index in 0..branches {
     @chain_by_line = at_fork
-    branch(edit self, at)
+    @branches.push(Branch { fork, index })
+    branch(edit self, index)
+    _ = @branches.pop()
     if @chain_by_line.sum() > longest.sum() { longest = @chain_by_line }
   }
 
   @chain_by_line = longest
+}
+
+// Compares a use with every earlier one of its array.
+fn Model.note_use(edit self, array: Id, place: Place, is_change: Bool = false) {
+  if @branches.is_empty() { return }
+  use = Use { place, is_change, branches: @branches }
+  edit uses = @uses.get_or_insert(array, [])
+  if uses.any(earlier => clash(earlier, use)) { fail Stop { line: @line, reason: :race } }
+  uses.push(use)
+}
+
+fn clash(a: Use, b: Use) -> Bool {
+  overlap = a.place == b.place or a.place is :whole or b.place is :whole
+  if not overlap or not (a.is_change or b.is_change) { return false }
+  a.branches.any(x => b.branches.any(y => x.fork == y.fork and x.index != y.index))
 }
 
 fn Model.hold(edit self, expression: Expression) {
@@ -338,13 +368,17 @@ fn Model.builtin(edit self, name: Str, operands: [Value], is_marked: Bool) -> Va
     ("range", [:number(n)]) if n >= 0 =>
       @paid_array(List.filled_by(n, at => Value.number(at)), is_marked)
     ("push", [:array(array), item]) => {
+      @note_use(array, :whole, is_change: true)
       size = @items(array).size
       room = @objects[array].words - 1
       if size == room { @objects[array].words = 1 + max(2 * room, 1) }
       @objects[array].items.push(item)
       @paid(:nil, k: if size == room { size } else { 0 })
     }
-    ("pop", [:array(array)]) => @paid(@objects[array].items.pop() else fail @mistake())
+    ("pop", [:array(array)]) => {
+      @note_use(array, :whole, is_change: true)
+      @paid(@objects[array].items.pop() else fail @mistake())
+    }
     ("slice", [:array(array), :number(low), :number(high)]) => {
       size = @length(array)
       if not 0 <= low <= high <= size { fail @mistake() }
@@ -406,19 +440,24 @@ fn Model.cells(self, list: Value) -> List<Value> {
   heads
 }
 
-fn Model.length(self, array: Id) -> Size { @items(array).size }
+fn Model.length(edit self, array: Id) -> Size {
+  @note_use(array, :length)
+  @items(array).size
+}
 
-fn Model.get(self, array: Id, index: Int) -> Value {
+fn Model.get(edit self, array: Id, index: Int) -> Value {
   if not 0 <= index < @length(array) { fail @mistake() }
+  @note_use(array, :item(index))
   @items(array)[index]
 }
 
-fn Model.get_all(self, array: Id) -> List<Value> {
+fn Model.get_all(edit self, array: Id) -> List<Value> {
   List.filled_by(@length(array), at => @get(array, at))
 }
 
 fn Model.set(edit self, array: Id, index: Int, value: Value) {
   if not 0 <= index < @length(array) { fail @mistake() }
+  @note_use(array, :item(index), is_change: true)
   @objects[array].items[index] = value
 }
 
