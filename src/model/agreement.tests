@@ -2,7 +2,8 @@
 import ../code { Builtin }
 import ../trial
 import ../values { Id, Value }
-import ./interpreter { Model, Stop }
+import ./interpreter { Model, Reason, Stop }
+import ./programs
 import ./syntax
 
 data Measured {
@@ -60,11 +61,11 @@ fn modeled(source: Str) -> Ending {
   })
 }
 
-fn real(source: Str) -> Ending {
+fn real(source: Str, max_work: Int) -> Ending {
   (solution, input) = (trial.load_solution("test", source), trial.load_input_file("test", source))
-  outcome = trial.run(solution, input, size, 1_000_000, wants_graph: true) catch failure {
+  outcome = trial.run(solution, input, size, max_work, wants_graph: true) catch failure {
     line = failure.message.split(':').get(1)?.to_int() else panic("a failure has its line")
-    expect not failure.is_out_of_work
+    if failure.is_out_of_work { return :stopped(Stop { line, reason: :too_long }) }
     is_race = failure.message.contains("parallel branch")
     return :stopped(Stop { line, reason: if is_race { :race } else { :mistake } })
   }
@@ -86,7 +87,12 @@ fn real(source: Str) -> Ending {
 // The source is on both sides so that a failure shows it.
 fn expect_agreement(source: Str) -> Ending {
   ending = modeled(source)
-  expect (source, real(source)) == (source, ending)
+
+  // A step can both pass the limit and be a mistake, and LANGUAGE.md doesn't say which is reported.
+  // So the model's limit is only used where the model reached it.
+  is_too_long = ending is :stopped(Stop { reason: :too_long, .. })
+  max_work = if is_too_long { interpreter.max_work } else { 1_000_000 }
+  expect (source, real(source, max_work)) == (source, ending)
   ending
 }
 
@@ -216,5 +222,29 @@ test "any two uses of an array are refused in parallel just when the model finds
     // With a join between them, they never clash.
     ending = expect_agreement(solving("for i in 0..2 \{ par for j in 0..1 \{ {branches} } }"))
     expect ending is not :stopped(Stop { reason: :race, .. })
+  }
+}
+
+test "a generated program agrees with the model" (seed: Int) {
+  _ = expect_agreement(programs.program(seed))
+}
+
+// The counts keep this from passing on programs that all stop early, or that leave something out.
+test "so do 3,000 fixed ones, which use every built-in and end in every way" {
+  set_time_limit(120s)
+  batch = each(0..3)
+  var finished = List<Text>(), reasons = List<Reason>()
+  for seed in 1000 * batch..1000 * (batch + 1) {
+    source = programs.program(seed)
+    match expect_agreement(source) {
+      :finished(_) => finished.push(source)
+      :stopped(stop) => reasons.push(stop.reason)
+    }
+  }
+
+  expect finished.size > 500 and reasons.count(reason => reason is :race) > 100
+  expect every reason in Reason.all { reasons.has(reason) }
+  expect every builtin in Builtin.all {
+    finished.count(source => source.contains("{builtin.name}(")) > 10
   }
 }

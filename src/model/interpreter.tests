@@ -5,7 +5,10 @@ import ../values { Id, Value }
 import ./syntax { Block, Expression, Form, Function, Statement }
 
 pub data Stop { line: Size, reason: Reason }
-pub type Reason = mistake | race
+pub type Reason = mistake | race | too_long
+
+// The model is slow, so it gives up on a run that needs more work than this.
+pub const max_work = 20_000
 
 type Flow = onward | broke | continued | returned(Value)
 
@@ -79,6 +82,7 @@ fn Model.mistake(self) -> Stop { Stop { line: @line, reason: :mistake } }
 // Charges one row of the table.
 fn Model.pay(edit self, k: Int = 0, is_parallel: Bool = false) {
   @work_by_line[@line] += 1 + k
+  if @work_by_line.sum() > max_work { fail Stop { line: @line, reason: :too_long } }
   @chain_by_line[@line] += 1 + if is_parallel and k > 0 { k.to_radix(2).size } else { k }
 }
 
@@ -359,6 +363,10 @@ fn Model.truth(self, value: Value) -> Bool {
 
 fn Model.builtin(edit self, name: Str, operands: [Value], is_marked: Bool) -> Value {
   match (name, operands) {
+    ("array" | "range" | "random", [:number(n), ..]) if n > max_work => fail Stop {
+      line: @line,
+      reason: :too_long,
+    }
     ("min", [a, b]) => @paid(:number(min(@number(a), @number(b))))
     ("max", [a, b]) => @paid(:number(max(@number(a), @number(b))))
     ("abs", [a]) => @paid(@fitted(max(i128(@number(a)), -i128(@number(a)))))
