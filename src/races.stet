@@ -4,6 +4,7 @@
 // parallel with the present just if its number lies in an earlier branch of a fork that's still
 // open. As in Feng and Leiserson's SP-bags, one writer and one reader are enough to keep for a
 // place.
+part proofs/race_history
 
 // A use of a place. Branch 0 comes before every fork.
 pub data Touch { branch: Int = 0, line: Size = 0 }
@@ -21,7 +22,8 @@ pub data Clash { access: Access, line: Size }
 data Finished { first: Int, end: Int }
 
 pub type Branches { latest: Int = 0, forks: List<Finished> = [] }
-  claim every fork in @forks { fork.first <= fork.end <= @latest }
+  claim @latest >= 0
+  claim every fork in @forks { 0 < fork.first <= fork.end <= @latest }
   claim every j in 0..@forks.size {
     every i in 0..j { @forks[i].end < @forks[j].first }
   }
