@@ -1,5 +1,6 @@
 // Runs programs on the real interpreter and on the model, which have to agree on everything.
 import ../code { Builtin }
+import ../graph { Stretch }
 import ../trial
 import ../values { Id, Value }
 import ./interpreter { Model, Reason, Stop }
@@ -61,6 +62,19 @@ fn modeled(source: Str) -> Ending {
   })
 }
 
+fn lines_in(stretches: [Stretch]) -> Set<Size> {
+  Set.of(stretches.flat_map(stretch => stretch.lines.keys()))
+}
+
+fn lines_with_steps(steps_by_line: [Int]) -> Set<Size> {
+  var lines = Set<Size>()
+  for line, steps in steps_by_line {
+    if steps > 0 { lines.add(line) }
+  }
+
+  lines
+}
+
 fn real(source: Str, max_work: Int) -> Ending {
   (solution, input) = (trial.load_solution("test", source), trial.load_input_file("test", source))
   outcome = trial.run(solution, input, size, max_work, wants_graph: true) catch failure {
@@ -71,8 +85,11 @@ fn real(source: Str, max_work: Int) -> Ending {
   }
 
   graph = outcome.graph else panic("a graph was asked for")
+  longest = graph.longest_chain().keys().map(at => graph.stretches[at])
   expect graph.stretches.sum(stretch => stretch.work) == outcome.meter.work
-  expect graph.longest_chain().keys().sum(at => graph.stretches[at].chain) == outcome.meter.chain
+  expect longest.sum(stretch => stretch.chain) == outcome.meter.chain
+  expect lines_in(graph.stretches) == lines_with_steps(outcome.meter.work_by_line)
+  expect lines_in(longest) == lines_with_steps(outcome.meter.chain_by_line())
   :finished(Measured {
     answer: layout(outcome.answer, id => copy outcome.heap.items(id)),
     input_words: outcome.input_words,
@@ -177,7 +194,33 @@ test "every built-in agrees with the model, on every choice of operands" {
   }
 }
 
-test "so do literals, items and loops over items" {
+test "and on operands of a thousand items and more" {
+  call = each(
+    "len(big)",
+    "len(long)",
+    "array(1024, big)",
+    "push(big, 0)",
+    "pop(big)",
+    "slice(big, 1, 1024)",
+    "concat(big, big)",
+    "concat(long, long)",
+    "reverse(big)",
+    "reverse(long)",
+    "cons(0, long)",
+    "tail(long)",
+    "to_list(big)",
+    "to_array(long)",
+    "random(1023, 9, 1)",
+    "shuffle(big, 1)",
+  )
+  setup = "let big = par range(1025); let long = to_list(range(1000))"
+  expect expect_agreement(solving("{setup}\nreturn {call}")) is :finished(_)
+  if Builtin.from_name(call.cut('(').0)?.can_be_marked == true {
+    expect expect_agreement(solving("{setup}\nreturn par {call}")) is :finished(_)
+  }
+}
+
+test "literals, items and loops over items agree with the model" {
   for pair in argument_lists(2) {
     (x, y) = (pair[0], pair[1])
     _ = expect_agreement(solving("return list({x}, [{y}, {x}])"))
@@ -191,6 +234,7 @@ test "so do literals, items and loops over items" {
 const array_uses: List<Text> = [
   "let x = a[1]",
   "let x = a[3]",
+  "a[0] = 0",
   "a[1] = 0",
   "a[1] += 1",
   "a[3] = a",
