@@ -44,6 +44,14 @@ test "making the input isn't charged, and nor is its garbage" with scenarios {
   })
 }
 
+test "making the input has the same limit on work, counted separately" with scenarios {
+  with_tool(() => {
+    expect run_command("run sum.ws -i 'slice(range(5), 0, 3)' --max-work 12").exit_code == 0
+    expect run_command("run sum.ws -i 'slice(range(6), 0, 3)' --max-work 12")
+      == failed("--input:1: stopped, as the work would pass 12\n    slice(range(6), 0, 3)")
+  })
+}
+
 test "a failure names its file and shows its line" with scenarios {
   with_tool(() => {
     expect run_command("run sum.ws -i '[nil]'")
@@ -124,6 +132,66 @@ test "measure shows each size, the estimates, and the lines that grow fastest" w
   with_tool(() => {
     write_file("pairs.ws", pairs)
     expect run_command("measure pairs.ws --sizes 32,4,8,16,8") == CommandResult { stdout: expected }
+  })
+}
+
+test "run gives the same four costs as measure" with scenarios {
+  expected = """
+    answer  1000000
+    work    1,030
+    chain   1,014
+    memory  1,011 words at the peak, 1,006 beyond the input
+
+    """
+  with_tool(() => {
+    write_file("pairs.ws", pairs)
+    expect run_command("run pairs.ws -n 4") == CommandResult { stdout: expected }
+  })
+}
+
+test "compare shows each measure of each solution, and says that its labels are estimates"
+    with scenarios {
+  expected = """
+    Total work
+           n  pairs.ws  none.ws
+           4     1,030        0
+           8     1,086        0
+          16     1,294        0
+          32     2,094        0
+    estimate      ~n^2       ~1
+
+    Longest chain
+           n  pairs.ws  none.ws
+           4     1,014        0
+           8     1,019        0
+          16     1,028        0
+          32     1,045        0
+    estimate        ~n       ~1
+
+    Peak memory, in words
+           n  pairs.ws  none.ws
+           4     1,011        7
+           8     1,015       11
+          16     1,023       19
+          32     1,039       35
+    estimate        ~n       ~n
+
+    Peak memory beyond the input, in words
+           n  pairs.ws  none.ws
+           4     1,006        2
+           8     1,006        2
+          16     1,006        2
+          32     1,006        2
+    estimate        ~1       ~1
+
+    ~ marks an estimate from the largest sizes that were run. It isn't a proof.
+
+    """
+  with_tool(() => {
+    write_file("pairs.ws", pairs)
+    write_file("none.ws", `fn solve(xs) { return 1000000 }`)
+    expect run_command("compare pairs.ws none.ws --sizes 4,8,16,32")
+      == CommandResult { stdout: expected }
   })
 }
 
