@@ -92,7 +92,9 @@ fn response_to(studies: [Study], take text: Text) -> Response {
   }
 }
 
-fn respond(options: Options) -> Response {
+// This can't reach a clock or a source of randomness, so the report depends on the command line and
+// the files alone.
+fn respond(options: Options) -> Response uses files.read {
   max_work: Int = options.max_work else Int.max_value()
   match options.command {
     :run(file, run) => {

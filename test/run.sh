@@ -45,6 +45,10 @@ diff first out
 expect_exit 0 "$PROGRAM" costs
 sed -n '/^operation  /,/^```/p' "$project/LANGUAGE.md" | sed '$d' | diff - out
 
+# The README's sample was recorded on another day and machine, and has to come out the same.
+expect_exit 0 "$PROGRAM" measure "$examples/merge_sort.ws" --sizes 256,512,1024,2048,4096 --lines 2
+sed -n '/^\$ tmp\/workspan measure/,/^```/p' "$project/README.md" | sed '1d;$d' | diff - out
+
 # A million items, and a million calls deep.
 expect_exit 0 "$PROGRAM" run "$examples/parallel_sum.ws" -n 1000000
 expect_text out 'answer  499999500000'
