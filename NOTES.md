@@ -2,6 +2,7 @@
 
 ## Open questions
 - **Which schedule is memory measured under?** Parallel branches could all be alive at once, or one at a time. The peak is that of one processor, which runs the branches from left to right.
+- **Does `par(f(a), g(b))` hold results that nobody keeps?** Today it holds each until the join, just as `let x, y = par(…)` does, so `par(range(100), range(100))` counts both arrays. A `par for` drops them with each turn. Dropping them sooner would fit rule 5 more strictly, but would change recorded peaks.
 - **May parallel branches share an array?** They may, but a run is refused if one changes something that another reads or changes, since the branches then do depend on each other.
 - **Does a built-in copy in parallel?** Only where the call is marked `par`, so a program with no mark has a chain as long as its work.
 - **What about a solution that never ends?** The spec gives no limit, so an input that the user names runs to its end unless they pass `--max-work`. When the tool picks the sizes, it leaves off at the first that is too costly, and says so.
@@ -20,6 +21,10 @@
 - Two branches that write the same value to one item are still refused.
 - Lines are ranked by their estimated growth, and then by their cost at the largest size. A line that costs nothing at that size isn't listed, and "unclear" ranks just above "~1".
 - A call's own charge goes to the line of the call, and what it does goes to the lines of its function.
+- Where an expression runs over several lines, an operator's charge goes to the operator's line.
+- A leading minus costs 1, unless it's straight before digits. `a[i] += v` works out `a` and `i` once.
+- `par` is accepted before `concat` or `reverse` of a list, and changes nothing.
+- A `for` over a list lets go of the cells that it has passed.
 - A value that an expression is still working on is reachable, but takes no word of its own.
 - "Beyond input" is the peak less what the input took at the start.
 - Making an input has the same limit on work as the solution, counted separately.

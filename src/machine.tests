@@ -220,6 +220,13 @@ test "a loop over a list lets go of the cells that it has passed" {
   expect peak(`for x in list(1, 2, 3) { array(100 * x, 0) }`) == 2 + 301
 }
 
+// NOTES.md has this as an open question.
+test "a par holds its branches' results until it joins, even if they aren't kept" {
+  expect peak("par(range(100), range(100))") == 1 + 202
+  expect peak("par(range(100), range(100)); range(150)") == 1 + 202
+  expect peak(`par for i in 0..2 { range(100) }`) == 2 + 101
+}
+
 test "cycles that can't be reached are garbage too" {
   expect peak(`for i in 0..5000 { let a = array(10, 0); a[0] = a }`) == 3 + 11
 }
