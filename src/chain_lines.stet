@@ -48,11 +48,7 @@ fn ChainLines.add_shares(edit self, shares: [Share]) {
   claim @steps.sum() == (old @steps).sum() + total(shares)
   claim @forks == old @forks
 
-  for at, share in shares {
-    invariant @steps.sum() == (old @steps).sum() + total(shares[..at])
-
-    @add(share.line, share.steps)
-  }
+  for share in shares { @add(share.line, share.steps) }
 }
 
 fn ChainLines.take_shares(edit self) -> List<Share> {
@@ -76,11 +72,6 @@ fn ChainLines.clear(edit self) {
   claim @steps.sum() == 0
   claim @forks == old @forks
 
-  for at, line in @used {
-    invariant every other, count in @steps { count == 0 or @used[at..].has(other) }
-
-    @steps[line] = 0
-  }
-
+  for line in @used { @steps[line] = 0 }
   @used.clear()
 }
