@@ -46,15 +46,23 @@ tmp/workspan costs                                  # the table
 
 ## How sure it is
 **Proved**
-- An operation's price is 1 plus its number of items, however it's marked. Unless it's a fork or is marked, all of that goes on the chain, and a mark never leaves less than it takes to split the items by halves.
-- The meter adds each price to the work, the chain and the given line. A branch starts from its fork's chain, a join goes on from the longest branch, and neither changes the work. The chain never exceeds the work, the work never passes its limit, and the lines' work adds up to the total.
+- **Prices.** An operation's work is 1 plus its number of items, however it's marked. All of that goes on the chain, except that a fork, or a marked fill or copy of an array, adds exactly 1 + bits(k). Which row an operation is charged from, and how many items it has, are only tested.
+- **Work and chain.** The meter adds each price to the work, the chain and the given line's work. A branch starts from its fork's chain, a join goes on from the longest branch, and neither changes the work. The chain never exceeds the work, and the work never passes its limit. That the meter is told of each fork is only tested.
+- **Lines.** The lines' work adds up to the total work, and their chains to the longest chain, both in the meter and in the figures that `measure` keeps for each size. That a step goes to the right line, and that the report lists it, are only tested.
+- **Nothing is copied for free.** No instruction adds more than 2 words of arrays and lists for each step of work that it's charged. That's only a bound, and the exact charges are tested.
+- **Races.** Given the forks, the joins and the uses of one item or length, the check refuses a use just if an earlier one is parallel with it and either is a change. That every use of an array reaches the check, under the right item, is only tested.
 - `+ - * / %` give the exact answer, and refuse only overflow and division by zero.
-- Every label that names a growth rate starts with `~`.
-- The compiler also checks that a run can't reach a clock, a file or a source of randomness.
+- Every label that names a growth rate starts with `~`. That the reports show those labels is only tested.
+- The compiler also checks that no command can reach a clock or a source of randomness, and that a run can't read a file.
+
+**Checked at run time**
+- Every use of an array in a branch goes through the race check.
+- A join never leaves out steps of a branch that hasn't ended, and the lines' chains are only read once every fork has been joined. The tool would panic before it reported either.
 
 **Only tested**
-- That the interpreter gives programs their meaning, counts the right items for each operation, and tells the meter about each fork. Generated fork-join programs are compared with the table's formulas, and so is their recorded graph.
-- That a run is refused just when its parallel branches depend on each other. The check is made on every use of an array in a branch, and is compared with a model that looks at every pair of branches.
-- That peak memory is exact, even with sharing and cycles. It's compared with a model that traces its whole heap at every allocation.
-- Each line's share of the chain, the comparison of answers, and the reports.
+- That the interpreter gives programs their meaning, charges what the table says, and refuses a run just when its branches depend on each other. It's compared with a slow model of the whole language in src/model, on the answer and what it shares, each line's work and chain, the peak memory, and the line where a run stops. The programs are every operator and built-in on every choice of some awkward operands, every pair of ways to use an array in parallel, and thousands of generated ones with calls, recursion, loops, `par` and inputs. The model shares the lexer and the seeded number generator with the tool, and those have only example tests.
+- That peak memory is exact, even with sharing and cycles. The model traces its whole heap at every call and allocation, and a second one does so over many garbage collections.
+- That the recorded graph has the meter's work, chain and lines, on those same programs.
+- That the numbers don't change between machines or releases. The sample above is run again and compared.
+- That a turn of a `par for` can't assign to an outer variable, the comparison of answers, and the reports, all by examples.
 - The growth estimates, on known curves and on the examples. They can be wrong.

@@ -1,5 +1,5 @@
-// A slow, plain interpreter that's written from LANGUAGE.md, for tests to compare the real one
-// with. It mustn't use the real compiler, machine, cost table, meter, heap or race check.
+// A slow, plain interpreter that's written from LANGUAGE.md and NOTES.md, for tests to compare the
+// real one with. It mustn't use the real compiler, machine, cost table, meter, heap or race check.
 import random
 import ../values { Id, Value }
 import ./syntax { Block, Expression, Form, Function, Statement }
