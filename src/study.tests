@@ -60,3 +60,52 @@ test "the line that grows most and does most of the work comes first, even with 
   expect first.line == 8 and first.growth is :unclear
   expect 2 * first.cost > study.rows[3].cost(:work)
 }
+
+type Formula = level | linear | quadratic | quartic | doubling
+type SizeCount = Int where 1 <= it <= 6
+
+// A line that starts to run at some size, and may do more than its formula at any of them.
+data Shape { formula: Formula, scale: u8, idle_sizes: u8, extra: [u8; 6] }
+
+fn Shape.cost(self, at: Size) -> Int {
+  if at < @idle_sizes % 6 { return 0 }
+  n = 1 << at
+  steps = match @formula {
+    :level => 1
+    :linear => n
+    :quadratic => n.pow(2)
+    :quartic => n.pow(4)
+    :doubling => 1 << n
+  }
+
+  steps * (1 + Int(@scale)) + @extra[at]
+}
+
+test "a line with no label is never listed below one that it both outgrew and outweighs" (
+  shapes: [Shape; 5],
+  sizes: SizeCount,
+) {
+  rows = List.filled_by(sizes, at => Row {
+    size: InputSize(1 << at),
+    costs: [],
+    work_by_line: [0] + shapes.map(shape => shape.cost(at)),
+    chain_by_line: [],
+  })
+
+  study = Study { solution: trial.load_solution("test.ws", "\n\n\n\nfn solve() \{}"), rows }
+  ranked = study.ranked_lines((row, line) => row.work_by_line[line])
+  expect ranked.size == shapes.count(shape => shape.cost(sizes - 1) > 0)
+  for at, lower in ranked {
+    for higher in ranked[..at] {
+      lower_start = max(rows[0].work_by_line[lower.line], 1)
+      higher_start = max(rows[0].work_by_line[higher.line], 1)
+      has_outgrown = lower.cost * higher_start >= higher.cost * lower_start
+      if lower.growth is :unclear { expect not (has_outgrown and lower.cost > higher.cost) }
+
+      // Lines with labels stay in the order of their labels.
+      if lower.growth is not :unclear and higher.growth is not :unclear {
+        expect lower.growth.rank() <= higher.growth.rank()
+      }
+    }
+  }
+}
