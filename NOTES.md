@@ -19,7 +19,8 @@
 ## Other rules
 - Of parallel branches whose chains tie, the first is the one shown as the longest.
 - Two branches that write the same value to one item are still refused.
-- Lines are ranked by their estimated growth, and then by their cost at the largest size. A line that costs nothing at that size isn't listed, and "unclear" ranks just above "~1".
+- Lines are ranked by their estimated growth, and then by their cost at the largest size. A line that costs nothing at that size isn't listed.
+- An "unclear" line ranks as high as any line that costs no more and rose by no larger a factor over the six largest sizes, and always above "~1".
 - A call's own charge goes to the line of the call, and what it does goes to the lines of its function.
 - Where an expression runs over several lines, an operator's charge goes to the operator's line.
 - A leading minus costs 1, unless it's straight before digits. `a[i] += v` works out `a` and `i` once.

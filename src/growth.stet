@@ -56,6 +56,14 @@ pub fn estimate(all_points: [Point]) -> Growth {
   nearest_by_slope(points)
 }
 
+// How many times over the cost rose, across the sizes that an estimate looks at.
+pub fn rise(all_points: [Point]) -> F64 {
+  require not all_points.is_empty()
+
+  recent = all_points.last_items(points_used)
+  F64(recent[recent.size - 1].cost) / F64(max(recent[0].cost, 1))
+}
+
 // The cost rises faster than any curve, and its logarithm follows n better than log n.
 fn is_exponential(points: [Point]) -> Bool {
   by_size = fit_line(points.map(point => F64(point.size)), log_costs(points))
@@ -66,13 +74,13 @@ fn is_exponential(points: [Point]) -> Bool {
 fn best_curve(points: [Point], max_error: F64, has_lower_term: Bool) -> Curve? {
   weights = points.map(point => F64(point.cost).powi(-2))
   (first, last) = (points[0], points[points.size - 1])
-  rise = F64(last.cost - first.cost)
-  if rise <= 0.0 { return none }
+  increase = F64(last.cost - first.cost)
+  if increase <= 0.0 { return none }
   var best: Curve? = none, to_beat = max_error
   for curve in Curve.all[1..] {
     fit = fit_curve(points, weights, curve, has_lower_term)
     explained = fit.slope * (curve.at(last.size) - curve.at(first.size))
-    if explained > least_share * rise and fit.error(weights) < to_beat {
+    if explained > least_share * increase and fit.error(weights) < to_beat {
       // A faster curve has to do clearly better, and by more than rounding.
       (best, to_beat) = (curve, fit.error(weights) * 0.8 - 1e-9)
     }
