@@ -65,3 +65,17 @@ test "costs that were measured from real solutions get the textbook's labels" {
 test "noise that's small beside the rise doesn't hide it" {
   expect label_of_costs(128, [1300, 2100, 6400, 9100, 23_000, 38_000]) == "~n"
 }
+
+fn label_of_points(points: [(Int, Int)]) -> Text {
+  estimate(points.map(((size, cost)) => Point { size, cost })).label()
+}
+
+test "one jump in a linear cost isn't taken for fast growth" {
+  // A loop that pushes n items, whose array doubles just before the last size.
+  room = [(100, 133), (200, 261), (300, 517), (400, 517), (500, 517), (600, 1029)]
+  expect label_of_points(room) == "~n"
+  expect label_of_points([(1000, 3026), (1010, 3046), (1020, 3066), (1030, 4110)]) == "unclear"
+
+  // A search through a shuffled array, which was lucky at the last size but one.
+  expect label_of_costs(128, [377, 889, 1913, 3237, 273, 3437]) == "unclear"
+}
