@@ -79,3 +79,46 @@ test "one jump in a linear cost isn't taken for fast growth" {
   // A search through a shuffled array, which was lucky at the last size but one.
   expect label_of_costs(128, [377, 889, 1913, 3237, 273, 3437]) == "unclear"
 }
+
+type SizeCount = Int where 4 <= it <= 8
+
+fn evenly_spaced(first: Int, step: Int, count: SizeCount) -> List<Int> {
+  List.filled_by(count, at => first + at * step)
+}
+
+test "a linear cost that jumps as an array doubles is never faster than cubic, on any even sizes" (
+  first: u16,
+  step: u8,
+  count: SizeCount,
+  per_item: u8,
+) {
+  // The second series has a doubling just before its last size.
+  gap = 1 + Int(step)
+  for start in [1 + Int(first), 4097 - (count - 1) * gap] {
+    points = evenly_spaced(start, gap, count)
+      .map(size => Point { size, cost: 5 + size * (per_item % 8) + (1 << (size - 1).bit_width()) })
+
+    expect estimate(points).rank() <= Growth.curve(:cubic).rank()
+  }
+}
+
+test "a search that stops anywhere is only called exponential if its cost never fell" (
+  stops: [u8; 6],
+) {
+  costs = List.filled_by(6, at => 5 + (Int(stops[at]) << at))
+  expect costs.is_sorted() or label_of_costs(256, costs) != "~exponential"
+}
+
+test "an exponential cost keeps its label under any overhead that it has outgrown" (
+  first: u8,
+  step: u8,
+  count: SizeCount,
+  overhead: u8,
+) {
+  base = each(1.5, 1.618, 2.0)
+
+  // Below about 20, the gentlest of these doesn't yet rise faster than n^3.
+  sizes = evenly_spaced(20 + first % 6, 1 + step % 3, count)
+  fixed = base.powi(sizes[count - 2]) * F64(overhead) / 255.0
+  expect label_at(sizes, n => 10.0 * (fixed + base.pow(n))) == "~exponential"
+}
