@@ -21,6 +21,7 @@
 - Two branches that write the same value to one item are still refused.
 - Lines are ranked by their estimated growth, and then by their cost at the largest size. A line that costs nothing at that size isn't listed.
 - An "unclear" line ranks as high as any line that costs no more and rose by no larger a factor over the six largest sizes, and always above "~1".
+- A cost that falls anywhere in the six largest sizes, or that just makes one small jump, isn't labeled "~exponential". The closer the sizes are, the less noise it takes to be "unclear".
 - A call's own charge goes to the line of the call, and what it does goes to the lines of its function.
 - Where an expression runs over several lines, an operator's charge goes to the operator's line.
 - A leading minus costs 1, unless it's straight before digits. `a[i] += v` works out `a` and `i` once.

@@ -34,6 +34,9 @@ const least_share = 0.1
 // A power of n that's further than this from every curve is named by its number.
 const power_tolerance = 0.12
 
+// A cost has to rise faster than this power of n to be exponential.
+const steep_power = 3.5
+
 // The points are in order of size, and no two have the same one.
 pub fn estimate(all_points: [Point]) -> Growth {
   recent = all_points.last_items(points_used)
@@ -45,7 +48,7 @@ pub fn estimate(all_points: [Point]) -> Growth {
   // A line that only runs on large inputs is judged by those.
   points = recent[(recent.find_last_where(point => point.cost == 0) else -1) + 1..]
   if points.size < fewest_points { return :unclear }
-  if is_exponential(points.last_items(3)) { return :exponential }
+  if is_exponential(points) { return :exponential }
 
   // Most costs are a formula in n, and then a curve shows even under large lower terms.
   if best_curve(points, exact_error, has_lower_term: true) is some(curve) { return :curve(curve) }
@@ -64,11 +67,26 @@ pub fn rise(all_points: [Point]) -> F64 {
   F64(recent[recent.size - 1].cost) / F64(max(recent[0].cost, 1))
 }
 
-// The cost rises faster than any curve, and its logarithm follows n better than log n.
+// The cost never falls, it ends by rising faster than any curve, and its logarithm follows n better
+// than log n.
 fn is_exponential(points: [Point]) -> Bool {
-  by_size = fit_line(points.map(point => F64(point.size)), log_costs(points))
-  fit_power(points.last_items(2)).slope > 3.5 and by_size.error() < fit_power(points).error()
+  if not points.map(point => point.cost).is_sorted() or is_one_jump(points) { return false }
+  ending = points.last_items(3)
+  by_size = fit_line(ending.map(point => F64(point.size)), log_costs(ending))
+  fit_power(ending.last_items(2)).slope > steep_power
+    and by_size.error() < fit_power(ending).error()
 }
+
+// Between sizes that are close together, an array that doubles is steeper than any curve. But it's
+// a small jump, and the steps before it don't speed up toward it as an exponential's do.
+fn is_one_jump(points: [Point]) -> Bool {
+  [a, b, c, d] = points.last_items(4) else panic("there are at least four")
+  if F64(d.cost) > F64(c.cost) * F64(2).pow(steep_power) { return false }
+  (first, second, third) = (pace(a, b), pace(b, c), pace(c, d))
+  not (0.0 < first < second and (second / first).powi(3) > third / second)
+}
+
+fn pace(from: Point, to: Point) -> F64 { F64(to.cost - from.cost) / F64(to.size - from.size) }
 
 // Returns the rising curve that fits best, if its error is below `max_error`.
 fn best_curve(points: [Point], max_error: F64, has_lower_term: Bool) -> Curve? {
@@ -105,7 +123,11 @@ fn fit_curve(points: [Point], weights: [F64], curve: Curve, has_lower_term: Bool
 // A cost that depends on the data is too noisy for that, so this goes by its slope on log-log axes.
 fn nearest_by_slope(points: [Point]) -> Growth {
   fit = fit_power(points)
-  if not fit.error() < worst_error { return :unclear }
+
+  // The closer the sizes, the less noise it takes to tilt the slope. Four that double count in
+  // full.
+  spread = min((F64(points[points.size - 1].size) / F64(points[0].size)).log2() / 3.0, 1.0)
+  if not fit.error() < worst_error * spread { return :unclear }
 
   // A logarithm's curve is 0 at n = 1, which has no place on those axes.
   sizes = points.map(point => point.size).filter(size => size > 1)
