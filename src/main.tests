@@ -287,3 +287,21 @@ test "a reader that goes away ends the tool quietly" with scenarios {
     expect process.wait_for_exit(1m) == 141
   })
 }
+
+test "run reports the costs of an answer that shares too much to write out" with scenarios {
+  with_tool(() => {
+    write_file("tree.ws", `fn solve(n) { let t = nil; for i in 0..n { t = [t, t] }; return t }`)
+    result = run_command("run tree.ws -i n -n 40 --max-work 1000")
+    expect result.exit_code == 0 and result.stdout.lines()[1] == "work    202"
+  })
+}
+
+test "compare finishes on answers that are long rings of different sizes" with scenarios {
+  ring =
+    `fn solve(n) { let end = [0]; let r = end; for i in FROM..n { r = [r] }; end[0] = r; return r }`
+  with_tool(() => {
+    write_file("a.ws", ring.replace("FROM", "0"))
+    write_file("b.ws", ring.replace("FROM", "1"))
+    expect run_command("compare a.ws b.ws -i n --sizes 20000").exit_code == 0
+  })
+}
