@@ -1,0 +1,87 @@
+import ./compiler
+import ./machine { Outcome }
+
+// Runs the turn on `t` that many times, and returns `t`. `first` is the array that it starts as.
+fn built_by(turn: Str, turns: Int) -> Outcome {
+  body = "let first = [nil]; let t = first; let l = nil; for i in 0..{turns} \{ {turn} }"
+  program = compiler.compile("fn main() \{ {body}; return t }")
+  machine.run(program, 0, Heap(), [], 1_000_000)
+}
+
+// Each way for a value to be reached twice. Written in full, each has 10^8 items or more.
+const sharing_turns: List<Text> = [
+  "t = [t, t]",
+  "t = list(t, t)",
+  "t = array(3, t)",
+  "t = [[t], list(t)]",
+  "l = cons(l, l); t = l",
+  "l = cons(i, l); push(t, l)",
+  "t = [t, t, first]; first[0] = t",
+  "if i == 0 \{ l = range(10000) }; push(t, l)",
+]
+
+test "an answer's text is bounded by its memory, however it's shared" {
+  made = built_by(each(sharing_turns), 20_000)
+
+  // The longest item, with its comma, is a number of 20 characters.
+  expect text_of(made.heap, made.answer).size <= 22 * (made.peak_words + 1_000_000)
+}
+
+// The last node's items are moved into `first`, which the first node points to.
+fn ring_of(node: Str, nodes: Int) -> Outcome {
+  close = "if i == {nodes - 1} \{ pop(first); for x in t \{ push(first, x) } }"
+  built_by("t = {node}; {close}", nodes)
+}
+
+// A ring of like nodes looks the same whatever its length, and every node meets every other.
+test "so is the time to compare it with one that's shared differently" {
+  node = each("[t]", "[t, t]", "[0, list(t)]", "[[t], list(t, t)]")
+  (a, b) = (ring_of(node, 20_000), ring_of(node, 20_001))
+  expect are_same(a.heap, a.answer, b.heap, b.answer)
+}
+
+type Node = Int where 0 <= it <= 2
+type Link = zero | array(Node) | list_of(Node)
+type Links = List<Link> where it.size <= 2
+
+// Three arrays, whose Ids are 0 to 2, that may hold each other in any way.
+fn heap_of(nodes: [Links; 3]) -> Heap {
+  var heap = Heap()
+  for _ in nodes { _ = heap.new_array([]) }
+  for id, links in nodes {
+    for link in links {
+      item: Value = match link {
+        :zero => :number(0)
+        :array(node) => :array(node)
+        :list_of(node) => heap.cons(:array(node), :nil)
+      }
+
+      heap.push(id, item)
+    }
+  }
+
+  heap
+}
+
+// Follows every path, until it comes back to a pair that it's already inside.
+fn look_alike(heaps: (Heap, Heap), left: Value, right: Value, inside: [(Id, Id)]) -> Bool {
+  (:array(a), :array(b)) | (:list(a), :list(b)) = (left, right) else return left == right
+  if inside.has((a, b)) { return true }
+  (these, those) = (heaps.0.items(a), heaps.1.items(b))
+  these.size == those.size
+    and every at, item in these { look_alike(heaps, item, those[at], inside + [(a, b)]) }
+}
+
+test "two answers are the same just if no path through them finds a difference" (
+  left: [Links; 3],
+  right: [Links; 3],
+) {
+  for heaps in [(heap_of(left), heap_of(right)), (heap_of(left), heap_of(left))] {
+    for a in 0..3 {
+      for b in 0..3 {
+        expect are_same(heaps.0, :array(a), heaps.1, :array(b))
+          == look_alike(heaps, :array(a), :array(b), [])
+      }
+    }
+  }
+}
