@@ -32,6 +32,6 @@
 - Making an input has the same limit on work as the solution, counted separately.
 - `--sizes` are sorted, and repeats are dropped. After a solution fails at one size, it isn't run at larger ones.
 - `compare` checks each answer against that of the first solution that finished at that size. It looks at returned values only, so a solution that works in place has to return its array. An array never equals a list.
-- An array that's inside itself is printed as `...`.
+- An array that's inside itself is printed as `...`. What's shared is printed each time that it's met, but the answer is cut short, and says so, once it has a million more items than the input and answer have words.
 - Blocks and expressions can each nest 500 deep in the source, since the compiler recurses. Calls at run time have no such limit.
 - Control characters in a source line are replaced before the line is shown.

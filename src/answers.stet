@@ -7,23 +7,29 @@ data Open { id: Id, items: List<Value>, closer: Str, written: Size = 0 }
 
 // Writes a value as a candidate would. Something that's met again inside itself is written as
 // `...`. This keeps its own stack, since a program can nest values to any depth.
-pub fn text_of(heap: Heap, root: Value) -> Text {
+//
+// What's shared is written each time that it's met, which can be exponentially often. So the text
+// is cut short once it would have `max_repeats` more items than the heap has words.
+pub fn text_of(heap: Heap, root: Value, max_repeats: Size = 1_000_000) -> Text {
   var text = "", path = List<Open>(), open_ids = Set<Id>(), value = root
+  var items_left = heap.words + max_repeats
   loop {
     match value {
       :number(number) => text.add("{number}")
       :truth(truth) => text.add("{truth}")
       :nil => text.add("nil")
       :array(id) | :list(id) if open_ids.has(id) => text.add("...")
-      :array(id) => {
-        text.add("[")
+      :array(id) | :list(id) => {
+        is_array = value is :array(_)
+        items = if is_array { copy heap.items(id) } else { heap.list_items(value) }
+        items_left -= items.size
+        if items_left < 0 {
+          return text + "... (cut short, as it repeats too much that's shared)"
+        }
+
+        text.add(if is_array { "[" } else { "list(" })
         open_ids.add(id)
-        path.push(Open { id, items: copy heap.items(id), closer: "]" })
-      }
-      :list(id) => {
-        text.add("list(")
-        open_ids.add(id)
-        path.push(Open { id, items: heap.list_items(value), closer: ")" })
+        path.push(Open { id, items, closer: if is_array { "]" } else { ")" } })
       }
     }
 
@@ -42,13 +48,14 @@ pub fn text_of(heap: Heap, root: Value) -> Text {
 }
 
 // Whether two runs' values look the same however far you follow them. Sharing makes no difference.
+// Objects that have been matched are grouped, as in Hopcroft and Karp's test for automata, since
+// there can be far more pairs than objects.
 pub fn are_same(left_heap: Heap, left: Value, right_heap: Heap, right: Value) -> Bool {
-  var waiting: List<(Value, Value)> = [(left, right)], compared = Set<(Id, Id)>()
+  var waiting: List<(Value, Value)> = [(left, right)], matched = Groups {}
   while waiting.pop() is some(pair) {
     match pair {
       (:array(a), :array(b)) | (:list(a), :list(b)) => {
-        if compared.has((a, b)) { continue }
-        compared.add((a, b))
+        if not matched.merge(:left(a), :right(b)) { continue }
         (these, those) = (left_heap.items(a), right_heap.items(b))
         if these.size != those.size { return false }
         for at, item in these { waiting.push((item, those[at])) }
@@ -58,4 +65,29 @@ pub fn are_same(left_heap: Heap, left: Value, right_heap: Heap, right: Value) ->
   }
 
   true
+}
+
+type Member = left(Id) | right(Id)
+
+// Following the parents leads to the member that stands for a group.
+type Groups { parents: Map<Member, Member> = Map() }
+
+// Returns false if the two were in one group already.
+fn Groups.merge(edit self, a: Member, b: Member) -> Bool {
+  (first, second) = (@leader(a), @leader(b))
+  if first == second { return false }
+  @parents[first] = second
+  true
+}
+
+// Each search halves the path for the next.
+fn Groups.leader(edit self, start: Member) -> Member {
+  var member = start
+  while @parents.get(member) is some(parent) {
+    grandparent = @parents.get(parent) else return parent
+    @parents[member] = grandparent
+    member = grandparent
+  }
+
+  member
 }

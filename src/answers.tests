@@ -27,6 +27,19 @@ test "an answer's text is bounded by its memory, however it's shared" {
   expect text_of(made.heap, made.answer).size <= 22 * (made.peak_words + 1_000_000)
 }
 
+test "an answer is only cut short for what it repeats, and then says so" {
+  unshared = built_by("t = [i, list(t), []]", 2)
+  expect text_of(unshared.heap, unshared.answer, max_repeats: 0)
+    == "[1, list([0, list([nil]), []]), []]"
+
+  // This has 22 items, in 11 words.
+  shared = built_by("t = [t, t]", 3)
+  half = "[[[nil], [nil]], [[nil], [nil]]]"
+  expect text_of(shared.heap, shared.answer, max_repeats: 11) == "[{half}, {half}]"
+  expect text_of(shared.heap, shared.answer, max_repeats: 10)
+    == "[{half}, [[[nil], [nil]], [[nil], ... (cut short, as it repeats too much that's shared)"
+}
+
 // The last node's items are moved into `first`, which the first node points to.
 fn ring_of(node: Str, nodes: Int) -> Outcome {
   close = "if i == {nodes - 1} \{ pop(first); for x in t \{ push(first, x) } }"
