@@ -17,6 +17,11 @@ test "products bind tighter than sums, and each operator keeps its own line" {
   ]
 }
 
+test "a statement goes on after an operator at the end of a line" {
+  body = each("let b, c =\n  par(f(a), f(a))", "return -\n  a", "return not\n  not a")
+  expect body_refusal(body) == "accepted"
+}
+
 test "a function may be called before it's defined, but is defined once" {
   expect refusal(`fn f() { g(1) }; fn g(a) {}`) == "accepted"
   expect refusal("fn f() \{}\nfn f() \{}") == "2: there's already a function called `f`"
