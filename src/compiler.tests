@@ -1,3 +1,5 @@
+import ./model/programs
+
 fn refusal(source: Str) -> Text {
   _ = compile(source) catch mistake { return "{mistake.line}: {mistake.message}" }
   "accepted"
@@ -73,4 +75,23 @@ test "mistakes with par are explained" {
     == "1: `par(a, b)` goes on a line of its own, or after `let x, y =`"
   expect body_refusal("return par f(1)").starts_with("1: only these can follow `par`")
   expect body_refusal("return par len(a)").starts_with("1: only these can follow `par`")
+}
+
+const continuing_tokens: List<Text> = [
+  "+", "-", "*", "/", "%", "==", "!=", "<", "<=", ">", ">=", "and", "or", "not", "=", "+=", "-=",
+  "*=", "..", "(", "[", "if", "while", "in",
+]
+
+test "breaking a program's lines after every operator leaves its instructions the same" (
+  seed: Int,
+) {
+  source = programs.program(seed)
+  var broken = ""
+  for token in lexer.tokenize(source) {
+    broken.add(if token.kind is :line_end { "\n" } else { "{token.text} " })
+    if continuing_tokens.has(token.text) { broken.add("# note\n\n") }
+  }
+
+  expect compile(broken).instructions.map(each => each.op)
+    == compile(source).instructions.map(each => each.op)
 }
