@@ -24,7 +24,9 @@
 - A cost that falls anywhere in the six largest sizes, or that just makes one small jump, isn't labeled "~exponential". The closer the sizes are, the less noise it takes to be "unclear".
 - A call's own charge goes to the line of the call, and what it does goes to the lines of its function.
 - Where an expression runs over several lines, an operator's charge goes to the operator's line.
-- A leading minus costs 1, unless it's straight before digits. `a[i] += v` works out `a` and `i` once.
+- A statement also goes on after a line that ends with `=`, `..`, `if`, `in` or `while`.
+- A leading minus costs 1, unless digits come next, with or without a space. Two in a row, as in `--x`, are refused.
+- `a[i] += v` works out `a` and `i` once.
 - `par` is accepted before `concat` or `reverse` of a list, and changes nothing.
 - A `for` over a list lets go of the cells that it has passed.
 - A value that an expression is still working on is reachable, but takes no word of its own.

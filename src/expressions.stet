@@ -24,7 +24,6 @@ fn Compiler.conjunction(edit self) {
 }
 
 fn Compiler.negation(edit self) {
-  @skip_line_ends()
   line = @next().line
   var count = 0
   while @eat("not") { count += 1 }
@@ -69,7 +68,6 @@ fn Compiler.eat_operator(edit self, operators: [Arithmetic]) -> Arithmetic? {
 
 // A minus before digits is part of the number, so -1 is as free as 1.
 fn Compiler.signed(edit self) {
-  @skip_line_ends()
   line = @next().line
   if not @eat("-") { return @operand() }
   if @next().kind is :number { return @number(sign: "-") }

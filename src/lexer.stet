@@ -40,10 +40,17 @@ const symbols: List<Text> = [
   ";",
 ]
 
+// A value has to follow each of these, so a statement goes on after one at the end of a line.
+const before_values: List<Text> = [
+  "+", "-", "*", "/", "%", "==", "!=", "<", "<=", ">", ">=", "=", "+=", "-=", "*=", "..", "and",
+  "or", "not", "if", "in", "while",
+]
+
 const blanks = ascii_set(" \t\r")
 const word_bytes = ascii_set_where(c => c is 'a'..='z' | 'A'..='Z' | '0'..='9' | '_')
 
-// The last token is always an :end. Inside ( ) and [ ], a line's end isn't a token.
+// The last token is always an :end. A line's end isn't a token inside ( ) and [ ], or before a
+// value that has to come.
 pub fn tokenize(source: Str) -> List<Token> {
   var input = scan.new(source), tokens = List<Token>(), line: Size = 1, open_brackets = 0
   _ = input.eat("\u{feff}")
@@ -53,7 +60,8 @@ pub fn tokenize(source: Str) -> List<Token> {
     if next == '#' {
       _ = input.eat_until('\n')
     } else if input.eat("\n") {
-      if open_brackets == 0 { tokens.push(Token { kind: :line_end, text: "", line }) }
+      goes_on = open_brackets != 0 or (tokens.last() is some(last) and before_values.has(last.text))
+      if not goes_on { tokens.push(Token { kind: :line_end, text: "", line }) }
       if not input.is_at_end() { line += 1 }
     } else if not input.eat_while(word_bytes).is_empty() {
       text = input.text_since(start)
