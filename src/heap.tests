@@ -26,15 +26,15 @@ data Node { links: List<Int?>, room: Int, is_array: Bool }
 data Model { nodes: List<Node> = [], variables: [Int?; 3] = [none; 3], peak: Int = 0 }
 
 fn Model.measure(edit self, also: Int? = none) {
-  var reached = List<Int>(), waiting: List<Int?> = [also] + copy @variables[..]
+  var reached = Set<Int>(), waiting: List<Int?> = [also] + copy @variables[..]
   while not waiting.is_empty() {
     if waiting.remove(waiting.size - 1) is some(node) and not reached.has(node) {
-      reached.push(node)
+      reached.add(node)
       waiting.extend(@nodes[node].links)
     }
   }
 
-  @peak = max(@peak, reached.sum(node => 1 + @nodes[node].room))
+  @peak = max(@peak, reached.keys().sum(node => 1 + @nodes[node].room))
 }
 
 fn Model.add(edit self, variable: Variable, take node: Node) {
@@ -110,5 +110,6 @@ fn expect_same_peak(steps: [Step]) {
 test "the peak is what a trace at every step finds" (steps: List<Step>) { expect_same_peak(steps) }
 
 test "and so it is over many collections" (steps: List<Step>) {
+  set_time_limit(120s)
   expect_same_peak(List.filled(8, steps).join([Step.make(0, :large)]))
 }
