@@ -305,3 +305,155 @@ test "compare finishes on answers that are long rings of different sizes" with s
     expect run_command("compare a.ws b.ws -i n --sizes 20000").exit_code == 0
   })
 }
+
+const swapping_reverse = `
+  fn solve(xs) {
+    let n = len(xs)
+    for i in 0..n / 2 {
+      let t = xs[i]
+      xs[i] = xs[n - 1 - i]
+      xs[n - 1 - i] = t
+    }
+  }
+  `
+
+// Overwrites half of its array.
+const wrong_reverse = `
+  fn solve(xs) {
+    let n = len(xs)
+    for i in 0..n / 2 {
+      xs[i] = xs[n - 1 - i]
+    }
+  }
+  `
+
+test "compare catches a wrong solution that works in place" with scenarios {
+  expected = """
+    Total work
+           n  swap.ws  wrong.ws
+           2       14         9
+           4       24        14
+           8       44        24
+          16       84        44
+    estimate       ~n        ~n
+
+    Longest chain
+           n  swap.ws  wrong.ws
+           2       14         9
+           4       24        14
+           8       44        24
+          16       84        44
+    estimate       ~n        ~n
+
+    Peak memory, in words
+           n  swap.ws  wrong.ws
+           2        8         7
+           4       10         9
+           8       14        13
+          16       22        21
+    estimate       ~n        ~n
+
+    Peak memory beyond the input, in words
+           n  swap.ws  wrong.ws
+           2        5         4
+           4        5         4
+           8        5         4
+          16        5         4
+    estimate       ~1        ~1
+
+    ~ marks an estimate from the largest sizes that were run. It isn't a proof.
+
+    """
+  with_tool(() => {
+    write_file("swap.ws", swapping_reverse)
+    write_file("wrong.ws", wrong_reverse)
+    expect run_command("compare swap.ws wrong.ws -i 'range(n)' --sizes 2,4,8,16") == CommandResult {
+      exit_code: 1,
+      stdout: expected,
+      stderr: "swap.ws and wrong.ws give different answers at n = 2\n",
+    }
+  })
+}
+
+test "a solution that works in place agrees with one that returns the same answer" with scenarios {
+  expected = """
+    Total work
+           n  swap.ws  copy.ws
+           2       14        3
+           4       24        5
+           8       44        9
+          16       84       17
+    estimate       ~n       ~n
+
+    Longest chain
+           n  swap.ws  copy.ws
+           2       14        3
+           4       24        5
+           8       44        9
+          16       84       17
+    estimate       ~n       ~n
+
+    Peak memory, in words
+           n  swap.ws  copy.ws
+           2        8        8
+           4       10       12
+           8       14       20
+          16       22       36
+    estimate       ~n       ~n
+
+    Peak memory beyond the input, in words
+           n  swap.ws  copy.ws
+           2        5        5
+           4        5        7
+           8        5       11
+          16        5       19
+    estimate       ~1       ~n
+
+    ~ marks an estimate from the largest sizes that were run. It isn't a proof.
+
+    """
+  with_tool(() => {
+    write_file("swap.ws", swapping_reverse)
+    write_file("copy.ws", `fn solve(xs) { return reverse(xs) }`)
+    expect run_command("compare swap.ws copy.ws -i 'range(n)' --sizes 2,4,8,16")
+      == CommandResult { stdout: expected }
+  })
+}
+
+test "run shows the arrays that a solution leaves its caller, and charges nothing for that"
+    with scenarios {
+  source = `
+    fn solve(xs, k, ys) {
+      xs[0] = twice(k)
+      ys = reverse(ys)
+      return
+    }
+
+    fn twice(k) { return 2 * k }
+    `
+  expected = """
+    answer  [[8, 2], [5, 6]] (in place)
+    work    8
+    chain   8
+    memory  13 words at the peak, 7 beyond the input
+
+    """
+  with_tool(() => {
+    write_file("two.ws", source)
+    expect run_command("run two.ws -i '[1, 2], 4, [5, 6]'") == CommandResult { stdout: expected }
+  })
+}
+
+test "a solution that returns nil isn't in place" with scenarios {
+  expected = """
+    answer  nil
+    work    1
+    chain   1
+    memory  5 words at the peak, 2 beyond the input
+
+    """
+  with_tool(() => {
+    write_file("empty.ws", `fn solve(xs) { xs[0] = 9; return nil }`)
+    expect run_command("run empty.ws -i '[1, 2]'") == CommandResult { stdout: expected }
+  })
+}
