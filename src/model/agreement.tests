@@ -50,7 +50,7 @@ fn modeled(source: Str) -> Ending {
   var model = Model(functions, source.lines().size)
   input = model.run("input", [:number(size)]) catch stop { return :stopped(stop) }
   :array(arguments) = input else panic("an input is an array")
-  answer = model.run("solve", copy model.items(arguments)) catch stop { return :stopped(stop) }
+  answer = model.solve(copy model.items(arguments)) catch stop { return :stopped(stop) }
   :finished(Measured {
     answer: layout(answer, id => copy model.items(id)),
     input_words: model.input_words,
@@ -271,6 +271,37 @@ test "any two uses of an array are refused in parallel just when the model finds
 
 test "a generated program agrees with the model" (seed: Int) {
   _ = expect_agreement(programs.program(seed))
+}
+
+test "so does one whose solution may work in place" (seed: Int) {
+  _ = expect_agreement(programs.program(seed, has_bare_returns: true))
+}
+
+test "the answer agrees with the model's, for every kind of argument and place for a return" {
+  body = each(
+    "",
+    "return",
+    "return\nother(x)",
+    "return nil",
+    "return other(y)",
+    "x = [7]; y = 7",
+    "let z = x; x = y; y = z; other(x)",
+    `if false { return 1 }`,
+    `if true { return } else { return 1 }`,
+    `while false { for i in 0..1 { return 1 } }`,
+    `for i in [1] { return }`,
+  )
+  kinds: List<Text> = ["n", "true", "nil", "list(a)", "[]", "a", "[a, 2]"]
+  for first in kinds {
+    for second in kinds {
+      source = """
+        fn other(x) \{ return 5 }
+        fn solve(x, y) \{ {body} }
+        fn input(n) \{ let a = [1]; return [{first}, {second}] }
+        """
+      expect expect_agreement(source) is :finished(_)
+    }
+  }
 }
 
 // The counts keep this from passing on programs that all stop early, or that leave something out.

@@ -56,6 +56,29 @@ pub fn Model.run(edit self, name: Str, arguments: [Value]) -> Value {
   @call(name, arguments)
 }
 
+// A solution's answer is what it returns, unless it works in place.
+pub fn Model.solve(edit self, arguments: [Value]) -> Value {
+  returned = @run("solve", arguments)
+  if mentions_value_to_return(@functions["solve"].body) { return returned }
+  match arguments.count(each => each is :array(_)) {
+    0 => returned
+    1 => arguments.first_where(each => each is :array(_)) else panic("it was counted")
+    else => {
+      @objects.push(Object { items: arguments.filter(each => each is :array(_)), words: 0 })
+      :array(@objects.size - 1)
+    }
+  }
+}
+
+fn mentions_value_to_return(block: Block) -> Bool {
+  block.any(statement => match statement.action {
+    :give(value) => value is not none
+    :choose(_, then, otherwise) => mentions_value_to_return(then + otherwise)
+    :repeat(_, body) | :count(_, _, body, _) | :walk(_, _, body) => mentions_value_to_return(body)
+    else => false
+  })
+}
+
 pub fn Model.items(self, id: Id) -> [Value] { @objects[id].items }
 
 fn Model.reachable_words(self, also: [Value]) -> Size {
@@ -143,7 +166,8 @@ fn Model.perform(edit self, statement: Statement) -> Flow {
       _ = @held.pop()
       return flow
     }
-    :give(value) => return :returned(@evaluate(value))
+    :give(some(value)) => return :returned(@evaluate(value))
+    :give(none) => return :returned(:nil)
     :leave_turn(is_break) => return if is_break { :broke } else { :continued }
   }
 

@@ -16,10 +16,12 @@ type Writer {
   helpers: List<Signature> = [],
   variables: List<Variable> = [],
   names: Int = 0,
+  has_bare_returns: Bool = false,
 }
 
 // The program has `input(n)`, `solve` and some helpers, which may call themselves and each other.
-pub fn program(seed: Int) -> Text {
+// With `has_bare_returns`, few of `solve`'s returns have a value, so that it often works in place.
+pub fn program(seed: Int, has_bare_returns: Bool = false) -> Text {
   var writer = Writer { generator: random.new(seed) }, source = ""
   for at in 0..writer.below(4) {
     parameters = List.filled_by(writer.below(3), _ => writer.kind())
@@ -28,6 +30,7 @@ pub fn program(seed: Int) -> Text {
 
   for helper in copy writer.helpers { source.add(writer.function(helper, is_helper: true)) }
   parameters = List.filled_by(writer.below(3), _ => writer.kind())
+  writer.has_bare_returns = has_bare_returns
   source.add(writer.function(Signature { name: "solve", parameters, gives: :anything }))
 
   writer.variables = [Variable { name: "n", kind: :number }]
@@ -78,8 +81,12 @@ fn Writer.function(edit self, signature: Signature, is_helper: Bool = false) -> 
 
   count = if is_helper { @below(4) } else { 2 + @below(7) }
   body.add(@statements(count, 2, Rights { may_return: signature.gives }))
-  body.add("return {@expression(signature.gives, 2)}")
+  body.add(@return_statement(signature.gives, 2))
   "fn {signature.name}({parameters.join(", ")}) \{\n{body}\n}\n"
+}
+
+fn Writer.return_statement(edit self, kind: Kind, depth: Int) -> Text {
+  if @has_bare_returns and not @one_in(4) { "return" } else { "return {@expression(kind, depth)}" }
 }
 
 fn Writer.statements(edit self, count: Int, depth: Int, rights: Rights) -> Text {
@@ -122,7 +129,7 @@ fn Writer.statement(edit self, depth: Int, rights: Rights) -> Text {
       "if {@expression(:truth, 1)} \{ {exit} }"
     }
     10 if depth < 2 and rights.may_return is some(kind) =>
-      "if {@expression(:truth, 1)} \{ return {@expression(kind, 1)} }"
+      "if {@expression(:truth, 1)} \{ {@return_statement(kind, 1)} }"
     13 | 14 => {
       var text = "if {@expression(:truth, 2)} {@block(depth, rights)}"
       if @one_in(3) {

@@ -26,7 +26,7 @@ pub type Action =
   | repeat(condition: Expression, body: Block)
   | count(name: Text, bounds: List<Expression>, body: Block, is_parallel: Bool)
   | walk(name: Text, items: Expression, body: Block)
-  | give(Expression)
+  | give(Expression?)
   | leave_turn(is_break: Bool)
 
 // `names` counts the parameters and every variable that's declared.
@@ -115,7 +115,7 @@ fn Parser.action(edit self, line: Size) -> Action {
   if @next().text is "break" | "continue" { return :leave_turn(@word() == "break") }
   if @eat("return") {
     is_bare = @next().line > line or @next().text is "}" | ";"
-    return :give(if is_bare { Expression { line, form: :nil } } else { @expression() })
+    return :give(if is_bare { none } else { @expression() })
   }
 
   target = @expression()
@@ -219,7 +219,7 @@ fn outline(expression: Expression) -> Text {
 
 test "operators bind as LANGUAGE.md says, and keep their lines" {
   body = parse("fn f(a) \{ return not a or a and 1 - -2 -\n-a * f(a) < 3 }")["f"].body
-  expect body[0].action is :give(value)
+  expect body[0].action is :give(some(value))
     and outline(value)
       == "(or@1 (not@1 a) (and@1 a (<@2 (-@1 (-@1 1 -2) (*@2 (-@2 0 a) (f@2 a))) 3)))"
 }
