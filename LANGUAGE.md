@@ -15,6 +15,8 @@ fn sum(xs, low, high) {
 }
 ```
 
+The answer is what `solve` returns. But if `solve` itself has no `return` with a value anywhere in its text, and is given an array, it works **in place**: its answer is that array, as the caller finds it afterwards. With several arrays, it's an array of them, in order. Assigning to a parameter doesn't change what the caller has. `return nil` and `return helper(xs)` both have a value.
+
 ## Values
 - **Whole numbers** have 64 bits. `/` rounds down, and `%` goes with it, so `-1 % 5` is 4. Overflow and division by zero stop the run.
 - **`true` and `false`** are the only values that a condition accepts.

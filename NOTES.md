@@ -6,7 +6,6 @@
 - **May parallel branches share an array?** They may, but a run is refused if one changes something that another reads or changes, since the branches then do depend on each other.
 - **Does a built-in copy in parallel?** Only where the call is marked `par`, so a program with no mark has a chain as long as its work.
 - **What about a solution that never ends?** The spec gives no limit, so an input that the user names runs to its end unless they pass `--max-work`. When the tool picks the sizes, it leaves off at the first that is too costly, and says so.
-- **Should `compare` look at what a solution did to its input?** It only looks at returned values, so a wrong in-place sort agrees with a right one if neither returns anything. It could compare the arguments too when both return `nil`, or warn that there was nothing to compare.
 - **Should the tool try sizes in between when doubling stops early?** N-queens only reaches n = 1, 2, 4 and 8, where its linear memory is labeled ~log n and its innermost line "unclear". With `--sizes 4,5,6,7,8,9` both are right. Adding sizes would change the default report.
 
 ## Rules that must always hold
@@ -17,6 +16,8 @@
 5. Peak memory is the most that the program could reach at one time: garbage never counts, and nothing reachable is missed.
 6. The lines' costs add up to the totals.
 7. A growth label is always presented as an estimate.
+8. Gathering an in-place answer costs nothing.
+9. `compare` never exits 0 when two solutions finished the same size with different answers, whether returned or left in place.
 
 ## Other rules
 - Of parallel branches whose chains tie, the first is the one shown as the longest.
@@ -36,6 +37,7 @@
 - Making an input has the same limit on work as the solution, counted separately.
 - `--sizes` are sorted, and repeats are dropped. After a solution fails at one size, it isn't run at larger ones.
 - `compare` checks each answer against that of the first solution that finished at that size. An array never equals a list.
+- An in-place answer has an array that's passed twice in it twice, and leaves out one that's only inside a list argument.
 - An array that's inside itself is printed as `...`. What's shared is printed each time that it's met, but the answer is cut short, and says so, once it has a million more items than the input and answer have words.
 - Blocks and expressions can each nest 500 deep in the source, since the compiler recurses. Calls at run time have no such limit.
 - Control characters in a source line are replaced before the line is shown.

@@ -42,7 +42,7 @@ tmp/workspan costs                                  # the table
 - **Inputs.** `--input` gives the arguments of `solve` in the language itself, with `n` for the size. The default is `shuffle(range(n), 1)`. For more than an expression, `--input-file` names a program whose `input(n)` returns an array of the arguments.
 - **Sizes.** `measure` and `compare` double n from 1 to 4,096, and leave off at a size that needs more than 20,000,000 work, or than `--max-work` if you give it. Sizes that you name with `--sizes`, and `run` and `graph`, have no limit but `--max-work`, so give that for a solution that may never end.
 - **Estimates.** A label such as `~n log n` is fitted to the six largest sizes, and needs at least four. It's most reliable when the sizes double and get large. An exponential solution is left off while n is still small, so give it close sizes, such as `--sizes 4,5,6,7,8,9`.
-- **Answers.** `compare` checks what the solutions return, so two that work in place and return nothing always agree.
+- **Answers.** A solution works in place if `solve` itself has no `return` with a value, and at least one of its arguments is an array. Its answer is that array as the caller finds it afterwards, or with several, an array of them in order. `run` marks it `(in place)`, and `compare` checks it like any other. Any other solution is judged only by what it returns. So `return nil` isn't in place, and nor is `return helper(xs)`, even if the helper returns nothing.
 - **Exit codes.** 1 means that a solution or its input failed, or that compared solutions disagree. 2 means a wrong command line or a file that can't be read, 3 lost output, and 102 that memory ran out.
 
 ## How sure it is
@@ -51,6 +51,7 @@ tmp/workspan costs                                  # the table
 - **Work and chain.** The meter adds each price to the work, the chain and the given line's work. A branch starts from its fork's chain, a join goes on from the longest branch, and neither changes the work. The chain never exceeds the work, and the work never passes its limit. That the meter is told of each fork is only tested.
 - **Lines.** The lines' work adds up to the total work, and their chains to the longest chain, both in the meter and in the figures that `measure` keeps for each size. That a step goes to the right line, and that the report lists it, are only tested.
 - **Nothing is copied for free.** No instruction adds more than 2 words of arrays and lists for each step of work that it's charged. That's only a bound. The exact charges, and that the words are counted right, are only tested.
+- **In-place answers.** Gathering one changes no work, chain or memory figure. Which solutions work in place, and what their answers are, are only tested.
 - **Races.** Given the forks, the joins and the uses of one item or length, the check refuses a use just if an earlier one is parallel with it and either is a change. That every use of an array reaches the check, under the right item, is only tested.
 - `+ - * / %` give the exact answer, and refuse only overflow and division by zero. That each is given the right operands is only tested.
 - Every label that names a growth rate starts with `~`. That the reports show those labels is only tested.
@@ -60,12 +61,12 @@ tmp/workspan costs                                  # the table
 - A join never leaves out steps of a branch that hasn't ended, and the lines' chains are only read once every fork has been joined. The tool would panic before it reported either.
 
 **Only tested**
-- That the interpreter gives programs their meaning, charges what the table says, and refuses a run just when its branches depend on each other. It's compared with a slow model of the whole language in src/model, on the answer and what it shares, each line's work and chain, the peak memory, and the line where a run stops. The programs are every operator and built-in on every choice of some awkward operands, every pair of ways to use an array in parallel, and thousands of generated ones with calls, recursion, loops, `par` and inputs. The model shares the lexer and the seeded number generator with the tool, and those have only example tests.
+- That the interpreter gives programs their meaning, charges what the table says, and refuses a run just when its branches depend on each other. It's compared with a slow model of the whole language in src/model, on the answer, whether returned or left in place, and what it shares, each line's work and chain, the peak memory, and the line where a run stops. The programs are every operator and built-in on every choice of some awkward operands, every pair of ways to use an array in parallel, and thousands of generated ones with calls, recursion, loops, `par` and inputs. The model shares the lexer and the seeded number generator with the tool, and those have only example tests.
 - That peak memory is exact, even with sharing and cycles. The model traces its whole heap at every call and allocation, and a second one does so over many garbage collections.
 - That the recorded graph has the meter's work, chain and lines, on those same programs.
 - That the numbers don't change between machines or releases. The sample above is run again and compared.
 - That a line can be broken after any operator, on generated programs.
-- That `compare` tells just which answers differ, against a slow model on small heaps with cycles. That printing or comparing an answer takes time in step with its memory, by examples of sharing.
+- That `compare` tells just which answers differ, against a slow model on small heaps with cycles, and on every pair of eight ways to return an answer or leave it in place. That printing or comparing an answer takes time in step with its memory, by examples of sharing.
 - That a turn of a `par for` can't assign to an outer variable, and the reports, by examples.
 - The growth estimates, on known curves, on the examples, and on generated costs that jump. They can be wrong.
 - That a line with no estimate is never listed below one that costs less and grew less, on generated costs.

@@ -1,4 +1,4 @@
-// Shows and compares the values that runs return.
+// Shows and compares the answers of runs.
 import ./heap { Heap }
 import ./values { Id, Value }
 

@@ -62,6 +62,7 @@ pub data Function {
   parameters: Size,
   variables: Size = 0,  // How many names it declares, with its parameters.
   start: Size = 0,
+  has_return_value: Bool = false,  // Whether any `return` in its text has a value.
 }
 
 pub data Program { instructions: List<Instruction>, functions: List<Function>, last_line: Size }

@@ -13,8 +13,9 @@ type Compiler {
   at: Size = 0,
   instructions: List<Instruction> = [],
   functions: List<Function> = [],
-  slots: List<Text> = [],  // The names in scope, in the order that they have on the stack.
-  variables: Size = 0,     // How many names the current function has declared.
+  slots: List<Text> = [],          // The names in scope, in the order that they have on the stack.
+  variables: Size = 0,             // How many names the current function has declared.
+  has_return_value: Bool = false,  // Whether it has had a `return` with a value.
   loops: List<Loop> = [],
 }
 
@@ -98,11 +99,13 @@ fn Compiler.function(edit self) {
   @functions[index].start = @instructions.size
   @slots.clear()
   @variables = 0
+  @has_return_value = false
   for parameter in parameters { @declare(parameter) }
   @block()
   @emit(:nil)
   @emit(:leave)
   @functions[index].variables = @variables
+  @functions[index].has_return_value = @has_return_value
 }
 
 // Gives a name to the next slot of the stack.

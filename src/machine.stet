@@ -17,6 +17,7 @@ pub data OutOfWork { line: Size, max_work: Int }
 
 pub data Outcome {
   answer: Value,
+  is_in_place: Bool = false,  // The answer was left in the arguments, and not returned.
   heap: Heap,
   meter: Meter,
   graph: Graph?,

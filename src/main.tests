@@ -444,6 +444,14 @@ test "run shows the arrays that a solution leaves its caller, and charges nothin
   })
 }
 
+test "only a solution that's given an array works in place" with scenarios {
+  with_tool(() => {
+    write_file("idle.ws", `fn solve(x) {}`)
+    expect run_command("run idle.ws -i '[]'").stdout.starts_with("answer  [] (in place)\n")
+    expect run_command("run idle.ws -i 'list([1])'").stdout.starts_with("answer  nil\n")
+  })
+}
+
 test "a solution that returns nil isn't in place" with scenarios {
   expected = """
     answer  nil

@@ -36,8 +36,9 @@ pub fn cost_table() -> Text {
 
 pub fn one_run(outcome: Outcome) -> Text {
   beyond_input = outcome.peak_words - outcome.input_words
+  remark = if outcome.is_in_place { " (in place)" } else { "" }
   """
-    answer  {answers.text_of(outcome.heap, outcome.answer)}
+    answer  {answers.text_of(outcome.heap, outcome.answer)}{remark}
     work    {outcome.meter.work.with_commas()}
     chain   {outcome.meter.chain.with_commas()}
     memory  {outcome.peak_words.with_commas()} words at the peak, {beyond_input.with_commas()} beyond the input

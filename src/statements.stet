@@ -51,7 +51,13 @@ fn Compiler.statement(edit self) {
     @leave_turn(is_break: false)
   } else if @eat("return") {
     if @innermost_par_for() is not none { fail @mistake("a `par for` can't be left by `return`") }
-    if @sees_statement_end() { @emit(:nil) } else { @expression() }
+    if @sees_statement_end() {
+      @emit(:nil)
+    } else {
+      @expression()
+      @has_return_value = true
+    }
+
     @emit(:leave)
   } else if @next().kind is :name {
     @call_or_assignment()

@@ -61,7 +61,25 @@ pub fn run(
 
   arguments = copy made.heap.items(array)
   solution.check_arguments(arguments.size)
-  solution.call(take made.heap, arguments, max_work, wants_graph)
+  var outcome = solution.call(take made.heap, arguments, max_work, wants_graph)
+  if not solution.program.functions[solution.entry].has_return_value {
+    gather_in_place(edit outcome, arguments)
+  }
+
+  outcome
+}
+
+// Makes the answer the array that the caller passed, or an array of them if there are several.
+fn gather_in_place(edit outcome: Outcome, arguments: [Value]) {
+  // This costs the solution nothing.
+  claim identical(outcome.meter, old outcome.meter)
+  claim outcome.peak_words == old outcome.peak_words
+  claim outcome.input_words == old outcome.input_words
+
+  arrays = arguments.filter(argument => argument is :array(_))
+  if arrays.is_empty() { return }
+  outcome.answer = if arrays is [only] { only } else { outcome.heap.new_array(arrays) }
+  outcome.is_in_place = true
 }
 
 fn Script.call(
