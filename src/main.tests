@@ -465,3 +465,117 @@ test "a solution that returns nil isn't in place" with scenarios {
     expect run_command("run empty.ws -i '[1, 2]'") == CommandResult { stdout: expected }
   })
 }
+
+const recursive_fibonacci = `
+  fn solve(n) {
+    if n < 2 { return n }
+    return solve(n - 1) + solve(n - 2)
+  }
+  `
+
+const looping_fibonacci = `
+  fn solve(n) {
+    let a = 0
+    let b = 1
+    for i in 0..n {
+      let c = (a + b) % 1000000007
+      a = b
+      b = c
+    }
+    return a
+  }
+  `
+
+test "a solution that doubling leaves off early gets every size, whatever it's compared with"
+    with scenarios {
+  expected = """
+    Total work
+           n        fib.ws  loop.ws
+           1             2        9
+           2            13       15
+           3            24        -
+           4            46       27
+           5            79        -
+           6           134        -
+           7           222        -
+           8           365       51
+          16             -       99
+          32             -      195
+    estimate  ~exponential       ~n
+
+    Longest chain
+           n        fib.ws  loop.ws
+           1             2        9
+           2            13       15
+           3            24        -
+           4            46       27
+           5            79        -
+           6           134        -
+           7           222        -
+           8           365       51
+          16             -       99
+          32             -      195
+    estimate  ~exponential       ~n
+
+    Peak memory, in words
+           n  fib.ws  loop.ws
+           1       2        6
+           2       4        6
+           3       6        -
+           4       8        6
+           5      10        -
+           6      12        -
+           7      14        -
+           8      16        6
+          16       -        6
+          32       -        6
+    estimate      ~n       ~1
+
+    Peak memory beyond the input, in words
+           n  fib.ws  loop.ws
+           1       2        6
+           2       4        6
+           3       6        -
+           4       8        6
+           5      10        -
+           6      12        -
+           7      14        -
+           8      16        6
+          16       -        6
+          32       -        6
+    estimate      ~n       ~1
+
+    ~ marks an estimate from the largest sizes that were run. It isn't a proof.
+
+    """
+  with_tool(() => {
+    write_file("fib.ws", recursive_fibonacci)
+    write_file("loop.ws", looping_fibonacci)
+    result = run_command("compare fib.ws loop.ws -i n --max-work 380")
+    expect result.exit_code == 0 and result.stdout == expected
+    expect result.stderr.starts_with("Left off at n = 9: fib.ws:")
+    expect result.stderr.contains("\nLeft off at n = 64: loop.ws:")
+  })
+}
+
+test "a solution that finishes six doubling sizes gets no others" with scenarios {
+  expected = """
+           n  work  chain  peak memory  beyond input
+           1     9      9            6             6
+           2    15     15            6             6
+           4    27     27            6             6
+           8    51     51            6             6
+          16    99     99            6             6
+          32   195    195            6             6
+    estimate    ~n     ~n           ~1            ~1
+
+    ~ marks an estimate from the largest sizes that were run. It isn't a proof.
+
+    """
+  with_tool(() => {
+    write_file("loop.ws", looping_fibonacci)
+    result = run_command("measure loop.ws -i n --max-work 195 --lines 0")
+    expect result.exit_code == 0 and result.stdout == expected
+    expect result.stderr.starts_with("Left off at n = 64: ")
+  })
+}

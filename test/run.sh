@@ -49,6 +49,30 @@ sed -n '/^operation  /,/^```/p' "$project/LANGUAGE.md" | sed '$d' | diff - out
 expect_exit 0 "$PROGRAM" measure "$examples/merge_sort.ws" --sizes 256,512,1024,2048,4096 --lines 2
 sed -n '/^\$ tmp\/workspan measure/,/^```/p' "$project/README.md" | sed '1d;$d' | diff - out
 
+# Backtracking only finishes four doubling sizes, which are too few for its labels.
+expect_exit 0 "$PROGRAM" measure "$examples/queens.ws" -i n --lines 1
+diff - out <<'END'
+       n          work         chain  peak memory  beyond input
+       1            24            24           20            20
+       2            89            89           21            21
+       3           289           289           30            30
+       4         1,181         1,181           47            47
+       5         5,125         5,125           56            56
+       6        23,557        23,557           65            65
+       7       105,899       105,899           74            74
+       8       518,925       518,925           83            83
+       9     2,649,937     2,649,937           92            92
+      10    13,963,107    13,963,107          101           101
+estimate  ~exponential  ~exponential           ~n            ~n
+
+Lines whose work grows fastest, with their costs at n = 10:
+line  estimate            work  share  source
+   8  ~exponential  11,160,534    80%  if cols[r] == c or abs(cols[r] - c) == row - r { ok = false; break }
+
+~ marks an estimate from the largest sizes that were run. It isn't a proof.
+END
+expect_text err 'Left off at n = 11:'
+
 # A million items, and a million calls deep.
 expect_exit 0 "$PROGRAM" run "$examples/parallel_sum.ws" -n 1000000
 expect_text out 'answer  499999500000'
