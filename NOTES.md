@@ -1,12 +1,12 @@
 # Notes
 
 ## Open questions
+- **Does an answer count at a size that's then dropped?** A solution can finish n = 4 while doubling, and then be too costly at n = 3, so that its sizes are just 1 and 2. Its figures at 4 aren't shown, but `compare` still checks its answer there, to keep rule 9. So a disagreement can name a size where the tables have `-`.
 - **Which schedule is memory measured under?** Parallel branches could all be alive at once, or one at a time. The peak is that of one processor, which runs the branches from left to right. So a `par for` whose n turns each make an array of n items shows ~n memory beside its short chain, though running the turns at once would take n^2.
 - **Does `par(f(a), g(b))` hold results that nobody keeps?** Today it holds each until the join, just as `let x, y = par(…)` does, so `par(range(100), range(100))` counts both arrays. A `par for` drops them with each turn. Dropping them sooner would fit rule 5 more strictly, but would change recorded peaks.
 - **May parallel branches share an array?** They may, but a run is refused if one changes something that another reads or changes, since the branches then do depend on each other.
 - **Does a built-in copy in parallel?** Only where the call is marked `par`, so a program with no mark has a chain as long as its work.
 - **What about a solution that never ends?** The spec gives no limit, so an input that the user names runs to its end unless they pass `--max-work`. When the tool picks the sizes, it leaves off at the first that is too costly, and says so.
-- **Should the tool try sizes in between when doubling stops early?** N-queens only reaches n = 1, 2, 4 and 8, where its linear memory is labeled ~log n and its innermost line "unclear". With `--sizes 4,5,6,7,8,9` both are right. Adding sizes would change the default report.
 
 ## Rules that must always hold
 1. The same program and input get the same whole-number costs, on anybody's laptop.
@@ -18,6 +18,7 @@
 7. A growth label is always presented as an estimate.
 8. Gathering an in-place answer costs nothing.
 9. `compare` never exits 0 when two solutions finished the same size with different answers, whether returned or left in place.
+10. A solution's figures and estimates in `compare` are those that `measure` gives it with the same options, whatever it's compared with.
 
 ## Other rules
 - Of parallel branches whose chains tie, the first is the one shown as the longest.
@@ -36,7 +37,8 @@
 - "Beyond input" is the peak less what the input took at the start.
 - Making an input has the same limit on work as the solution, counted separately.
 - `--sizes` are sorted, and repeats are dropped. After a solution fails at one size, it isn't run at larger ones.
-- `compare` checks each answer against that of the first solution that finished at that size. An array never equals a list.
+- A solution that fails while doubling gets no sizes in between. One that fails at a size in between has failed, and has only the sizes below that.
+- `compare` checks each answer against that of the first solution that finished at that size, and names the smallest size at which each such pair differs. An array never equals a list.
 - An in-place answer has an array that's passed twice in it twice, and leaves out one that's only inside a list argument.
 - An array that's inside itself is printed as `...`. What's shared is printed each time that it's met, but the answer is cut short, and says so, once it has a million more items than the input and answer have words.
 - Blocks and expressions can each nest 500 deep in the source, since the compiler recurses. Calls at run time have no such limit.

@@ -99,15 +99,14 @@ fn percentage(share: Int, whole: Int) -> Text {
 
 // Makes a table for each measure, with a column for each solution.
 pub fn comparison(studies: [Study]) -> Text {
-  longest = studies.max_by(study => study.rows.size) else return ""
-  if longest.rows.is_empty() { return "" }
+  sizes = Set.of(studies.flat_map(study => study.rows.map(row => row.size))).keys().sorted()
+  if sizes.is_empty() { return "" }
   tables = Measure.all.map(measure => {
     var rows: List<List<Text>> = [["n"] + studies.map(study => study.solution.name)]
-    for at, row in longest.rows {
-      costs = studies.map(
-        study => study.rows.get(at).map(own => own.cost(measure).with_commas()) else "-"
-      )
-      rows.push([row.size.with_commas()] + costs)
+    for size in sizes {
+      costs =
+        studies.map(study => study.cost_at(size, measure).map(cost => cost.with_commas()) else "-")
+      rows.push([size.with_commas()] + costs)
     }
 
     rows.push(["estimate"] + studies.map(study => study.growth(row => row.cost(measure)).label()))

@@ -7,7 +7,7 @@ import ./trial { Failure, Script }
 pub type InputSize = Size where it >= 1
 
 // The sizes are increasing. If they were our choice and not the user's, running out of work just
-// means that we've gone far enough.
+// means that we've gone far enough, and `compare` may add sizes between them.
 pub data Plan { sizes: List<InputSize>, max_work: Int, are_sizes_ours: Bool }
 
 // This keeps each run under a second or so, even if the solution never ends.
@@ -64,12 +64,11 @@ fn row_of(size: InputSize, outcome: Outcome) -> Row {
 // The size at which a study ended early.
 pub data Stop { size: InputSize, failure: Failure, is_planned: Bool }
 
+// The rows are in order of size, and come before the stop.
 pub data Study { solution: Script, rows: List<Row> = [], stop: Stop? = none }
 
 pub fn measure(solution: Script, input: Script, plan: Plan) -> Study {
-  var study = Study { solution }
-  for size in plan.sizes { _ = study.add_size(size, input, plan) }
-  study
+  compare([solution], input, plan).studies[0]
 }
 
 // The first size at which two solutions gave different answers.
@@ -77,39 +76,82 @@ pub data Disagreement { size: InputSize, first: Text, second: Text }
 
 pub data Comparison { studies: List<Study>, disagreements: List<Disagreement> = [] }
 
-// Each solution gets its own copy of each input, and its answer is checked against that of the
-// first solution that's still going.
+// A solution that's left off after fewer doubling sizes than this gets the sizes between them too.
+const enough_doublings = 6
+
+// All of the solutions run one size before any runs the next, so that answers needn't be kept.
 pub fn compare(solutions: [Script], input: Script, plan: Plan) -> Comparison {
-  var studies = solutions.map(solution => Study { solution })
-  var disagreements = Map<(Int, Int), Disagreement>()
+  var studies = solutions.map(solution => Study { solution }), mismatches = List<Mismatch>()
+  everyone = List.filled_by(studies.size, index => index)
   for size in plan.sizes {
-    var reference: (Int, Outcome)? = none
-    for index in 0..studies.size {
-      outcome = studies[index].add_size(size, input, plan) else continue
-      if reference is some((first, known)) {
-        if answers.are_same(known.heap, known.answer, outcome.heap, outcome.answer) { continue }
-        found = Disagreement { size, first: solutions[first].name, second: solutions[index].name }
-        _ = disagreements.get_or_insert((first, index), found)
-      } else {
-        reference = (index, outcome)
-      }
-    }
+    mismatches.append(run_size(edit studies, everyone, size, input, plan))
+  }
+
+  left_off_early = everyone.filter(index => studies[index].is_left_off_early())
+  for size in 1..1 << (enough_doublings - 1) {
+    if plan.sizes.has(size) { continue }
+    mismatches.append(run_size(edit studies, left_off_early, size, input, plan))
+  }
+
+  var disagreements = Map<(Int, Int), Disagreement>()
+  for each in mismatches.sorted_by(each => each.size) {
+    (first, second) = (solutions[each.first].name, solutions[each.second].name)
+    found = Disagreement { size: each.size, first, second }
+    _ = disagreements.get_or_insert((each.first, each.second), found)
   }
 
   Comparison { studies, disagreements: disagreements.values() }
 }
 
-// Returns none if the study has stopped, at this size or an earlier one.
+fn Study.is_left_off_early(self) -> Bool {
+  @stop is some(stop) and stop.is_planned and @rows.size < enough_doublings
+}
+
+// Two solutions, by their places in the list, whose answers differ at a size.
+data Mismatch { size: InputSize, first: Int, second: Int }
+
+// Each chosen solution gets its own copy of the input, and its answer is checked against that of
+// the first to finish.
+fn run_size(
+  edit studies: [Study],
+  chosen: [Int],
+  size: InputSize,
+  input: Script,
+  plan: Plan,
+) -> List<Mismatch> {
+  var reference: (Int, Outcome)? = none, mismatches = List<Mismatch>()
+  for index in chosen {
+    outcome = studies[index].add_size(size, input, plan) else continue
+    if reference is some((first, known)) {
+      if answers.are_same(known.heap, known.answer, outcome.heap, outcome.answer) { continue }
+      mismatches.push(Mismatch { size, first, second: index })
+    } else {
+      reference = (index, outcome)
+    }
+  }
+
+  mismatches
+}
+
+// Returns none if the study stops at this size or a smaller one. The size may be below some that
+// have been run, and then stopping at it drops those.
 fn Study.add_size(edit self, size: InputSize, input: Script, plan: Plan) -> Outcome? {
-  if @stop is not none { return none }
+  if @stop is some(stop) and stop.size <= size { return none }
+  smaller = @rows.partition_point(row => row.size < size)
   outcome = trial.run(@solution, input, size, plan.max_work) catch failure {
+    @rows.truncate(smaller)
     is_planned = failure.is_out_of_work and plan.are_sizes_ours and not @rows.is_empty()
     @stop = Stop { size, failure, is_planned }
     return none
   }
 
-  @rows.push(row_of(size, outcome))
+  @rows.insert(smaller, row_of(size, outcome))
   outcome
+}
+
+pub fn Study.cost_at(self, size: InputSize, measure: Measure) -> Int? {
+  row = try @rows.get(@rows.partition_point(row => row.size < size))
+  if row.size == size { row.cost(measure) } else { none }
 }
 
 pub fn Study.growth(self, cost: fn(Row) -> Int) -> Growth { growth.estimate(@points(cost)) }

@@ -49,7 +49,7 @@ const queens = `
   }
   `
 
-// The default plan gets this far. Line 8 doesn't run at n = 1, so it has too few sizes for a label.
+// Line 8 doesn't run at n = 1, so it has too few of these sizes for a label.
 test "the line that grows most and does most of the work comes first, even with no label" {
   study = measure(
     trial.load_solution("test.ws", queens),
