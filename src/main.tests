@@ -579,3 +579,21 @@ test "a solution that finishes six doubling sizes gets no others" with scenarios
     expect result.stderr.starts_with("Left off at n = 64: ")
   })
 }
+
+test "sizes that are copied with their commas are refused" with scenarios {
+  command = each("measure swap.ws", "compare swap.ws swap.ws")
+  with_tool(() => {
+    write_file("swap.ws", swapping_reverse)
+    result = run_command("{command} --sizes 1,024,2,048")
+    expect result.exit_code == 2 and result.stdout == ""
+    expect result.stderr.contains("--sizes") and result.stderr.contains("write 1024 and not 1,024")
+  })
+}
+
+test "1,500 is still two sizes" with scenarios {
+  with_tool(() => {
+    result = run_command("measure sum.ws --sizes 1,500")
+    expect result.exit_code == 0
+    expect result.stdout.lines()[1..3].map(line => line.words().list()[0]) == ["1", "500"]
+  })
+}
