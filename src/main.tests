@@ -597,3 +597,29 @@ test "1,500 is still two sizes" with scenarios {
     expect result.stdout.lines()[1..3].map(line => line.words().list()[0]) == ["1", "500"]
   })
 }
+
+type Padding = Int where 0 <= it <= 2
+type WrittenNumber = Int where 0 <= it <= 2000
+
+// One of the sizes in a list, as someone might type it.
+data WrittenSize { number: WrittenNumber, zeros: Padding, spaces: Padding, has_plus: Bool }
+
+fn WrittenSize.text(self) -> Text {
+  gap = " ".repeat(@spaces)
+  "{gap}{if @has_plus { "+" } else { "" }}{"0".repeat(@zeros)}{@number}{gap}"
+}
+
+test "a list of sizes is read as written, and refused just if one of them starts with a zero" (
+  first: WrittenSize,
+  others: List<WrittenSize>,
+) {
+  // Most long lists have a bad size somewhere, so this tries the short ones too.
+  for count in 0..=min(others.size, 4) {
+    written = [first] + others[..count]
+    read = Sizes.read(written.map(size => size.text()).join(","))
+    expect (read is none) == written.any(size => size.zeros > 0 or size.number == 0)
+    if read is some(sizes) {
+      expect sizes.values.map(size => Int(size)) == written.map(size => Int(size.number))
+    }
+  }
+}
