@@ -42,6 +42,7 @@ tmp/workspan costs                                  # the table
 
 - **Inputs.** `--input` gives the arguments of `solve` in the language itself, with `n` for the size. The default is `shuffle(range(n), 1)`. For more than an expression, `--input-file` names a program whose `input(n)` returns an array of the arguments.
 - **Sizes.** `measure` and `compare` double n from 1 to 4,096, and leave off at a size that needs more than 20,000,000 work, or than `--max-work` if you give it. A solution that's left off after only one to five sizes, as backtracking is, gets 1, 2, 3 and so on instead, up to the first that is too costly. In `compare`, each solution has the sizes that `measure` would give it, with `-` in the other rows. Sizes that you name with `--sizes` are never added to. They, and `run` and `graph`, have no limit but `--max-work`, so give that for a solution that may never end.
+- **Commas.** In `--sizes`, a comma always separates two sizes, though the reports print 1,024. So write 1024. A size with a leading zero is refused, which catches `1,024`, but `1,500` means 1 and 500.
 - **Estimates.** A label such as `~n log n` is fitted to the six largest sizes, and needs at least four. It's most reliable when the sizes double and get large. If you name the sizes for an exponential solution, give it close ones, such as `--sizes 4,5,6,7,8,9`.
 - **Answers.** A solution works in place if `solve` itself has no `return` with a value, and at least one of its arguments is an array. Its answer is that array as the caller finds it afterwards, or with several, an array of them in order. `run` marks it `(in place)`, and `compare` checks it like any other. Any other solution is judged only by what it returns. So `return nil` isn't in place, and nor is `return helper(xs)`, even if the helper returns nothing.
 - **Exit codes.** 1 means that a solution or its input failed, or that compared solutions disagree. 2 means a wrong command line or a file that can't be read, 3 lost output, and 102 that memory ran out.
@@ -69,6 +70,7 @@ tmp/workspan costs                                  # the table
 - That a line can be broken after any operator, on generated programs.
 - That `compare` tells just which answers differ, against a slow model on small heaps with cycles, and on every pair of eight ways to return an answer or leave it in place. That printing or comparing an answer takes time in step with its memory, by examples of sharing.
 - Which sizes a solution gets, that its figures in `compare` are those of `measure`, and that answers are checked at every size that two solutions finished. These are compared with a plain model, on generated solutions that are wrong, too costly or broken at any sizes.
+- That `--sizes` is read as written, and refuses a leading zero, on generated lists.
 - That a turn of a `par for` can't assign to an outer variable, and the reports, by examples.
 - The growth estimates, on known curves, on the examples, and on generated costs that jump. They can be wrong.
 - That a line with no estimate is never listed below one that costs less and grew less, on generated costs.

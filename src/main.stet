@@ -48,11 +48,16 @@ Sizes is Shown {
 }
 
 Sizes is FromText {
-  misfit = "has to be whole numbers from 1 up, with commas between them"
+  misfit = "has to be whole numbers from 1 up, with commas between them and no leading zeros, so write 1024 and not 1,024"
 
   fn read(text: Str) -> Sizes? {
     var values = List<InputSize>()
-    for word in text.split(',') { values.push(try InputSize.of(try word.trim().to_int())) }
+    for word in text.split(',') {
+      // A leading zero most likely comes from a number that was copied with its commas.
+      if word.trim().trim_prefix("+").starts_with("0") { return none }
+      values.push(try InputSize.of(try word.trim().to_int()))
+    }
+
     Sizes { values }
   }
 }
