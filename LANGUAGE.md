@@ -48,7 +48,7 @@ A statement ends at a `;` or at the end of its line, unless that's inside bracke
 | `par for i in low..high { … }` | Run every turn in parallel. A turn can't `break`, `return` or assign to an outer variable. |
 | `par slice(a, low, high)` | Let `array`, `range`, `slice`, `concat` or `reverse` fill its new array in parallel. |
 
-What follows a `par` waits for all of its branches. Branches may read the same items of an array, and may change different ones. But if one changes an item that another reads or changes, the run stops and names both lines. `push` and `pop` count as changing the whole array.
+What follows a `par` waits for all of its branches. `par(f(a), g(b))` holds each result until then, even if you don't keep it, so the results all count toward peak memory. Branches may read the same items of an array, and may change different ones. But if one changes an item that another reads or changes, the run stops and names both lines. `push` and `pop` count as changing the whole array.
 
 ## Built-in functions
 Your own function hides a built-in of the same name.

@@ -2,11 +2,6 @@
 
 ## Open questions
 - **Does an answer count at a size that's then dropped?** A solution can finish n = 4 while doubling, and then be too costly at n = 3, so that its sizes are just 1 and 2. Its figures at 4 aren't shown, but `compare` still checks its answer there, to keep rule 9. So a disagreement can name a size where the tables have `-`.
-- **Which schedule is memory measured under?** Parallel branches could all be alive at once, or one at a time. The peak is that of one processor, which runs the branches from left to right. So a `par for` whose n turns each make an array of n items shows ~n memory beside its short chain, though running the turns at once would take n^2.
-- **Does `par(f(a), g(b))` hold results that nobody keeps?** Today it holds each until the join, just as `let x, y = par(…)` does, so `par(range(100), range(100))` counts both arrays. A `par for` drops them with each turn. Dropping them sooner would fit rule 5 more strictly, but would change recorded peaks.
-- **May parallel branches share an array?** They may, but a run is refused if one changes something that another reads or changes, since the branches then do depend on each other.
-- **Does a built-in copy in parallel?** Only where the call is marked `par`, so a program with no mark has a chain as long as its work.
-- **What about a solution that never ends?** The spec gives no limit, so an input that the user names runs to its end unless they pass `--max-work`. When the tool picks the sizes, it leaves off at the first that is too costly, and says so.
 
 ## Rules that must always hold
 1. The same program and input get the same whole-number costs, on anybody's laptop.
@@ -21,6 +16,11 @@
 10. A solution's figures and estimates in `compare` are those that `measure` gives it with the same options, whatever it's compared with.
 
 ## Other rules
+- Memory is that of one processor, which runs parallel branches from left to right. So a `par for` whose n turns each make an array of n items shows ~n.
+- `par(f(a), g(b))` holds its results until the join, even if nobody keeps them, so they count as reachable. A `par for` holds nothing for a turn that has ended.
+- Parallel branches may share an array, but a run is refused if one changes something that another reads or changes.
+- A built-in is serial unless its call is marked `par`, so a program with no mark has a chain as long as its work.
+- A size or an input that the user names has no limit but `--max-work`.
 - Of parallel branches whose chains tie, the first is the one shown as the longest.
 - Two branches that write the same value to one item are still refused.
 - Lines are ranked by their estimated growth, and then by their cost at the largest size. A line that costs nothing at that size isn't listed.
