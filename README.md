@@ -69,7 +69,7 @@ tmp/workspan costs                                  # the table
 - That the numbers don't change between machines or releases. The sample above is run again and compared.
 - That a line can be broken after any operator, on generated programs.
 - That `compare` tells just which answers differ, against a slow model on small heaps with cycles, and on every pair of eight ways to return an answer or leave it in place. That printing or comparing an answer takes time in step with its memory, by examples of sharing.
-- Which sizes a solution gets, that its figures in `compare` are those of `measure`, and that answers are checked at every size that two solutions finished. These are compared with a plain model, on generated solutions that are wrong, too costly or broken at any sizes.
+- Which sizes a solution gets, that its figures in `compare` are those of `measure`, and that answers are checked at every size that two solutions finished. These are compared with a plain model, on generated solutions that are wrong, too costly or broken at some of the small sizes.
 - That `--sizes` is read as written, and refuses a leading zero, on generated lists.
 - That a turn of a `par for` can't assign to an outer variable, and the reports, by examples.
 - The growth estimates, on known curves, on the examples, and on generated costs that jump. They can be wrong.

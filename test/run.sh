@@ -80,6 +80,15 @@ echo 'fn solve(l) { if l == nil { return 0 }; return 1 + solve(tail(l)) }' > dee
 expect_exit 0 "$PROGRAM" run deep.ws -n 1000000 --input 'to_list(range(n))'
 expect_text out '4,000,002 words at the peak'
 
+# A million items left in place, of which one solution gets just the last wrong.
+echo 'fn solve(xs) { for i in 0..len(xs) { xs[i] = i } }' > fill.ws
+echo 'fn solve(xs) { for i in 0..len(xs) - 1 { xs[i] = i } }' > short.ws
+echo 'fn solve(xs) { return range(len(xs)) }' > fresh.ws
+expect_exit 0 "$PROGRAM" run fill.ws -n 1000000 -i 'array(n, 0)'
+expect_text out ', 999998, 999999] (in place)'
+expect_exit 1 "$PROGRAM" compare fill.ws fresh.ws short.ws --sizes 1000000 -i 'array(n, 0)'
+echo 'fill.ws and short.ws give different answers at n = 1,000,000' | diff - err
+
 echo 'fn solve(xs) { while true {} }' > endless.ws
 expect_exit 1 "$PROGRAM" measure endless.ws
 expect_text err 'endless.ws:1: stopped'
