@@ -1,7 +1,7 @@
 # Notes
 
 ## Open questions
-- **Does an answer count at a size that's then dropped?** A solution can finish n = 4 while doubling, and then be too costly at n = 3, so that its sizes are just 1 and 2. Its figures at 4 aren't shown, but `compare` still checks its answer there, to keep rule 9. So a disagreement can name a size where the tables have `-`.
+None.
 
 ## Rules that must always hold
 1. The same program and input get the same whole-number costs, on anybody's laptop.
@@ -14,11 +14,15 @@
 8. Gathering an in-place answer costs nothing.
 9. `compare` never exits 0 when two solutions finished the same size with different answers, whether returned or left in place.
 10. A solution's figures and estimates in `compare` are those that `measure` gives it with the same options, whatever it's compared with.
+11. A map operation is charged just what the table says, whichever numbers its keys hold. There are no lucky or unlucky keys.
+12. Rules 4 and 5 hold for maps too. A map keeps its values reachable, and the very list that each key was added with, until the key is removed.
+13. A program and input without maps get the answer and figures that they got before there were maps.
 
 ## Other rules
 - Memory is that of one processor, which runs parallel branches from left to right. So a `par for` whose n turns each make an array of n items shows ~n.
 - `par(f(a), g(b))` holds its results until the join, even if nobody keeps them, so they count as reachable. A `par for` holds nothing for a turn that has ended.
-- Parallel branches may share an array, but a run is refused if one changes something that another reads or changes.
+- Parallel branches may share an array or a map, but a run is refused if one changes something that another reads or changes.
+- Adding a key to a map, or any `remove`, even of a missing key, changes the whole map. Replacing a value only clashes with reading or replacing that value, and not with `has`, `len` or `keys`.
 - A built-in is serial unless its call is marked `par`, so a program with no mark has a chain as long as its work.
 - A size or an input that the user names has no limit but `--max-work`.
 - Of parallel branches whose chains tie, the first is the one shown as the longest.
@@ -30,7 +34,9 @@
 - Where an expression runs over several lines, an operator's charge goes to the operator's line.
 - A statement also goes on after a line that ends with `=`, `..`, `if`, `in` or `while`.
 - A leading minus costs 1, unless digits come next, with or without a space. Two in a row, as in `--x`, are refused.
-- `a[i] += v` works out `a` and `i` once.
+- `a[i] += v` works out `a` and `i` once, and so does `m[k] += v`. If working out `v` removes `k`, the write adds it again.
+- A map's key is a whole number or a list of them. `nil` is a key, as the empty list, but `list(nil)` isn't.
+- A write that makes a map grow counts the map, the key and the value as reachable until it's done. As with `push`, the old room isn't counted beside the new.
 - `par` is accepted before `concat` or `reverse` of a list, and changes nothing.
 - A `for` over a list lets go of the cells that it has passed.
 - A value that an expression is still working on is reachable, but takes no word of its own.
@@ -38,8 +44,9 @@
 - Making an input has the same limit on work as the solution, counted separately.
 - `--sizes` are sorted, and repeats are dropped. After a solution fails at one size, it isn't run at larger ones.
 - A solution that fails while doubling gets no sizes in between. One that fails at a size in between has failed, and has only the sizes below that.
-- `compare` checks each answer against that of the first solution that finished at that size, and names the smallest size at which each such pair differs. An array never equals a list.
-- An in-place answer has an array that's passed twice in it twice, and leaves out one that's only inside a list argument.
-- An array that's inside itself is printed as `...`. What's shared is printed each time that it's met, but the answer is cut short, and says so, once it has a million more items than the input and answer have words.
+- `compare` checks each answer against that of the first solution that finished at that size, and names the smallest size at which each such pair differs. An array, a list and a map never equal one another. Maps agree if they have the same keys with the same values, in any order.
+- `compare` checks an answer even at a size that's then dropped, as when a solution finishes n = 4 while doubling but is too costly at n = 3. So a disagreement can name a size where the tables have `-`.
+- An in-place answer has an array or a map that's passed twice in it twice, and leaves out one that's only inside a list argument.
+- An array or a map that's inside itself is printed as `...`. What's shared is printed each time that it's met, but the answer is cut short, and says so, once it has a million more items than the input and answer have words. A map's keys and values each count as an item.
 - Blocks and expressions can each nest 500 deep in the source, since the compiler recurses. Calls at run time have no such limit.
 - Control characters in a source line are replaced before the line is shown.
