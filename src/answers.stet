@@ -2,7 +2,7 @@
 import ./heap { Heap }
 import ./values { Id, Value }
 
-// An array or a list that's partly written.
+// An array, a list or a map that's partly written. A map's items are its keys and values in turn.
 data Open { id: Id, items: List<Value>, closer: Str, written: Size = 0 }
 
 // Writes a value as a candidate would. Something that's met again inside itself is written as
@@ -18,18 +18,22 @@ pub fn text_of(heap: Heap, root: Value, max_repeats: Size = 1_000_000) -> Text {
       :number(number) => text.add("{number}")
       :truth(truth) => text.add("{truth}")
       :nil => text.add("nil")
-      :array(id) | :list(id) if open_ids.has(id) => text.add("...")
-      :array(id) | :list(id) => {
-        is_array = value is :array(_)
-        items = if is_array { copy heap.items(id) } else { heap.list_items(value) }
+      :array(id) | :list(id) | :map(id) if open_ids.has(id) => text.add("...")
+      :array(id) | :list(id) | :map(id) => {
+        (opener, items, closer) = match value {
+          :array(_) => ("[", copy heap.items(id), "]")
+          :map(_) => ("\{", heap.map_items(id), "}")
+          else => ("list(", heap.list_items(value), ")")
+        }
+
         items_left -= items.size
         if items_left < 0 {
           return text + "... (cut short, as it repeats too much that's shared)"
         }
 
-        text.add(if is_array { "[" } else { "list(" })
+        text.add(opener)
         open_ids.add(id)
-        path.push(Open { id, items, closer: if is_array { "]" } else { ")" } })
+        path.push(Open { id, items, closer })
       }
     }
 
@@ -41,7 +45,11 @@ pub fn text_of(heap: Heap, root: Value, max_repeats: Size = 1_000_000) -> Text {
 
     if path.is_empty() { return text }
     edit current = path[path.size - 1]
-    if current.written > 0 { text.add(", ") }
+    follows_key = heap.is_map(current.id) and current.written % 2 == 1
+    if current.written > 0 {
+      text.add(if follows_key { ": " } else { ", " })
+    }
+
     value = current.items[current.written]
     current.written += 1
   }

@@ -6,8 +6,12 @@ fn Machine.builtin(edit self, builtin: Builtin, is_marked: Bool) {
   claim if succeeds { @unpaid_words() <= (old self).unpaid_words() }
 
   first_slot = @stack.size - builtin.parameters
-  first = @stack[first_slot]
-  last = @top()
+  (first, last) = if builtin.parameters > 0 {
+    (@stack[first_slot], @top())
+  } else {
+    (Value.nil, Value.nil)
+  }
+
   answer: Value = match builtin {
     :min | :max | :abs => :number(@numeric(builtin, @number(first), @number(last)))
     :len => :number(@length(first))
@@ -56,6 +60,10 @@ fn Machine.builtin(edit self, builtin: Builtin, is_marked: Bool) {
       generator.shuffle(edit items)
       @heap.new_array(items)
     }
+    :map => {
+      @charge(:map_basics)
+      @heap.new_map()
+    }
   }
 
   @give(builtin.parameters, answer)
@@ -73,6 +81,11 @@ fn Machine.length(edit self, value: Value) -> Size {
   if value is :array(array) {
     @charge(:array_size)
     return @read_size(array)
+  }
+
+  if value is :map(map) {
+    @charge(:map_basics)
+    return @read_key_count(map)
   }
 
   if value is not :list(_) | :nil { fail @wrong_kind("an array or a list", value) }

@@ -21,6 +21,7 @@ pub table Builtin | parameters: Size | can_be_marked: Bool = false {
   to_array        | 1
   random          | 3
   shuffle         | 2
+  map             | 0
 }
 
 pub type Op =
@@ -44,7 +45,7 @@ pub type Op =
   | literal(count: Size, is_list: Bool)
   | get_item
   | set_item
-  | repeat_place  // Pushes the array and the index on top again, for `a[i] += v`.
+  | repeat_place  // Pushes the two values on top again, for `a[i] += v`.
   | call(function: Size)
   | builtin(Builtin, is_marked: Bool)
   | leave

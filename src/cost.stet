@@ -23,6 +23,9 @@ pub table Operation | sharing: Sharing | written: Str                       | it
   join_lists        | :serial          | "concat(list, list)"               | "items of the first list"
   copy_list         | :serial          | "reverse(list), to_list, to_array" | "items copied"
   randomness        | :serial          | "random shuffle"                   | "items made"
+  map_basics        | :serial          | "map(), len(map)"
+  map_lookup        | :serial          | "m[key]"
+  map_write         | :serial          | "m[key] = v"                       | "keys moved"
 }
 
 // The steps that an operation takes, and how many of them have to follow one another.

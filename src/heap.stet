@@ -1,17 +1,21 @@
-// Holds a run's arrays and list cells, and finds the most words that were reachable at one time.
+// Holds a run's arrays, list cells and maps, and finds the most words that were reachable at one
+// time.
 //
 // Tracing the heap at every allocation would be far too slow, and counting references would miss
 // cycles. So this uses the Merlin algorithm: it notes when each reference is let go, and at the
 // next collection works out from those notes exactly when each dead object became unreachable.
+import ./key_index { Key, KeyIndex }
 import ./races { Access, Branches, Clash, Watch }
 import ./values { Id, Value }
 
-// An array, or a list cell, whose two items are its head and its tail.
+// An array, a list cell or a map. A cell's two items are its head and its tail. A map has two items
+// for each entry, which are the key as it was added and the value.
 data Object {
   items: List<Value>,
-  words: Size,                // This is 0 if the place is free.
-  released_at: Size = 0,      // How many samples there were when a reference to it was last let go.
+  words: Size,  // This is 0 if the place is free.
+  released_at: Size = 0,  // How many samples there were when a reference to it was last let go.
   watches: List<Watch> = [],  // Only as many as parallel branches have needed.
+  index: Box<KeyIndex>? = none,  // Only a map has one.
 }
 
 // Garbage is left to build up by at least this many words between collections.
@@ -61,38 +65,71 @@ pub fn Heap.list_items(self, list: Value) -> List<Value> {
   items
 }
 
-pub fn Heap.set(edit self, array: Id, index: Size, value: Value) {
-  @release(@items(array)[index])
-  @objects[array].items[index] = value
+pub fn Heap.set(edit self, id: Id, index: Size, value: Value) {
+  @release(@items(id)[index])
+  @objects[id].items[index] = value
 }
 
-pub fn Heap.is_full(self, array: Id) -> Bool { @objects[array].words == 1 + @items(array).size }
+pub fn Heap.is_full(self, id: Id) -> Bool { @objects[id].words == 1 + @items(id).size }
+
+// Doubles the room of a full array or map, or gives one that has none just the items that it needs.
+fn Heap.make_room(edit self, id: Id, needed: Size) {
+  if not @is_full(id) { return }
+  added = max(@items(id).size, needed)
+  @objects[id].words += added
+  @words += added
+}
 
 pub fn Heap.push(edit self, array: Id, value: Value) {
-  if @is_full(array) {
-    added = max(@items(array).size, 1)
-    @objects[array].words += added
-    @words += added
-  }
-
+  @make_room(array, needed: 1)
   @objects[array].items.push(value)
 }
 
 // The array keeps its room.
 pub fn Heap.pop(edit self, array: Id) -> Value? { @objects[array].items.pop() }
 
-// Notes a use of an array's item, or of its length if there's no index. The notes are kept with the
-// array so that they're forgotten when its Id is used again.
+pub fn Heap.new_map(edit self) -> Value {
+  map = @allocate(1, [])
+  @objects[map].index = Box.of(KeyIndex())
+  :map(map)
+}
+
+pub fn Heap.is_map(self, id: Id) -> Bool { @objects[id].index is not none }
+pub fn Heap.key_count(self, map: Id) -> Size { @items(map).size / 2 }
+
+fn Heap.index(self, map: Id) -> edit KeyIndex {
+  (@objects[map].index else panic("a map has an index")).value
+}
+
+// Returns where the key's value is among the map's items.
+pub fn Heap.find(self, map: Id, key: Key) -> Size? { 2 * (try @index(map).find(key)) + 1 }
+
+// Returns each key followed by its value, in the order that the keys were added.
+pub fn Heap.map_items(self, map: Id) -> List<Value> {
+  var items = List<Value>()
+  for entry in @index(map).oldest_first() { items.extend(@items(map)[2 * entry..2 * entry + 2]) }
+  items
+}
+
+// `written` is the key as the program gave it, which the map keeps.
+pub fn Heap.add_entry(edit self, map: Id, key: Key, written: Value, value: Value) {
+  @make_room(map, needed: 2)
+  @index(map).add(key)
+  @objects[map].items.extend([written, value])
+}
+
+// Notes a use of an object's item, or of its length if there's no index. The notes are kept with
+// the object so that they're forgotten when its Id is used again.
 pub fn Heap.touch(
   edit self,
   branches: Branches,
-  array: Id,
+  id: Id,
   index: Size?,
   access: Access,
   line: Size,
 ) -> Clash? {
   position = if index is some(item) { 1 + item } else { 0 }
-  edit watches = @objects[array].watches
+  edit watches = @objects[id].watches
   if position >= watches.size { watches.grow_to(position + 1, Watch {}) }
   branches.touch(edit watches[position], access, line)
 }
@@ -110,7 +147,7 @@ fn Heap.allocate(edit self, words: Size, take items: List<Value>) -> Id {
 
 // Has to be called whenever a root lets go of a value.
 pub inline fn Heap.release(edit self, value: Value) {
-  if value is :array(id) | :list(id) { @objects[id].released_at = @samples.size }
+  if value is :array(id) | :list(id) | :map(id) { @objects[id].released_at = @samples.size }
 }
 
 // Has to be called whenever the words in use may have risen. Anything that `roots` doesn't reach
@@ -184,7 +221,7 @@ fn Heap.find_unseen(self, start: Value, edit is_seen: [Bool], edit found: List<I
 }
 
 fn note_if_unseen(value: Value, edit is_seen: [Bool], edit found: List<Id>) {
-  if value is :array(id) | :list(id) and not is_seen[id] {
+  if value is :array(id) | :list(id) | :map(id) and not is_seen[id] {
     is_seen[id] = true
     found.push(id)
   }

@@ -9,12 +9,14 @@ fn Machine.literal(edit self, count: Size, is_list: Bool) {
 }
 
 fn Machine.get_item(edit self) {
+  if @stack[@stack.size - 2] is :map(map) { return @read_entry(map) }
   @charge(:item_access)
   (array, index) = @pop_place()
   @stack.push(@read_item(array, index))
 }
 
 fn Machine.set_item(edit self) {
+  if @stack[@stack.size - 3] is :map(map) { return @write_entry(map) }
   @charge(:item_access)
   value = @pop()
   (array, index) = @pop_place()
@@ -53,7 +55,8 @@ fn Machine.next_item(edit self, exit: Size) {
       @stack.push(@heap.items(cell)[0])
     }
     :nil => @at = exit
-    :number(_) | :truth(_) => fail @wrong_kind("an array, a list or a range", @stack[slot])
+    :number(_) | :truth(_) | :map(_) =>
+      fail @wrong_kind("an array, a list or a range", @stack[slot])
   }
 }
 
@@ -62,23 +65,31 @@ inline fn Machine.read_size(edit self, array: Id) -> Size {
   @heap.items(array).size
 }
 
-inline fn Machine.read_item(edit self, array: Id, index: Size) -> Value {
-  @touch(array, index, :read)
-  @heap.items(array)[index]
+inline fn Machine.read_item(edit self, id: Id, index: Size) -> Value {
+  @touch(id, index, :read)
+  @heap.items(id)[index]
 }
 
 // Every use of an array's item, or with no index its length, is reported here. Each use of an item
-// reads the length, so `push` and `pop` only have to write that.
-inline fn Machine.touch(edit self, array: Id, index: Size?, access: Access) {
+// reads the length, so `push` and `pop` only have to write that. The same goes for a map, with its
+// values for items and the whole set of its keys for a length.
+inline fn Machine.touch(edit self, id: Id, index: Size?, access: Access) {
   if not @branches.is_forked() { return }
-  clash = @heap.touch(@branches, array, index, access, @line) else return
-  fail @race(index, access, clash)
+  clash = @heap.touch(@branches, id, index, access, @line) else return
+  fail @race(id, index, access, clash)
 }
 
-fn Machine.race(self, index: Size?, access: Access, clash: Clash) -> Mistake {
-  place = if index is some(item) { "item {item}" } else { "the length" }
+fn Machine.race(self, id: Id, index: Size?, access: Access, clash: Clash) -> Mistake {
+  place = match (@heap.is_map(id), index) {
+    (false, some(item)) => "item {item} of an array"
+    (false, none) => "the length of an array"
+    (true, some(at)) =>
+      "the value of key {answers.text_of(@heap, @heap.items(id)[at - 1])} in a map"
+    (true, none) => "the keys of a map"
+  }
+
   other = "a parallel branch {clash.access.verb} at line {clash.line}"
-  @mistake("this {access.verb} {place} of an array, which {other}")
+  @mistake("this {access.verb} {place}, which {other}")
 }
 
 inline fn Machine.array(self, value: Value) -> Id {

@@ -1,11 +1,13 @@
 // Runs a compiled program, and charges each operation as it goes.
-part builtins, items
+part builtins, items, maps
 
 import random
+import ./answers
 import ./code { Builtin, Op, Program }
 import ./cost { Operation }
 import ./graph { Graph }
 import ./heap { Heap }
+import ./key_index { Key }
 import ./lexer { Mistake }
 import ./meter { Meter }
 import ./operators { Arithmetic, Comparison }
@@ -84,7 +86,7 @@ pub fn run(
   }
 }
 
-// A list cell takes the most words for one step of work, which is 2.
+// A list cell, or a map's room for a key, takes the most words for one step of work, which is 2.
 spec fn Machine.unpaid_words(self) -> Int { @heap.words - 2 * @meter.work }
 
 inline fn Machine.execute(edit self, op: Op) {

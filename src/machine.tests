@@ -313,3 +313,36 @@ test "two runs' answers are compared by what they hold" {
   other = each("[1, list(3)]", "[1, [2, nil]]", "[1, list(2, 2)]", "[1]", "[true, list(2)]", "nil")
   expect not have_same_answer("return [1, list(2)]", "return {other}")
 }
+
+test "a map is shared, holds values of any kind, and keeps each key's place" {
+  expect answer("return map()") == `{}`
+  expect answer("let m = map(); let n = m; n[3] = [1]; m[-1] = 2; m[3] = m; m[-1] *= 4; return n")
+    == `{3: ..., -1: 8}`
+  expect answer("let m = map(); m[0] = 0; m[0] = 1; return [len(m), m == nil, nil != m]")
+    == "[1, false, true]"
+}
+
+test "misusing a map stops the run" {
+  expect answer("return map()[417]") == "the key 417 isn't in the map"
+  expect answer("map()[1] += 1") == "the key 1 isn't in the map"
+  expect answer("let m = map(); return m == m") == "`==` can't compare a map with a map"
+  expect answer("push(map(), 1)") == "expected an array, but found a map"
+}
+
+test "a write only pays for moving keys when it adds one to a full map" {
+  writes = `let m = map(); for i in 0..9 { m[i] = 0 }`
+  expect work(writes) == 2 + 10 + 9 + (1 + 2 + 4 + 8) and peak(writes) == 3 + 1 + 2 * 16
+  replacing = "let m = map(); m[0] = 0; m[0] = 1"
+  expect work(replacing) == 4 and peak(replacing) == 2 + 3
+}
+
+test "a write's operands count until the map has grown" {
+  expect peak("map()[0] = range(100)") == 1 + 3 + 101
+}
+
+test "a clash on a map says what the branches share" {
+  expect answer("let m = map()\npar for i in 0..2 \{\nm[i] = 0\n}")
+    == "this changes the keys of a map, which a parallel branch changes at line 4"
+  expect answer("let m = map(); m[7] = 0\npar for i in 0..2 \{\nm[7] += i\n}")
+    == "this reads the value of key 7 in a map, which a parallel branch changes at line 4"
+}

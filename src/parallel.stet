@@ -1,5 +1,5 @@
-// The three uses of `par`. A branch can't assign to a variable from outside it, so arrays are the
-// only way for one to affect another.
+// The three uses of `par`. A branch can't assign to a variable from outside it, so arrays and
+// maps are the only way for one to affect another.
 part of compiler
 
 fn Compiler.par_statement(edit self) {

@@ -27,8 +27,11 @@ pub fn cost_table() -> Text {
     Memory is counted in words, for as long as the program can reach them:
       an array   1, plus 1 for each item that it has room for
       a list     2 for each cell, however many lists share it
+      a map      1, plus 2 for each key that it has room for
       a call     1, plus 1 for each parameter and variable that its function declares
     A push onto a full array doubles its room, or gives an empty one room for 1.
+    Adding a key to a full map does the same, and moves each key that's already there.
+    Replacing a value never grows a map.
     """
 
   "{unicode.format_table(rows, [:left, :left, :left])}\n{notes}\n"

@@ -3,8 +3,8 @@
 // An object's place in the heap.
 pub type Id = Size
 
-// nil is also the empty list. Copying an array or a list only copies its Id.
-pub type Value = number(Int) | truth(Bool) | nil | array(Id) | list(Id)
+// nil is also the empty list. Copying an array, a list or a map only copies its Id.
+pub type Value = number(Int) | truth(Bool) | nil | array(Id) | list(Id) | map(Id)
 
 // Names the kind of a value, for a message.
 pub fn Value.description(self) -> Str {
@@ -14,5 +14,6 @@ pub fn Value.description(self) -> Str {
     :nil => "nil"
     :array(_) => "an array"
     :list(_) => "a list"
+    :map(_) => "a map"
   }
 }

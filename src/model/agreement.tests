@@ -27,13 +27,17 @@ fn layout(answer: Value, items_of: fn(Id) -> List<Value>) -> List<List<Value>> {
   while done < rows.size {
     for at in 0..rows[done].size {
       item = rows[done][at]
-      :array(id) | :list(id) = item else continue
+      :array(id) | :list(id) | :map(id) = item else continue
       if not numbers.has(id) {
         numbers[id] = rows.size
         rows.push(items_of(id))
       }
 
-      rows[done][at] = if item is :array(_) { :array(numbers[id]) } else { :list(numbers[id]) }
+      rows[done][at] = match item {
+        :array(_) => :array(numbers[id])
+        :map(_) => :map(numbers[id])
+        else => :list(numbers[id])
+      }
     }
 
     done += 1
@@ -91,7 +95,11 @@ fn real(source: Str, max_work: Int) -> Ending {
   expect lines_in(graph.stretches) == lines_with_steps(outcome.meter.work_by_line)
   expect lines_in(longest) == lines_with_steps(outcome.meter.chain_by_line())
   :finished(Measured {
-    answer: layout(outcome.answer, id => copy outcome.heap.items(id)),
+    answer: layout(outcome.answer, id => if outcome.heap.is_map(id) {
+      outcome.heap.map_items(id)
+    } else {
+      copy outcome.heap.items(id)
+    }),
     input_words: outcome.input_words,
     peak_words: outcome.peak_words,
     work: outcome.meter.work,
@@ -119,6 +127,7 @@ fn solving(body: Str) -> Text {
       {body}
     }
     fn input(n) \{ return [[[n], 2, list(3), 4], list([5, 6], 7, 8)] }
+    fn filled() \{ let m = map(); m[2] = [9]; m[0] = 1; return m }
     """
 }
 
@@ -170,7 +179,7 @@ test "loops, calls and forks agree with the model, line by line" {
 // Some of these are reachable from the input, some only while they're operands, and some in part.
 const operands: List<Text> = [
   "-1", "0", "2", "true", "nil", "[]", "a", "l", "range(5)", "list(1, [2], 3)", "[a, [1]]",
-  "cons([1], l)",
+  "cons([1], l)", "map()", "filled()",
 ]
 
 fn argument_lists(count: Size) -> List<List<Text>> {
@@ -266,6 +275,31 @@ test "any two uses of an array are refused in parallel just when the model finds
     // With a join between them, they never clash.
     ending = expect_agreement(solving("for i in 0..2 \{ par for j in 0..1 \{ {branches} } }"))
     expect ending is not :stopped(Stop { reason: :race, .. })
+  }
+}
+
+// The map starts with the keys 2 and 0.
+const map_uses: List<Text> = [
+  "let x = m[0]",
+  "let x = m[2]",
+  "let x = m[5]",
+  "m[0] = 0",
+  "m[0] += 1",
+  "m[2] = m",
+  "m[2][0] = 1",
+  "m[5] = 0",
+  "m[6] = 0",
+  "len(m)",
+]
+
+test "and so are any two uses of a map" {
+  first = each(map_uses)
+  for second in map_uses {
+    branches = "if i == 0 \{ {first} }\nif i == 1 \{ {second} }"
+    _ = expect_agreement(solving("let m = filled(); par for i in 0..2 \{ {branches} }; return m"))
+
+    joined = "let m = filled(); for i in 0..2 \{ par for j in 0..1 \{ {branches} } }; return m"
+    expect expect_agreement(solving(joined)) is not :stopped(Stop { reason: :race, .. })
   }
 }
 

@@ -15,15 +15,16 @@ type Flow = onward | broke | continued | returned(Value)
 data Variable { name: Text, value: Value }
 data Call { variables: List<Variable>, words: Size }
 
-// An array, or a list cell with its head and its tail. None is ever freed.
+// An array, a list cell with its head and its tail, or a map with its keys and values in turn, from
+// the oldest key. None is ever freed.
 data Object { items: List<Value>, words: Size }
 
 // Which branch of which fork. Forks are numbered through the whole life of the model.
 data Branch { fork: Int, index: Int }
 
-type Place = length | item(Int) | whole
+type Place = length | item(Int) | value_of(key: Text) | whole
 
-// A use of an array, and the branches that it was inside, from the outermost in.
+// A use of an array or a map, and the branches that it was inside, from the outermost in.
 data Use { place: Place, is_change: Bool, branches: List<Branch> }
 
 pub type Model {
@@ -85,7 +86,7 @@ fn Model.reachable_words(self, also: [Value]) -> Size {
   var words = @calls.sum(call => call.words), is_seen = List.filled(@objects.size, false)
   var waiting = @held + also + @calls.flat_map(call => call.variables.map(each => each.value))
   while waiting.pop() is some(value) {
-    if value is :array(id) | :list(id) and not is_seen[id] {
+    if value is :array(id) | :list(id) | :map(id) and not is_seen[id] {
       is_seen[id] = true
       words += @objects[id].words
       waiting.extend(@items(id))
@@ -211,10 +212,14 @@ fn Model.assign(edit self, target: Expression, operator: Text?, source: Expressi
   place = @held.split_off(outer)
   @line = target.line
   if operator is some(symbol) { value = @operate(symbol, [before, value]) }
-  @pay()
   if target.form is :variable(name) {
+    @pay()
     @variable(name).value = value
+  } else if place[0] is :map(map) {
+    @put(map, place[1], value)
+    @measure(also: place + [value])
   } else {
+    @pay()
     @set(@array(place[0]), @number(place[1]), value)
   }
 }
@@ -287,7 +292,7 @@ fn Model.fork(edit self, line: Size, branches: Int, branch: fn(edit Model, Int) 
   @chain_by_line = longest
 }
 
-// Compares a use with every earlier one of its array.
+// Compares a use with every earlier one of its array or map.
 fn Model.note_use(edit self, array: Id, place: Place, is_change: Bool = false) {
   if @branches.is_empty() { return }
   use = Use { place, is_change, branches: @branches }
@@ -336,6 +341,7 @@ fn Model.apply(edit self, form: Form, operands: [Value]) -> Value {
       return @call(name, operands)
     }
     :call(name, is_marked) => @builtin(name, operands, is_marked)
+    :item if operands[0] is :map(map) => @value_of(map, operands[1]) else fail @mistake()
     :item => {
       @pay()
       @get(@array(operands[0]), @number(operands[1]))
@@ -395,6 +401,7 @@ fn Model.builtin(edit self, name: Str, operands: [Value], is_marked: Bool) -> Va
     ("max", [a, b]) => @paid(:number(max(@number(a), @number(b))))
     ("abs", [a]) => @paid(@fitted(max(i128(@number(a)), -i128(@number(a)))))
     ("len", [:array(array)]) => @paid(:number(@length(array)))
+    ("len", [:map(map)]) => @paid(:number(@length(map) / 2))
     ("len", [list]) => @paid(:number(@cells(list).size), k: @cells(list).size)
     ("array", [:number(n), item]) if n >= 0 => @paid_array(List.filled(n, item), is_marked)
     ("range", [:number(n)]) if n >= 0 =>
@@ -434,6 +441,10 @@ fn Model.builtin(edit self, name: Str, operands: [Value], is_marked: Bool) -> Va
       var items = @get_all(array), generator = random.new(seed)
       generator.shuffle(edit items)
       @paid_array(items)
+    }
+    ("map", []) => {
+      @objects.push(Object { items: [], words: 1 })
+      @paid(:map(@objects.size - 1))
     }
     else => fail @mistake()
   }
@@ -491,6 +502,43 @@ fn Model.set(edit self, array: Id, index: Int, value: Value) {
   if not 0 <= index < @length(array) { fail @mistake() }
   @note_use(array, :item(index), is_change: true)
   @objects[array].items[index] = value
+}
+
+// Two keys are the same just if they're spelled the same.
+fn Model.spelling(self, key: Value) -> Text { "{@number(key)}" }
+
+// Pays for one operation on a key, and searches for it from the oldest entry on.
+fn Model.search(edit self, map: Id, key: Value) -> Size? {
+  wanted = @spelling(key)
+  @pay()
+  for at in 0..@length(map) by 2 {
+    if @spelling(@items(map)[at]) == wanted { return at }
+  }
+
+  none
+}
+
+fn Model.value_of(edit self, map: Id, key: Value) -> Value? {
+  at = try @search(map, key)
+  @note_use(map, :value_of(@spelling(key)))
+  @items(map)[at + 1]
+}
+
+fn Model.put(edit self, map: Id, key: Value, value: Value) {
+  if @search(map, key) is some(at) {
+    @note_use(map, :value_of(@spelling(key)), is_change: true)
+    @objects[map].items[at + 1] = value
+    return
+  }
+
+  (keys, room) = (@items(map).size / 2, (@objects[map].words - 1) / 2)
+  if keys == room {
+    for _ in 0..keys { @pay() }
+    @objects[map].words = 1 + 2 * max(2 * room, 1)
+  }
+
+  @note_use(map, :whole, is_change: true)
+  @objects[map].items.append([key, value])
 }
 
 fn Model.array(self, value: Value) -> Id {

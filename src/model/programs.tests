@@ -3,7 +3,7 @@
 import random { Rng }
 
 // An array of anything can come to hold itself, which is how cycles arise.
-type Kind = number | truth | anything | array(Kind) | list(Kind)
+type Kind = number | truth | anything | array(Kind) | list(Kind) | map(Kind)
 
 data Variable { name: Text, kind: Kind, is_assignable: Bool = true }
 data Signature { name: Text, parameters: List<Kind>, gives: Kind }
@@ -18,6 +18,9 @@ type Writer {
   names: Int = 0,
   has_bare_returns: Bool = false,
 }
+
+// There's no literal for a map. Most reads ask for the key 0, so that they find something.
+const map_maker = "fn map_of(a, key, b) \{ let m = map(); m[key] = b; m[0] = a; return m }\n"
 
 // The program has `input(n)`, `solve` and some helpers, which may call themselves and each other.
 // With `has_bare_returns`, few of `solve`'s returns have a value, so that it often works in place.
@@ -35,7 +38,7 @@ pub fn program(seed: Int, has_bare_returns: Bool = false) -> Text {
 
   writer.variables = [Variable { name: "n", kind: :number }]
   body = writer.statements(writer.below(3), 1, Rights { may_return: none })
-  source + "fn input(n) \{\n{body}return [{writer.expressions(parameters, 2)}]\n}\n"
+  source + map_maker + "fn input(n) \{\n{body}return [{writer.expressions(parameters, 2)}]\n}\n"
 }
 
 fn Writer.below(edit self, count: Int) -> Int { @generator.below(count) }
@@ -51,10 +54,11 @@ fn Writer.item_kind(edit self) -> Kind {
 }
 
 fn Writer.kind(edit self) -> Kind {
-  match @below(8) {
+  match @below(10) {
     0 => :number
     1 => if @one_in(2) { :truth } else { :anything }
     2 | 3 => :list(@item_kind())
+    4 | 5 => :map(@item_kind())
     else => :array(@item_kind())
   }
 }
@@ -130,6 +134,12 @@ fn Writer.statement(edit self, depth: Int, rights: Rights) -> Text {
     }
     10 if depth < 2 and rights.may_return is some(kind) =>
       "if {@expression(:truth, 1)} \{ {@return_statement(kind, 1)} }"
+    11 | 12
+        if @variable_where(each => each.kind is :map(_)) is some(map)
+          and map.kind is :map(item) => {
+      if item is :number and @one_in(3) { return "{map.name}[0] += {@expression(item, 2)}" }
+      "{map.name}[{@key()}] = {@expression(item, 2)}"
+    }
     13 | 14 => {
       var text = "if {@expression(:truth, 2)} {@block(depth, rights)}"
       if @one_in(3) {
@@ -200,6 +210,9 @@ fn Writer.index(edit self) -> Text {
   if @one_in(6) { "({@expression(:number, 1)}) % 2" } else { "0" }
 }
 
+// There are few keys, so that they meet often.
+fn Writer.key(edit self) -> Text { "({@expression(:number, 1)}) % 4" }
+
 // A line may end after an operator or a comma, and then the costs are shared between lines.
 fn Writer.gap(edit self) -> Text {
   if @one_in(6) { "\n" } else { " " }
@@ -219,6 +232,7 @@ fn Writer.expression(edit self, kind: Kind, depth: Int) -> Text {
       3 => return "pop({@expression(:array(kind), depth - 1)})"
       4..=9 if @generator.choice(@helpers.filter(each => each.gives == kind)) is some(helper) =>
         return @call(helper, depth)
+      10 => return "{@expression(:map(kind), depth - 1)}[0]"
       else => {}
     }
   }
@@ -229,6 +243,11 @@ fn Writer.expression(edit self, kind: Kind, depth: Int) -> Text {
     :anything => if @one_in(6) { "nil" } else { @expression(@kind(), depth) }
     :array(item) => if depth > 0 { @array(item, depth - 1) } else { "[{@items(item, 0)}]" }
     :list(item) => if depth > 0 { @list(item, depth - 1) } else { "list({@items(item, 0)})" }
+    :map(_) if @one_in(20) => "map()"
+    :map(item) => {
+      key = if depth > 0 { @key() } else { "1" }
+      "map_of({@expression(item, 0)}, {key}, {@expression(item, max(depth - 1, 0))})"
+    }
   }
 }
 
@@ -241,12 +260,13 @@ fn Writer.infix(edit self, kind: Kind, operators: [Str], depth: Int) -> Text {
 }
 
 fn Writer.number(edit self, depth: Int) -> Text {
-  match @below(9) {
+  match @below(10) {
     0 | 1 => @infix(:number, ["+", "-", "*"], depth)
     2 => "{@expression(:number, depth)} {@pick(["/", "%"])} {@pick(["2", "3", "-3"])}"
     3 => "{@pick(["-", "abs", ""])}({@expression(:number, depth)})"
     4 => "{@pick(["min", "max"])}({@expressions([:number, :number], depth)})"
     5 | 6 => "len({@expression(:array(@item_kind()), depth)})"
+    7 => "len({@expression(:map(@item_kind()), depth)})"
     else => "len({@expression(:list(@item_kind()), depth)})"
   }
 }

@@ -1,0 +1,42 @@
+// The operations on maps. What they're charged never depends on how long a lookup really took.
+part of machine
+
+fn Machine.read_entry(edit self, map: Id) {
+  written = @top()
+  at = @look_up(map, written)
+    else fail @mistake("the key {answers.text_of(@heap, written)} isn't in the map")
+  @replace_top(2, @read_item(map, at))
+}
+
+fn Machine.write_entry(edit self, map: Id) {
+  (written, value) = (@stack[@stack.size - 2], @top())
+  key = @key(written)
+  if @heap.find(map, key) is some(at) {
+    @charge(:map_write)
+    @touch(map, none, :read)
+    @touch(map, at, :write)
+    @heap.set(map, at, value)
+  } else {
+    @charge(:map_write, if @heap.is_full(map) { @heap.key_count(map) } else { 0 })
+    @touch(map, none, :write)
+    @heap.add_entry(map, key, written, value)
+    @heap.sample(@call_words, @stack)
+  }
+
+  @discard(3)
+}
+
+// Returns where the key's value is among the map's items.
+fn Machine.look_up(edit self, map: Id, written: Value) -> Size? {
+  key = @key(written)
+  @charge(:map_lookup)
+  @touch(map, none, :read)
+  @heap.find(map, key)
+}
+
+fn Machine.read_key_count(edit self, map: Id) -> Size {
+  @touch(map, none, :read)
+  @heap.key_count(map)
+}
+
+fn Machine.key(self, written: Value) -> Key { :number(@number(written)) }
