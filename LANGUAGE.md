@@ -93,8 +93,9 @@ concat(list, list)                1 + k items of the first list     1 + k
 reverse(list), to_list, to_array  1 + k items copied                1 + k
 random shuffle                    1 + k items made                  1 + k
 map(), len(map)                   1                                 1
-m[key]                            1                                 1
+m[key], has, get, remove          1                                 1
 m[key] = v                        1 + k keys moved                  1 + k
+keys(map)                         1 + k keys                        1 + k
 
 bits(k) is the number of binary digits in k, which is 10 for 1,000 and 0 for 0.
 Parallel branches add all their work, but only the longest of their chains.
@@ -107,7 +108,7 @@ Memory is counted in words, for as long as the program can reach them:
   a call     1, plus 1 for each parameter and variable that its function declares
 A push onto a full array doubles its room, or gives an empty one room for 1.
 Adding a key to a full map does the same, and moves each key that's already there.
-Replacing a value never grows a map.
+Replacing a value never grows a map. Removing a key frees a place, and keeps the room.
 ```
 
 `x += v` costs the same as `x = x + v`. A loop also pays for the test that ends it, but the turns of a `par for` are paid for by its branches. The first call of `solve` is free, and so is making its input.

@@ -64,6 +64,14 @@ fn Machine.builtin(edit self, builtin: Builtin, is_marked: Bool) {
       @charge(:map_basics)
       @heap.new_map()
     }
+    :has => :truth(@look_up(@map(first), last) is not none)
+    :get => if @look_up(@map(first), @stack[first_slot + 1]) is some(at) {
+      @read_item(@map(first), at)
+    } else {
+      last
+    }
+    :remove => @remove_entry(@map(first), last)
+    :keys => @keys(@map(first))
   }
 
   @give(builtin.parameters, answer)

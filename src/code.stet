@@ -22,6 +22,10 @@ pub table Builtin | parameters: Size | can_be_marked: Bool = false {
   random          | 3
   shuffle         | 2
   map             | 0
+  has             | 2
+  get             | 3
+  remove          | 2
+  keys            | 1
 }
 
 pub type Op =

@@ -75,6 +75,7 @@ test "mistakes with par are explained" {
     == "1: `par(a, b)` goes on a line of its own, or after `let x, y =`"
   expect body_refusal("return par f(1)").starts_with("1: only these can follow `par`")
   expect body_refusal("return par len(a)").starts_with("1: only these can follow `par`")
+  expect body_refusal("return par keys(a)") == body_refusal("return par to_list(a)")
 }
 
 const continuing_tokens: List<Text> = [

@@ -118,6 +118,15 @@ pub fn Heap.add_entry(edit self, map: Id, key: Key, written: Value, value: Value
   @objects[map].items.extend([written, value])
 }
 
+// Does nothing if the key is missing. The map keeps its room.
+pub fn Heap.remove_entry(edit self, map: Id, key: Key) {
+  at = @find(map, key) else return
+  @index(map).remove(key)
+
+  // The last entry fills the gap, as it does in the index.
+  for item in reverse at - 1..=at { @release(@objects[map].items.swap_remove(item)) }
+}
+
 // Notes a use of an object's item, or of its length if there's no index. The notes are kept with
 // the object so that they're forgotten when its Id is used again.
 pub fn Heap.touch(

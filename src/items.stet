@@ -55,8 +55,8 @@ fn Machine.next_item(edit self, exit: Size) {
       @stack.push(@heap.items(cell)[0])
     }
     :nil => @at = exit
-    :number(_) | :truth(_) | :map(_) =>
-      fail @wrong_kind("an array, a list or a range", @stack[slot])
+    :map(_) => fail @mistake("`for` can't go over a map, but it can go over `keys(m)`")
+    :number(_) | :truth(_) => fail @wrong_kind("an array, a list or a range", @stack[slot])
   }
 }
 

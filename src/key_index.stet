@@ -17,6 +17,9 @@ pub fn KeyIndex.add(edit self, key: Key) {
   @additions += 1
 }
 
+// The last entry takes the number of the one that's removed.
+pub fn KeyIndex.remove(edit self, key: Key) { @added_at.swap_remove(key) }
+
 pub fn KeyIndex.oldest_first(self) -> List<Size> {
   var entries = List.filled_by(@added_at.size, entry => Size(entry))
   entries.sort_by_int(entry => @added_at.value_at(entry))

@@ -326,6 +326,8 @@ test "misusing a map stops the run" {
   expect answer("return map()[417]") == "the key 417 isn't in the map"
   expect answer("map()[1] += 1") == "the key 1 isn't in the map"
   expect answer("let m = map(); return m == m") == "`==` can't compare a map with a map"
+  expect answer(`for key in map() {}`) == "`for` can't go over a map, but it can go over `keys(m)`"
+  expect answer("has([1], 0)") == "expected a map, but found an array"
   expect answer("push(map(), 1)") == "expected an array, but found a map"
 }
 
@@ -345,4 +347,33 @@ test "a clash on a map says what the branches share" {
     == "this changes the keys of a map, which a parallel branch changes at line 4"
   expect answer("let m = map(); m[7] = 0\npar for i in 0..2 \{\nm[7] += i\n}")
     == "this reads the value of key 7 in a map, which a parallel branch changes at line 4"
+}
+
+test "has, get and remove take a key whether or not it's there, and add nothing" {
+  body = `
+    let m = map(); m[1] = nil; m[2] = 5
+    return [has(m, 1), has(m, 3), get(m, 1, 7), get(m, 3, 7), remove(m, 1), remove(m, 3), m]
+    `
+  expect answer(body) == `[true, false, nil, 7, nil, nil, {2: 5}]`
+}
+
+test "keys come in the order that they were added, in an array of their own" {
+  setup = `let m = map(); for i in 0..5 { m[9 - i] = i }`
+  expect answer("{setup}; remove(m, 8); remove(m, 9); m[8] = 0; m[7] = 0; return keys(m)")
+    == "[7, 6, 5, 8]"
+  expect answer("{setup}; keys(m)[0] = 0; return keys(m)") == "[9, 8, 7, 6, 5]"
+  expect answer("{setup}; m[9] += len([remove(m, 9)]); return keys(m)") == "[8, 7, 6, 5, 9]"
+  expect work("{setup}; keys(m)") == work(setup) + 1 + 5
+}
+
+test "removing frees a place, keeps the room and lets go of the value" {
+  body = "let m = map(); m[0] = range(100); m[1] = 0; remove(m, 0); m[2] = 0; range(150)"
+  expect work(body) == 2 + 102 + 2 + 1 + 1 + 151 and peak(body) == 2 + 5 + 151
+}
+
+test "a program's own functions and variables may have the names of a map's built-ins" {
+  name = each("map", "has", "get", "remove", "keys")
+  source = "fn main() \{ let {name} = 3; return {name}({name}) }; fn {name}(a) \{ return a + 4 }"
+  expect outcome_of(source).answer == :number(7)
+  expect answer("let {name} = map(); {name}[1] = 2; return get({name}, 1, 0)") == "2"
 }

@@ -26,6 +26,23 @@ fn Machine.write_entry(edit self, map: Id) {
   @discard(3)
 }
 
+// Removing moves another entry away from its watch. That hides no clash and adds none, since
+// a later step that is parallel with an earlier use of the map clashes with this change anyway.
+fn Machine.remove_entry(edit self, map: Id, written: Value) -> Value {
+  key = @key(written)
+  @charge(:map_lookup)
+  @touch(map, none, :write)
+  @heap.remove_entry(map, key)
+  :nil
+}
+
+fn Machine.keys(edit self, map: Id) -> Value {
+  count = @read_key_count(map)
+  @charge(:map_keys, count)
+  items = @heap.map_items(map)
+  @heap.new_array(List.filled_by(count, entry => items[2 * entry]))
+}
+
 // Returns where the key's value is among the map's items.
 fn Machine.look_up(edit self, map: Id, written: Value) -> Size? {
   key = @key(written)
@@ -40,3 +57,8 @@ fn Machine.read_key_count(edit self, map: Id) -> Size {
 }
 
 fn Machine.key(self, written: Value) -> Key { :number(@number(written)) }
+
+fn Machine.map(self, value: Value) -> Id {
+  :map(map) = value else fail @wrong_kind("a map", value)
+  map
+}

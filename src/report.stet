@@ -31,7 +31,7 @@ pub fn cost_table() -> Text {
       a call     1, plus 1 for each parameter and variable that its function declares
     A push onto a full array doubles its room, or gives an empty one room for 1.
     Adding a key to a full map does the same, and moves each key that's already there.
-    Replacing a value never grows a map.
+    Replacing a value never grows a map. Removing a key frees a place, and keeps the room.
     """
 
   "{unicode.format_table(rows, [:left, :left, :left])}\n{notes}\n"

@@ -290,6 +290,15 @@ const map_uses: List<Text> = [
   "m[5] = 0",
   "m[6] = 0",
   "len(m)",
+  "keys(m)",
+  "has(m, 0)",
+  "has(m, 5)",
+  "get(m, 0, 0)",
+  "get(m, 5, 0)",
+  "remove(m, 0)",
+  "remove(m, 2)",
+  "remove(m, 5)",
+  "remove(m, 2); m[2] = 0",
 ]
 
 test "and so are any two uses of a map" {

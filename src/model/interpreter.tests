@@ -446,6 +446,18 @@ fn Model.builtin(edit self, name: Str, operands: [Value], is_marked: Bool) -> Va
       @objects.push(Object { items: [], words: 1 })
       @paid(:map(@objects.size - 1))
     }
+    ("has", [:map(map), key]) => :truth(@search(map, key) is not none)
+    ("get", [:map(map), key, fallback]) => @value_of(map, key) else fallback
+    ("remove", [:map(map), key]) => {
+      if @search(map, key) is some(at) { @objects[map].items.remove_range(at, at + 2) }
+      @note_use(map, :whole, is_change: true)
+      :nil
+    }
+    ("keys", [:map(map)]) => {
+      var keys = List<Value>()
+      for at in 0..@length(map) by 2 { keys.push(@items(map)[at]) }
+      @paid_array(keys)
+    }
     else => fail @mistake()
   }
 }

@@ -137,6 +137,7 @@ fn Writer.statement(edit self, depth: Int, rights: Rights) -> Text {
     11 | 12
         if @variable_where(each => each.kind is :map(_)) is some(map)
           and map.kind is :map(item) => {
+      if @one_in(3) { return "remove({map.name}, {@key()})" }
       if item is :number and @one_in(3) { return "{map.name}[0] += {@expression(item, 2)}" }
       "{map.name}[{@key()}] = {@expression(item, 2)}"
     }
@@ -233,6 +234,7 @@ fn Writer.expression(edit self, kind: Kind, depth: Int) -> Text {
       4..=9 if @generator.choice(@helpers.filter(each => each.gives == kind)) is some(helper) =>
         return @call(helper, depth)
       10 => return "{@expression(:map(kind), depth - 1)}[0]"
+      11 => return "get({@expression(:map(kind), depth - 1)}, {@key()}, {@expression(kind, 0)})"
       else => {}
     }
   }
@@ -272,10 +274,11 @@ fn Writer.number(edit self, depth: Int) -> Text {
 }
 
 fn Writer.truth(edit self, depth: Int) -> Text {
-  match @below(6) {
+  match @below(7) {
     0 => @infix(:truth, ["and", "or"], depth)
     1 => "not {@expression(:truth, depth)}"
     2 => "({@expression(:anything, depth)}) {@pick(["==", "!="])} nil"
+    3 => "has({@expression(:map(@item_kind()), depth)}, {@key()})"
     else => @infix(:number, ["==", "!=", "<", "<=", ">", ">="], depth)
   }
 }
@@ -291,6 +294,7 @@ fn Writer.array(edit self, item: Kind, depth: Int) -> Text {
     5 => "{mark}reverse({@expression(:array(item), depth)})"
     6 => "shuffle({@expressions([:array(item), :number], depth)})"
     7 => "to_array({@expression(:list(item), depth)})"
+    8 if item is :anything => "keys({@expression(:map(@item_kind()), depth)})"
     else => "[{@items(item, depth)}]"
   }
 }
