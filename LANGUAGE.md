@@ -93,12 +93,13 @@ concat(list, list)                1 + k items of the first list     1 + k
 reverse(list), to_list, to_array  1 + k items copied                1 + k
 random shuffle                    1 + k items made                  1 + k
 map(), len(map)                   1                                 1
-m[key], has, get, remove          1                                 1
-m[key] = v                        1 + k keys moved                  1 + k
+m[key], has, get, remove          1 + k items of a list key         1 + k
+m[key] = v                        1 + k list items and keys moved   1 + k
 keys(map)                         1 + k keys                        1 + k
 
 bits(k) is the number of binary digits in k, which is 10 for 1,000 and 0 for 0.
 Parallel branches add all their work, but only the longest of their chains.
+A map pays for each item of a list key, found or not, and nothing extra for a number key.
 Numbers, reading a variable, return, break and continue are free.
 
 Memory is counted in words, for as long as the program can reach them:
@@ -107,8 +108,9 @@ Memory is counted in words, for as long as the program can reach them:
   a map      1, plus 2 for each key that it has room for
   a call     1, plus 1 for each parameter and variable that its function declares
 A push onto a full array doubles its room, or gives an empty one room for 1.
-Adding a key to a full map does the same, and moves each key that's already there.
+Adding a key to a full map does the same, and pays to move each key that's already there.
 Replacing a value never grows a map. Removing a key frees a place, and keeps the room.
+A map keeps its values reachable, and the very list that each key was added with.
 ```
 
 `x += v` costs the same as `x = x + v`. A loop also pays for the test that ends it, but the turns of a `par for` are paid for by its branches. The first call of `solve` is free, and so is making its input.

@@ -24,8 +24,8 @@ pub table Operation | sharing: Sharing | written: Str                       | it
   copy_list         | :serial          | "reverse(list), to_list, to_array" | "items copied"
   randomness        | :serial          | "random shuffle"                   | "items made"
   map_basics        | :serial          | "map(), len(map)"
-  map_lookup        | :serial          | "m[key], has, get, remove"
-  map_write         | :serial          | "m[key] = v"                       | "keys moved"
+  map_lookup        | :serial          | "m[key], has, get, remove"         | "items of a list key"
+  map_write         | :serial          | "m[key] = v"                       | "list items and keys moved"
   map_keys          | :serial          | "keys(map)"                        | "keys"
 }
 

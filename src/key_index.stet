@@ -1,6 +1,22 @@
 // Finds a map's entries by their keys, and remembers the order in which they were added.
+import sha256
 
-pub type Key = number(Int)
+// A list stands here as a digest of its numbers. Lists can share their tails, so copies of them
+// could take far more memory than the run is shown to use.
+pub type Key = number(Int) | list(length: Size, digest: [u8; 32])
+
+pub fn key_of_list(numbers: [Int]) -> Key {
+  var hash = sha256.Sha256()
+  for number in numbers { hash.add(u64.wrap(number).le_bytes()) }
+  :list(numbers.size, hash.digest())
+}
+
+pub fn Key.item_count(self) -> Size {
+  match self {
+    :number(_) => 0
+    :list(length, _) => length
+  }
+}
 
 // The entries are numbered from 0, with no gaps.
 pub type KeyIndex { added_at: Map<Key, Int> = Map(), additions: Int = 0 }

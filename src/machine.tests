@@ -377,3 +377,42 @@ test "a program's own functions and variables may have the names of a map's buil
   expect outcome_of(source).answer == :number(7)
   expect answer("let {name} = map(); {name}[1] = 2; return get({name}, 1, 0)") == "2"
 }
+
+// No two of these are the same key.
+const distinct_keys: List<Text> = [
+  "0", "1", "-1", "256", "65536", "4294967296", "9223372036854775807", "-9223372036854775808",
+  "nil", "list(0)", "list(1)", "list(-1)", "list(256)", "list(4294967296)", "list(0, 0)",
+  "list(0, 1)", "list(1, 0)", "list(1, 23)", "list(12, 3)",
+]
+
+test "two keys are the same just if they have the same numbers" {
+  first = each(distinct_keys)
+  for second in distinct_keys {
+    expect answer("let m = map(); m[{first}] = 0; return has(m, {second})") == "{first == second}"
+  }
+}
+
+test "any other key stops the run, in any operation" {
+  use = each("let x = m[k]", "m[k] = 0", "m[k] += 1", "has(m, k)", "get(m, k, 0)", "remove(m, k)")
+  (key, message) = each(
+    ("true", "a number or a list of numbers as a key, but found true or false"),
+    ("[1]", "a number or a list of numbers as a key, but found an array"),
+    ("m", "a number or a list of numbers as a key, but found a map"),
+    ("list(1, nil)", "a number in a list key, but found nil"),
+    ("list(list(1))", "a number in a list key, but found a list"),
+  )
+  expect answer("let m = map(); let k = {key}; {use}") == "expected {message}"
+}
+
+test "a missing list key is named" {
+  expect answer("return map()[list(4, -1)]") == "the key list(4, -1) isn't in the map"
+}
+
+test "a map keeps the list that a key was added with, until the key is removed" {
+  setup = "let m = map(); let k = list(1, 2, 3); m[k] = 0"
+  expect peak("{setup}; range(100)") == 3 + 3 + 6 + 101
+  expect peak("{setup}; k = nil; range(100)") == 3 + 3 + 6 + 101
+  expect peak("{setup}; m[list(1, 2, 3)] = 1; range(100)") == 3 + 3 + 6 + 101
+  expect peak("{setup}; k = list(1, 2, 3); m[k] = 1; range(100)") == 3 + 3 + 12 + 101
+  expect peak("{setup}; k = nil; remove(m, list(1, 2, 3)); range(100)") == 3 + 3 + 101
+}

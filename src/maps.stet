@@ -12,12 +12,13 @@ fn Machine.write_entry(edit self, map: Id) {
   (written, value) = (@stack[@stack.size - 2], @top())
   key = @key(written)
   if @heap.find(map, key) is some(at) {
-    @charge(:map_write)
+    @charge(:map_write, key.item_count())
     @touch(map, none, :read)
     @touch(map, at, :write)
     @heap.set(map, at, value)
   } else {
-    @charge(:map_write, if @heap.is_full(map) { @heap.key_count(map) } else { 0 })
+    moved = if @heap.is_full(map) { @heap.key_count(map) } else { 0 }
+    @charge(:map_write, key.item_count() + moved)
     @touch(map, none, :write)
     @heap.add_entry(map, key, written, value)
     @heap.sample(@call_words, @stack)
@@ -30,7 +31,7 @@ fn Machine.write_entry(edit self, map: Id) {
 // a later step that is parallel with an earlier use of the map clashes with this change anyway.
 fn Machine.remove_entry(edit self, map: Id, written: Value) -> Value {
   key = @key(written)
-  @charge(:map_lookup)
+  @charge(:map_lookup, key.item_count())
   @touch(map, none, :write)
   @heap.remove_entry(map, key)
   :nil
@@ -46,7 +47,7 @@ fn Machine.keys(edit self, map: Id) -> Value {
 // Returns where the key's value is among the map's items.
 fn Machine.look_up(edit self, map: Id, written: Value) -> Size? {
   key = @key(written)
-  @charge(:map_lookup)
+  @charge(:map_lookup, key.item_count())
   @touch(map, none, :read)
   @heap.find(map, key)
 }
@@ -56,7 +57,17 @@ fn Machine.read_key_count(edit self, map: Id) -> Size {
   @heap.key_count(map)
 }
 
-fn Machine.key(self, written: Value) -> Key { :number(@number(written)) }
+fn Machine.key(self, written: Value) -> Key {
+  if written is :number(number) { return :number(number) }
+  if written is not :list(_) | :nil {
+    fail @wrong_kind("a number or a list of numbers as a key", written)
+  }
+
+  key_index.key_of_list(@heap.list_items(written).map(item => {
+    :number(number) = item else fail @wrong_kind("a number in a list key", item)
+    number
+  }))
+}
 
 fn Machine.map(self, value: Value) -> Id {
   :map(map) = value else fail @wrong_kind("a map", value)

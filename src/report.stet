@@ -22,6 +22,7 @@ pub fn cost_table() -> Text {
   notes = """
     bits(k) is the number of binary digits in k, which is 10 for 1,000 and 0 for 0.
     Parallel branches add all their work, but only the longest of their chains.
+    A map pays for each item of a list key, found or not, and nothing extra for a number key.
     Numbers, reading a variable, return, break and continue are free.
 
     Memory is counted in words, for as long as the program can reach them:
@@ -30,8 +31,9 @@ pub fn cost_table() -> Text {
       a map      1, plus 2 for each key that it has room for
       a call     1, plus 1 for each parameter and variable that its function declares
     A push onto a full array doubles its room, or gives an empty one room for 1.
-    Adding a key to a full map does the same, and moves each key that's already there.
+    Adding a key to a full map does the same, and pays to move each key that's already there.
     Replacing a value never grows a map. Removing a key frees a place, and keeps the room.
+    A map keeps its values reachable, and the very list that each key was added with.
     """
 
   "{unicode.format_table(rows, [:left, :left, :left])}\n{notes}\n"

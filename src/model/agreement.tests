@@ -127,7 +127,7 @@ fn solving(body: Str) -> Text {
       {body}
     }
     fn input(n) \{ return [[[n], 2, list(3), 4], list([5, 6], 7, 8)] }
-    fn filled() \{ let m = map(); m[2] = [9]; m[0] = 1; return m }
+    fn filled() \{ let m = map(); m[2] = [9]; m[0] = 1; m[list(0, 2)] = 3; return m }
     """
 }
 
@@ -179,7 +179,7 @@ test "loops, calls and forks agree with the model, line by line" {
 // Some of these are reachable from the input, some only while they're operands, and some in part.
 const operands: List<Text> = [
   "-1", "0", "2", "true", "nil", "[]", "a", "l", "range(5)", "list(1, [2], 3)", "[a, [1]]",
-  "cons([1], l)", "map()", "filled()",
+  "cons([1], l)", "list(0, 2)", "map()", "filled()",
 ]
 
 fn argument_lists(count: Size) -> List<List<Text>> {
@@ -221,6 +221,9 @@ test "and on operands of a thousand items and more" {
     "to_array(long)",
     "random(1023, 9, 1)",
     "shuffle(big, 1)",
+    "has(map(), long)",
+    "get(filled(), long, big)",
+    "remove(filled(), long)",
   )
   setup = "let big = par range(1025); let long = to_list(range(1000))"
   expect expect_agreement(solving("{setup}\nreturn {call}")) is :finished(_)
@@ -236,6 +239,7 @@ test "literals, items and loops over items agree with the model" {
     _ = expect_agreement(solving("let item = ({x})[{y}]; range(50); return item"))
     _ = expect_agreement(solving("let b = {x}; b[0] = {y}; range(50); return b"))
     _ = expect_agreement(solving("let b = {x}; b[{y}] += 1; return b"))
+    _ = expect_agreement(solving("let m = filled(); m[{x}] = {y}; range(50); return m"))
     _ = expect_agreement(solving("for item in {x} \{ push(a, {y}); if len(a) > 6 \{ break } }"))
   }
 }
@@ -278,7 +282,7 @@ test "any two uses of an array are refused in parallel just when the model finds
   }
 }
 
-// The map starts with the keys 2 and 0.
+// The map starts with the keys 2, 0 and list(0, 2).
 const map_uses: List<Text> = [
   "let x = m[0]",
   "let x = m[2]",
@@ -288,6 +292,8 @@ const map_uses: List<Text> = [
   "m[2] = m",
   "m[2][0] = 1",
   "m[5] = 0",
+  "m[list(0, 2)] = 0",
+  "get(m, list(0, 2), 0)",
   "m[6] = 0",
   "len(m)",
   "keys(m)",

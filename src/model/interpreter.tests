@@ -517,12 +517,15 @@ fn Model.set(edit self, array: Id, index: Int, value: Value) {
 }
 
 // Two keys are the same just if they're spelled the same.
-fn Model.spelling(self, key: Value) -> Text { "{@number(key)}" }
+fn Model.spelling(self, key: Value) -> Text {
+  if key is :number(number) { return "{number}" }
+  "({@cells(key).map(item => "{@number(item)}").join(" ")})"
+}
 
 // Pays for one operation on a key, and searches for it from the oldest entry on.
 fn Model.search(edit self, map: Id, key: Value) -> Size? {
   wanted = @spelling(key)
-  @pay()
+  @pay(if key is :number(_) { 0 } else { @cells(key).size })
   for at in 0..@length(map) by 2 {
     if @spelling(@items(map)[at]) == wanted { return at }
   }

@@ -212,7 +212,13 @@ fn Writer.index(edit self) -> Text {
 }
 
 // There are few keys, so that they meet often.
-fn Writer.key(edit self) -> Text { "({@expression(:number, 1)}) % 4" }
+fn Writer.key(edit self) -> Text {
+  match @below(6) {
+    0 => @expression(:list(:number), 0)
+    1 => @pick(["nil", "list(0)", "list(0, 1)"])
+    else => "({@expression(:number, 1)}) % 4"
+  }
+}
 
 // A line may end after an operator or a comma, and then the costs are shared between lines.
 fn Writer.gap(edit self) -> Text {
