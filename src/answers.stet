@@ -55,7 +55,9 @@ pub fn text_of(heap: Heap, root: Value, max_repeats: Size = 1_000_000) -> Text {
   }
 }
 
-// Whether two runs' values look the same however far you follow them. Sharing makes no difference.
+// Whether two runs' values look the same however far you follow them. Sharing makes no difference,
+// and nor does the order of a map's keys.
+//
 // Objects that have been matched are grouped, as in Hopcroft and Karp's test for automata, since
 // there can be far more pairs than objects.
 pub fn are_same(left_heap: Heap, left: Value, right_heap: Heap, right: Value) -> Bool {
@@ -67,6 +69,15 @@ pub fn are_same(left_heap: Heap, left: Value, right_heap: Heap, right: Value) ->
         (these, those) = (left_heap.items(a), right_heap.items(b))
         if these.size != those.size { return false }
         for at, item in these { waiting.push((item, those[at])) }
+      }
+      (:map(a), :map(b)) => {
+        if not matched.merge(:left(a), :right(b)) { continue }
+        if left_heap.key_count(a) != right_heap.key_count(b) { return false }
+        for entry in 0..left_heap.key_count(a) {
+          (key, value) = left_heap.entry(a, entry)
+          at = right_heap.find(b, key) else return false
+          waiting.push((value, right_heap.items(b)[at]))
+        }
       }
       (a, b) => if a != b { return false }
     }

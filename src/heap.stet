@@ -104,6 +104,10 @@ fn Heap.index(self, map: Id) -> edit KeyIndex {
 // Returns where the key's value is among the map's items.
 pub fn Heap.find(self, map: Id, key: Key) -> Size? { 2 * (try @index(map).find(key)) + 1 }
 
+pub fn Heap.entry(self, map: Id, entry: Size) -> (Key, Value) {
+  (@index(map).key_of(entry), @items(map)[2 * entry + 1])
+}
+
 // Returns each key followed by its value, in the order that the keys were added.
 pub fn Heap.map_items(self, map: Id) -> List<Value> {
   var items = List<Value>()

@@ -25,6 +25,8 @@ pub fn KeyIndex.new() -> KeyIndex { KeyIndex {} }
 
 pub fn KeyIndex.find(self, key: Key) -> Size? { @added_at.position(key) }
 
+pub fn KeyIndex.key_of(self, entry: Size) -> Key { @added_at.key_at(entry) }
+
 // The new entry gets the next number.
 pub fn KeyIndex.add(edit self, key: Key) {
   require @find(key) is none

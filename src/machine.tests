@@ -416,3 +416,11 @@ test "a map keeps the list that a key was added with, until the key is removed" 
   expect peak("{setup}; k = list(1, 2, 3); m[k] = 1; range(100)") == 3 + 3 + 12 + 101
   expect peak("{setup}; k = nil; remove(m, list(1, 2, 3)); range(100)") == 3 + 3 + 101
 }
+
+test "a map never equals an array or a list" {
+  expect not have_same_answer("return map()", each("return []", "return nil"))
+  expect not have_same_answer(
+    "let m = map(); m[0] = 1; return m",
+    each("return [1]", "return [0, 1]", "return list(0, 1)"),
+  )
+}

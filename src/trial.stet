@@ -69,16 +69,17 @@ pub fn run(
   outcome
 }
 
-// Makes the answer the array that the caller passed, or an array of them if there are several.
+// Makes the answer the array or map that the caller passed, or an array of them if there are
+// several.
 fn gather_in_place(edit outcome: Outcome, arguments: [Value]) {
   // This costs the solution nothing.
   claim identical(outcome.meter, old outcome.meter)
   claim outcome.peak_words == old outcome.peak_words
   claim outcome.input_words == old outcome.input_words
 
-  arrays = arguments.filter(argument => argument is :array(_))
-  if arrays.is_empty() { return }
-  outcome.answer = if arrays is [only] { only } else { outcome.heap.new_array(arrays) }
+  changeable = arguments.filter(argument => argument is :array(_) | :map(_))
+  if changeable.is_empty() { return }
+  outcome.answer = if changeable is [only] { only } else { outcome.heap.new_array(changeable) }
   outcome.is_in_place = true
 }
 

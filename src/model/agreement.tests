@@ -340,13 +340,13 @@ test "the answer agrees with the model's, for every kind of argument and place f
     `while false { for i in 0..1 { return 1 } }`,
     `for i in [1] { return }`,
   )
-  kinds: List<Text> = ["n", "true", "nil", "list(a)", "[]", "a", "[a, 2]"]
+  kinds: List<Text> = ["n", "true", "nil", "list(a)", "[]", "a", "[a, 2]", "map()", "m", "list(m)"]
   for first in kinds {
     for second in kinds {
       source = """
         fn other(x) \{ return 5 }
         fn solve(x, y) \{ {body} }
-        fn input(n) \{ let a = [1]; return [{first}, {second}] }
+        fn input(n) \{ let a = [1]; let m = map(); m[1] = a; return [{first}, {second}] }
         """
       expect expect_agreement(source) is :finished(_)
     }

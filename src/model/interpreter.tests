@@ -61,11 +61,15 @@ pub fn Model.run(edit self, name: Str, arguments: [Value]) -> Value {
 pub fn Model.solve(edit self, arguments: [Value]) -> Value {
   returned = @run("solve", arguments)
   if mentions_value_to_return(@functions["solve"].body) { return returned }
-  match arguments.count(each => each is :array(_)) {
+  match arguments.count(each => each is :array(_) | :map(_)) {
     0 => returned
-    1 => arguments.first_where(each => each is :array(_)) else panic("it was counted")
+    1 => arguments.first_where(each => each is :array(_) | :map(_)) else panic("it was counted")
     else => {
-      @objects.push(Object { items: arguments.filter(each => each is :array(_)), words: 0 })
+      @objects.push(Object {
+        items: arguments.filter(each => each is :array(_) | :map(_)),
+        words: 0,
+      })
+
       :array(@objects.size - 1)
     }
   }
