@@ -623,3 +623,255 @@ test "a list of sizes is read as written, and refused just if one of them starts
     }
   }
 }
+
+test "two-sum looks its numbers up in a map" with scenarios {
+  two_sum = `
+    fn solve(xs, target) {
+      let seen = map()
+      for i in 0..len(xs) {
+        let want = target - xs[i]
+        if has(seen, want) { return [seen[want], i] }
+        seen[xs[i]] = i
+      }
+      return nil
+    }
+    `
+  expected = """
+    answer  [1, 3]
+    work    40
+    chain   40
+    memory  23 words at the peak, 18 beyond the input
+
+    """
+  with_tool(() => {
+    write_file("two_sum.ws", two_sum)
+    expect run_command("run two_sum.ws -i '[8, 2, 11, 7], 9'") == CommandResult { stdout: expected }
+  })
+}
+
+test "a map costs the same on multiples of 65,536 as it would on any keys" with scenarios {
+  dup = `
+    fn solve(xs) {
+      let seen = map()
+      for x in xs {
+        if has(seen, x) { return true }
+        seen[x] = true
+      }
+      return false
+    }
+    `
+  wide = `
+    fn input(n) {
+      let xs = range(n)
+      for i in 0..n { xs[i] *= 65536 }
+      return [xs]
+    }
+    `
+  expected = """
+           n   work  chain  peak memory  beyond input
+          32    162    162          102            69
+          64    322    322          198           133
+         128    642    642          390           261
+         256  1,282  1,282          774           517
+         512  2,562  2,562        1,542         1,029
+       1,024  5,122  5,122        3,078         2,053
+    estimate     ~n     ~n           ~n            ~n
+
+    ~ marks an estimate from the largest sizes that were run. It isn't a proof.
+
+    """
+  with_tool(() => {
+    write_file("dup.ws", dup)
+    write_file("wide.ws", wide)
+    expect run_command(
+      "measure dup.ws --input-file wide.ws --sizes 32,64,128,256,512,1024 --lines 0"
+    ) == CommandResult { stdout: expected }
+  })
+}
+
+test "counting with a map, where a key that's removed and added again goes last" with scenarios {
+  count = `
+    fn solve(xs) {
+      let m = map()
+      for x in xs { m[x] = get(m, x, 0) + 1 }
+      remove(m, 5)
+      remove(m, 99)
+      m[5] = 0
+      m[-1] += 10
+      return [m, keys(m), len(m), map()]
+    }
+    `
+  expected = """
+    answer  [\{-1: 11, 3: 1, 7: 1, 5: 0}, [-1, 3, 7, 5], 4, \{}]
+    work    44
+    chain   44
+    memory  30 words at the peak, 24 beyond the input
+
+    """
+  with_tool(() => {
+    write_file("count.ws", count)
+    expect run_command("run count.ws -i '[5, -1, 5, 3, 7]'") == CommandResult { stdout: expected }
+  })
+}
+
+test "lists are keys by their items, and a map may hold itself" with scenarios {
+  lists = `
+    fn solve(n) {
+      let m = map()
+      m[list(1, 2)] = array(n, 0)
+      m[1] = 4
+      m[list(1)] = 5
+      m[nil] = m
+      m[cons(1, list(2))] = true
+      m[list(1)] *= 3
+      let spare = array(n, 0)
+      return m
+    }
+    `
+  expected = """
+    answer  \{list(1, 2): true, 1: 4, list(1): 15, nil: ...}
+    work    233
+    chain   233
+    memory  124 words at the peak, 124 beyond the input
+
+    """
+  with_tool(() => {
+    write_file("lists.ws", lists)
+    expect run_command("run lists.ws -i 100") == CommandResult { stdout: expected }
+  })
+}
+
+test "branches replace the values of different keys, in a map that's left in place" with scenarios {
+  scale = `
+    fn solve(m) {
+      let ks = keys(m)
+      par for i in 0..len(ks) {
+        if has(m, ks[i] + 1) { m[ks[i]] *= len(m) }
+      }
+    }
+    `
+  made = `
+    fn input(n) {
+      let m = map()
+      for i in 0..n { m[n - i] = 10 + i }
+      return [m]
+    }
+    `
+  expected = """
+    answer  \{3: 10, 2: 33, 1: 36} (in place)
+    work    32
+    chain   18
+    memory  17 words at the peak, 8 beyond the input
+
+    """
+  with_tool(() => {
+    write_file("scale.ws", scale)
+    write_file("made.ws", made)
+    expect run_command("run scale.ws --input-file made.ws -n 3")
+      == CommandResult { stdout: expected }
+  })
+}
+
+test "branches can't both add keys to a map" with scenarios {
+  race = `
+    fn solve(xs) {
+      let m = map()
+      par for i in 0..len(xs) {
+        m[xs[i]] = i
+      }
+      return len(m)
+    }
+    `
+  with_tool(() => {
+    write_file("race.ws", race)
+    expect run_command("run race.ws -i '[4, 5]'") == failed(
+      "race.ws:4: this changes the keys of a map, which a parallel branch changes at line 4\n    m[xs[i]] = i"
+    )
+  })
+}
+
+test "maps that were filled in different orders agree" with scenarios {
+  forward = `
+    fn solve(xs) {
+      let m = map()
+      for x in xs { m[x] = get(m, x, 0) + 1 }
+      return m
+    }
+    `
+  backward = `
+    fn solve(xs) {
+      let m = map()
+      for x in reverse(xs) { m[x] = get(m, x, 0) + 1 }
+      return m
+    }
+    `
+  expected = """
+    Total work
+           n  forward.ws  backward.ws
+          16          82           99
+          32         162          195
+          64         322          387
+         128         642          771
+    estimate          ~n           ~n
+
+    Longest chain
+           n  forward.ws  backward.ws
+          16          82           99
+          32         162          195
+          64         322          387
+         128         642          771
+    estimate          ~n           ~n
+
+    Peak memory, in words
+           n  forward.ws  backward.ws
+          16          54           71
+          32         102          135
+          64         198          263
+         128         390          519
+    estimate          ~n           ~n
+
+    Peak memory beyond the input, in words
+           n  forward.ws  backward.ws
+          16          37           54
+          32          69          102
+          64         133          198
+         128         261          390
+    estimate          ~n           ~n
+
+    ~ marks an estimate from the largest sizes that were run. It isn't a proof.
+
+    """
+  with_tool(() => {
+    write_file("forward.ws", forward)
+    write_file("backward.ws", backward)
+    expect run_command("compare forward.ws backward.ws -i 'range(n)' --sizes 16,32,64,128")
+      == CommandResult { stdout: expected }
+  })
+}
+
+test "reading a missing key names the line and the key" with scenarios {
+  missing = `
+    fn solve(xs) {
+      let m = map()
+      for x in xs { m[x] += 1 }
+      return m
+    }
+    `
+  with_tool(() => {
+    write_file("missing.ws", missing)
+    expect run_command("run missing.ws -i '[417]'")
+      == failed("missing.ws:3: the key 417 isn't in the map\n    for x in xs \{ m[x] += 1 }")
+  })
+}
+
+test "compare catches a wrong map that's left in place" with scenarios {
+  with_tool(() => {
+    write_file("made.ws", `fn input(n) { let m = map(); for i in 0..n { m[i] = i }; return [m] }`)
+    write_file("keep.ws", `fn solve(m) { return m }`)
+    write_file("move.ws", `fn solve(m) { remove(m, 0); m[0] = 0 }`)
+    write_file("drop.ws", `fn solve(m) { remove(m, 3) }`)
+    result = run_command("compare keep.ws move.ws drop.ws --input-file made.ws --sizes 2,4")
+    expect result.exit_code == 1
+    expect result.stderr == "keep.ws and drop.ws give different answers at n = 4\n"
+  })
+}
