@@ -89,6 +89,34 @@ expect_text out ', 999998, 999999] (in place)'
 expect_exit 1 "$PROGRAM" compare fill.ws fresh.ws short.ws --sizes 1000000 -i 'array(n, 0)'
 echo 'fill.ws and short.ws give different answers at n = 1,000,000' | diff - err
 
+# A million keys are added, found and removed, and `keys` doesn't then pay for the empty room. It's
+# the same for keys that would all collide in a simple table.
+cat > million.ws <<'END'
+fn solve(n, step) {
+  let m = map()
+  let total = 0
+  for i in 0..n { m[i * step] = i }
+  for i in 0..n { total += m[i * step] }
+  for i in 0..n { remove(m, i * step) }
+  for i in 0..n { m[i] = 0; keys(m); remove(m, i) }
+  return [total, m]
+}
+END
+for step in 1 65536 4294967296; do
+  expect_exit 0 "$PROGRAM" run million.ws -n 1000000 -i "n, $step"
+  diff - out <<'END'
+answer  [499999500000, {}]
+work    17,048,585
+chain   17,048,585
+memory  2,097,165 words at the peak, 2,097,165 beyond the input
+END
+done
+
+# Maps of a million list keys are compared, though they were filled in opposite orders.
+echo 'fn solve(n) { let m = map(); for i in 0..n { m[list(i, 0)] = i }; return m }' > up.ws
+echo 'fn solve(n) { let m = map(); for i in 1..n + 1 { m[list(n - i, 0)] = n - i }; return m }' > down.ws
+expect_exit 0 "$PROGRAM" compare up.ws down.ws --sizes 1000000 -i n
+
 echo 'fn solve(xs) { while true {} }' > endless.ws
 expect_exit 1 "$PROGRAM" measure endless.ws
 expect_text err 'endless.ws:1: stopped'

@@ -372,3 +372,24 @@ test "so do 3,000 fixed ones, which use every built-in and end in every way" {
     finished.count(source => source.contains("{builtin.name}(")) > 10
   }
 }
+
+test "programs that only work on maps agree with the model, and many of them race" {
+  set_time_limit(120s)
+  batch = each(0..3)
+  endings = List.filled_by(1000, at => expect_agreement(programs.map_program(1000 * batch + at)))
+  expect endings.count(ending => ending is :finished(_)) > 300
+  expect endings.count(ending => ending is :stopped(Stop { reason: :race, .. })) > 100
+}
+
+// Leaves out the answer, which has the keys in it.
+fn figures(source: Str) -> Ending {
+  match real(source, 1_000_000) {
+    :finished(measured) => :finished(Measured { ..measured, answer: [] })
+    stopped => stopped
+  }
+}
+
+test "no figure depends on which numbers the keys hold" (seed: Int, first: i32) {
+  step = each(-1, 65_536, 1_000_003, 1 << 32, 1 << 60)
+  expect figures(programs.map_program(seed, first, step)) == figures(programs.map_program(seed))
+}

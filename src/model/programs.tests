@@ -41,6 +41,48 @@ pub fn program(seed: Int, has_bare_returns: Bool = false) -> Text {
   source + map_maker + "fn input(n) \{\n{body}return [{writer.expressions(parameters, 2)}]\n}\n"
 }
 
+// A program that does nothing but work on two maps, so that they grow, shrink, reuse their places
+// and hold each other, with branches inside branches. The numbers in their keys go up from `first`
+// by `step`.
+pub fn map_program(seed: Int, first: Int = 0, step: Int = 1) -> Text {
+  var writer = Writer { generator: random.new(seed) }
+  numbers = List.filled_by(5, at => "{first + at * step}")
+  keys = numbers + ["nil", "list({numbers[0]})", "list({numbers[0]}, {numbers[1]})"]
+  (setup, body) = (writer.map_steps(keys, 12, 0), writer.map_steps(keys, 1 + writer.below(30), 2))
+  """
+    fn input(n) \{ let a = map(); let b = map()\n{setup}return [a, b] }
+    fn solve(x, y) \{ let a = x; let b = y\n{body}return [a, b] }
+    """
+}
+
+// Steps at a depth of 2 aren't in any branch, so they can assign to the variables.
+fn Writer.map_steps(edit self, keys: [Text], count: Int, depth: Int) -> Text {
+  List.filled_by(count, _ => "{@map_step(keys, depth)}\n").join("")
+}
+
+fn Writer.map_step(edit self, keys: [Text], depth: Int) -> Text {
+  (map, key) = (@pick(["a", "b"]), keys[@below(keys.size)])
+  value = @pick(["1", "a", "b", "map()", "range(9)", "range(60)", "keys(a)"])
+  match @below(16) {
+    0..=3 => "{map}[{key}] = {value}"
+    4 | 5 => "remove({map}, {key})"
+    6 | 7 => "if has({map}, {key}) \{ {map}[{key}] = {value} }"
+    8 => "len({map})"
+    9 => "keys({map})"
+
+    // A large array moves the peak to this moment, and a very large one brings on a collection.
+    10 => "range({@pick(["90", "90", "1500"])})"
+    11 if depth == 2 => "{map} = {@pick(["a", "b", "map()"])}"
+    12 | 13 if depth > 0 => {
+      @names += 1
+      turn = "i{@names}"
+      (left, right) = (@map_steps(keys, 1 + @below(2), depth - 1), @map_steps(keys, 1, depth - 1))
+      "par for {turn} in 0..2 \{ if {turn} == 0 \{\n{left}} else \{\n{right}} }"
+    }
+    else => "get({map}, {key}, {value})"
+  }
+}
+
 fn Writer.below(edit self, count: Int) -> Int { @generator.below(count) }
 fn Writer.one_in(edit self, count: Int) -> Bool { @below(count) == 0 }
 fn Writer.pick(edit self, choices: [Str]) -> Text { choices[@below(choices.size)] }
