@@ -1,6 +1,16 @@
 // The operations on maps. What they're charged never depends on how long a lookup really took.
 part of machine
 
+// Just this many steps were charged, and they all went on the chain.
+spec fn Machine.has_paid(self, before: Meter, steps: Int) -> Bool {
+  @meter.work == before.work + steps and @meter.chain == before.chain + steps
+}
+
+// Only a key's length affects its price, and not the numbers in it.
+spec fn key_price(heap: Heap, written: Value) -> Int {
+  if written is :list(_) { 1 + heap.list_items(written).size } else { 1 }
+}
+
 fn Machine.read_entry(edit self, map: Id) {
   written = @top()
   at = @look_up(map, written)
@@ -9,8 +19,22 @@ fn Machine.read_entry(edit self, map: Id) {
 }
 
 fn Machine.write_entry(edit self, map: Id) {
-  (written, value) = (@stack[@stack.size - 2], @top())
-  key = @key(written)
+  written = @stack[@stack.size - 2]
+  @put(map, @key(written), written, @top())
+  @discard(3)
+}
+
+fn Machine.put(edit self, map: Id, key: Key, written: Value, value: Value) {
+  // A write only pays for the keys that are there if it adds one to a full map.
+  spec before = old @heap
+  spec moves = if before.find(map, key) is none and before.is_full(map) {
+    before.key_count(map)
+  } else {
+    0
+  }
+
+  claim if succeeds { @has_paid(old @meter, 1 + key.item_count() + moves) }
+
   if @heap.find(map, key) is some(at) {
     @charge(:map_write, key.item_count())
     @touch(map, none, :read)
@@ -23,13 +47,13 @@ fn Machine.write_entry(edit self, map: Id) {
     @heap.add_entry(map, key, written, value)
     @heap.sample(@call_words, @stack)
   }
-
-  @discard(3)
 }
 
 // Removing moves another entry away from its watch. That hides no clash and adds none, since
 // a later step that is parallel with an earlier use of the map clashes with this change anyway.
 fn Machine.remove_entry(edit self, map: Id, written: Value) -> Value {
+  claim if succeeds { @has_paid(old @meter, key_price(old @heap, written)) }
+
   key = @key(written)
   @charge(:map_lookup, key.item_count())
   @touch(map, none, :write)
@@ -38,6 +62,8 @@ fn Machine.remove_entry(edit self, map: Id, written: Value) -> Value {
 }
 
 fn Machine.keys(edit self, map: Id) -> Value {
+  claim if succeeds { @has_paid(old @meter, 1 + (old @heap).key_count(map)) }
+
   count = @read_key_count(map)
   @charge(:map_keys, count)
   items = @heap.map_items(map)
@@ -46,6 +72,8 @@ fn Machine.keys(edit self, map: Id) -> Value {
 
 // Returns where the key's value is among the map's items.
 fn Machine.look_up(edit self, map: Id, written: Value) -> Size? {
+  claim if succeeds { @has_paid(old @meter, key_price(old @heap, written)) }
+
   key = @key(written)
   @charge(:map_lookup, key.item_count())
   @touch(map, none, :read)
@@ -58,6 +86,8 @@ fn Machine.read_key_count(edit self, map: Id) -> Size {
 }
 
 fn Machine.key(self, written: Value) -> Key {
+  claim if succeeds { 1 + result.item_count() == key_price(@heap, written) }
+
   if written is :number(number) { return :number(number) }
   if written is not :list(_) | :nil {
     fail @wrong_kind("a number or a list of numbers as a key", written)
