@@ -15,16 +15,17 @@ fn sum(xs, low, high) {
 }
 ```
 
-The answer is what `solve` returns. But if `solve` itself has no `return` with a value anywhere in its text, and is given an array, it works **in place**: its answer is that array, as the caller finds it afterwards. With several arrays, it's an array of them, in order. Assigning to a parameter doesn't change what the caller has. `return nil` and `return helper(xs)` both have a value.
+The answer is what `solve` returns. But if `solve` itself has no `return` with a value anywhere in its text, and is given an array or a map, it works **in place**: its answer is that array or map, as the caller finds it afterwards. With several, it's an array of them, in order. Assigning to a parameter doesn't change what the caller has. `return nil` and `return helper(xs)` both have a value.
 
 ## Values
 - **Whole numbers** have 64 bits. `/` rounds down, and `%` goes with it, so `-1 % 5` is 4. Overflow and division by zero stop the run.
 - **`true` and `false`** are the only values that a condition accepts.
 - **Arrays**, such as `[1, 2, 3]`, are indexed from 0 and changed in place. Passing or assigning one shares it, and never copies it.
 - **Lists**, such as `list(1, 2, 3)`, are linked cells that never change, so lists can share their tails.
+- **Maps**, made by `map()`, hold a value of any kind under each key. Like arrays, they're shared and changed in place.
 - **`nil`** is the empty list, and is what a function gives if it doesn't return anything else.
 
-From the loosest to the tightest, the operators are `or`, `and`, `not`, the comparisons, `+ -`, `* / %`, a leading `-`, and `a[i]`. `and` and `or` skip a right side that can't matter. `==` and `!=` compare two numbers, two truth values, or anything with `nil`. To compare two arrays, write the loop, and pay for it.
+From the loosest to the tightest, the operators are `or`, `and`, `not`, the comparisons, `+ -`, `* / %`, a leading `-`, and `a[i]`. `and` and `or` skip a right side that can't matter. `==` and `!=` compare two numbers, two truth values, or anything with `nil`. To compare two arrays or maps, write the loop, and pay for it.
 
 ## Statements
 A statement ends at a `;` or at the end of its line, unless that's inside brackets or after an operator. `#` starts a comment.
@@ -36,7 +37,7 @@ A statement ends at a `;` or at the end of its line, unless that's inside bracke
 | `if c { … } else if d { … } else { … }` | |
 | `while c { … }` | `break` and `continue` work in this and in `for`. |
 | `for i in low..high { … }` | Counts from `low` to just below `high`. |
-| `for x in items { … }` | Goes over an array or a list. |
+| `for x in items { … }` | Goes over an array or a list. For a map, go over `keys(m)`. |
 | `return v`, `return` | |
 | `f(a, b)` | Calls a function, and drops its result. |
 
@@ -50,13 +51,15 @@ A statement ends at a `;` or at the end of its line, unless that's inside bracke
 
 What follows a `par` waits for all of its branches. `par(f(a), g(b))` holds each result until then, even if you don't keep it, so the results all count toward peak memory. Branches may read the same items of an array, and may change different ones. But if one changes an item that another reads or changes, the run stops and names both lines. `push` and `pop` count as changing the whole array.
 
+Branches may also read the same map, and replace the values of different keys. Replacing a value clashes with a branch that reads or replaces that value, but not with `has`, `len` or `keys`. Adding a key, or any `remove`, even of a missing key, changes the whole map.
+
 ## Built-in functions
 Your own function hides a built-in of the same name.
 
 | Call | Gives |
 |-|-|
 | `min(a, b)`, `max(a, b)`, `abs(a)` | |
-| `len(x)` | The number of items in an array or a list. |
+| `len(x)` | The number of items in an array or a list, or of keys in a map. |
 | `array(n, v)` | An array of `n` items that are all `v`. If `v` is an array, they all share it. |
 | `range(n)` | The array `[0, 1, …, n - 1]`. |
 | `push(a, v)`, `pop(a)` | Adds an array's last item, or removes and returns it. |
@@ -67,6 +70,21 @@ Your own function hides a built-in of the same name.
 | `to_list(a)`, `to_array(l)` | A copy of the other kind. |
 | `random(n, below, seed)` | An array of `n` numbers from 0 to just below `below`. |
 | `shuffle(a, seed)` | A new array in another order. A seed always gives the same result. |
+
+## Maps
+A key is a whole number, or a list of whole numbers, which may be `nil`. Lists with the same items are the same key, but `1` and `list(1)` differ. Any other key stops the run. There are no lucky or unlucky keys: the costs are the same whichever numbers they hold.
+
+| Write | To |
+|-|-|
+| `map()` | Make an empty map, which has no room yet. |
+| `m[k] = v` | Add a key, or replace its value. |
+| `m[k]` | Read a key's value. A missing key stops the run. `m[k] += v`, `-=` and `*=` read and then write, and pay for both. |
+| `has(m, k)` | Ask whether the key is there. |
+| `get(m, k, fallback)` | Read the key's value, or else get the fallback. This adds nothing. |
+| `remove(m, k)` | Remove the key if it's there. This gives `nil`. |
+| `keys(m)` | Make a new array of the keys, in the order that they were added. Replacing a value keeps its key's place, and a key that's removed and added again goes last. |
+
+A map is printed as `{3: 1, list(1, 2): true}`, in its keys' order. Two answers agree if their maps have the same keys with the same values, in any order.
 
 ## Costs
 **Work** is the sum of all the charges. The **chain** is the longest run of steps that each have to wait for the one before, which is often called the span. **Peak memory** is the most that's reachable at one time, with branches run one at a time from left to right. It includes the input, which the caller holds on to.

@@ -1,6 +1,6 @@
 # workspan
 
-An interview language that counts instead of timing. Candidates write functions over arrays and lists, and mark the calls that may run in parallel. `workspan` charges each operation from a published table, and reports total work, the longest chain of dependent steps, peak reachable memory and the lines whose costs grow fastest. Every laptop gets the same numbers.
+An interview language that counts instead of timing. Candidates write functions over arrays, lists and maps, and mark the calls that may run in parallel. `workspan` charges each operation from a published table, and reports total work, the longest chain of dependent steps, peak reachable memory and the lines whose costs grow fastest. Every laptop gets the same numbers.
 
 [LANGUAGE.md](LANGUAGE.md) is the page to give a candidate. It has the language and the cost table.
 
@@ -44,17 +44,18 @@ tmp/workspan costs                                  # the table
 - **Sizes.** `measure` and `compare` double n from 1 to 4,096, and leave off at a size that needs more than 20,000,000 work, or than `--max-work` if you give it. A solution that's left off after only one to five sizes, as backtracking is, gets 1, 2, 3 and so on instead, up to the first that is too costly. In `compare`, each solution has the sizes that `measure` would give it, with `-` in the other rows. Sizes that you name with `--sizes` are never added to. They, and `run` and `graph`, have no limit but `--max-work`, so give that for a solution that may never end.
 - **Commas.** In `--sizes`, a comma always separates two sizes, though the reports print 1,024. So write 1024. A size with a leading zero is refused, which catches `1,024`, but `1,500` means 1 and 500.
 - **Estimates.** A label such as `~n log n` is fitted to the six largest sizes, and needs at least four. It's most reliable when the sizes double and get large. If you name the sizes for an exponential solution, give it close ones, such as `--sizes 4,5,6,7,8,9`.
-- **Answers.** A solution works in place if `solve` itself has no `return` with a value, and at least one of its arguments is an array. Its answer is that array as the caller finds it afterwards, or with several, an array of them in order. `run` marks it `(in place)`, and `compare` checks it like any other. Any other solution is judged only by what it returns. So `return nil` isn't in place, and nor is `return helper(xs)`, even if the helper returns nothing.
+- **Answers.** A solution works in place if `solve` itself has no `return` with a value, and at least one of its arguments is an array or a map. Its answer is that argument as the caller finds it afterwards, or with several, an array of them in order. `run` marks it `(in place)`, and `compare` checks it like any other. Any other solution is judged only by what it returns. So `return nil` isn't in place, and nor is `return helper(xs)`, even if the helper returns nothing. Maps agree if they have the same keys with the same values, in any order.
 - **Exit codes.** 1 means that a solution or its input failed, or that compared solutions disagree. 2 means a wrong command line or a file that can't be read, 3 lost output, and 102 that memory ran out.
 
 ## How sure it is
 **Proved**
-- **Prices.** An operation's work is 1 plus its number of items, however it's marked. All of that goes on the chain, except that a fork, or a marked fill or copy of an array, adds exactly 1 + bits(k). Which row an operation is charged from, and how many items it has, are only tested.
+- **Prices.** An operation's work is 1 plus its number of items, however it's marked. All of that goes on the chain, except that a fork, or a marked fill or copy of an array, adds exactly 1 + bits(k). Which row an operation is charged from, and how many items it has, are only tested, apart from what follows.
+- **Map charges.** Looking a key up, writing it or removing it adds 1 to the work and the chain, plus 1 for each item of a list key, whichever numbers the key holds. A write adds 1 more for each key that's there just if it adds a key to a full map, and `keys` adds 1, plus 1 for each key. Which keys a map has, whether it's full, the walk that counts a list's items, and that each instruction makes just one such charge, are only tested.
 - **Work and chain.** The meter adds each price to the work, the chain and the given line's work. A branch starts from its fork's chain, a join goes on from the longest branch, and neither changes the work. The chain never exceeds the work, and the work never passes its limit. That the meter is told of each fork is only tested.
 - **Lines.** The lines' work adds up to the total work, and their chains to the longest chain, both in the meter and in the figures that `measure` keeps for each size. That a step goes to the right line, and that the report lists it, are only tested.
-- **Nothing is copied for free.** No instruction adds more than 2 words of arrays and lists for each step of work that it's charged. That's only a bound. The exact charges, and that the words are counted right, are only tested.
+- **Nothing is copied for free.** No instruction adds more than 2 words of arrays, lists and maps for each step of work that it's charged. That's only a bound. The exact charges, and that the words are counted right, are only tested.
 - **In-place answers.** Gathering one changes no work, chain or memory figure. Which solutions work in place, and what their answers are, are only tested.
-- **Races.** Given the forks, the joins and the uses of one item or length, the check refuses a use just if an earlier one is parallel with it and either is a change. That every use of an array reaches the check, under the right item, is only tested.
+- **Races.** Given the forks, the joins and the uses of one item or length, the check refuses a use just if an earlier one is parallel with it and either is a change. That every use of an array or a map reaches the check, under the right item or key, is only tested.
 - `+ - * / %` give the exact answer, and refuse only overflow and division by zero. That each is given the right operands is only tested.
 - Every label that names a growth rate starts with `~`. That the reports show those labels is only tested.
 - The compiler also checks that no command can reach a clock or a source of randomness, and that a run can't read a file.
@@ -63,12 +64,14 @@ tmp/workspan costs                                  # the table
 - A join never leaves out steps of a branch that hasn't ended, and the lines' chains are only read once every fork has been joined. The tool would panic before it reported either.
 
 **Only tested**
-- That the interpreter gives programs their meaning, charges what the table says, and refuses a run just when its branches depend on each other. It's compared with a slow model of the whole language in src/model, on the answer, whether returned or left in place, and what it shares, each line's work and chain, the peak memory, and the line where a run stops. The programs are every operator and built-in on every choice of some awkward operands, every pair of ways to use an array in parallel, and thousands of generated ones with calls, recursion, loops, `par` and inputs. The model shares the lexer and the seeded number generator with the tool, and those have only example tests.
-- That peak memory is exact, even with sharing and cycles. The model traces its whole heap at every call and allocation, and a second one does so over many garbage collections.
+- That the interpreter gives programs their meaning, charges what the table says, and refuses a run just when its branches depend on each other. It's compared with a slow model of the whole language in src/model, on the answer, whether returned or left in place, and what it shares, each line's work and chain, the peak memory, and the line where a run stops. The programs are every operator and built-in on every choice of some awkward operands, every pair of ways to use an array or a map in parallel, and thousands of generated ones with calls, recursion, loops, maps, `par` and inputs. The model shares the lexer and the seeded number generator with the tool, and those have only example tests.
+- That peak memory is exact, even with sharing and cycles. The model traces its whole heap at every call and allocation, and a second one does so for arrays and lists over many garbage collections.
+- That no figure changes when other numbers are put in a map's keys, on generated programs, and that a million keys are added, found and removed.
+- That two lists are the same key just if they have the same items. The model compares the items, but the tool compares their lengths and SHA-256 digests, so that it needn't copy them. It relies on no two digests colliding.
 - That the recorded graph has the meter's work, chain and lines, on those same programs.
 - That the numbers don't change between machines or releases. The sample above is run again and compared.
 - That a line can be broken after any operator, on generated programs.
-- That `compare` tells just which answers differ, against a slow model on small heaps with cycles, and on every pair of eight ways to return an answer or leave it in place. That printing or comparing an answer takes time in step with its memory, by examples of sharing.
+- That `compare` tells just which answers differ, against a slow model on small heaps with cycles, including maps filled in different orders, and on every pair of eight ways to return an answer or leave it in place. That printing or comparing an answer takes time in step with its memory, by examples of sharing.
 - Which sizes a solution gets, that its figures in `compare` are those of `measure`, and that answers are checked at every size that two solutions finished. These are compared with a plain model, on generated solutions that are wrong, too costly or broken at some of the small sizes.
 - That `--sizes` is read as written, and refuses a leading zero, on generated lists.
 - That a turn of a `par for` can't assign to an outer variable, and the reports, by examples.
