@@ -1,6 +1,8 @@
 // The instructions that make arrays and lists, or reach their items.
 part of machine
 
+import hint
+
 fn Machine.literal(edit self, count: Size, is_list: Bool) {
   @charge(:literal, count)
   items = @stack.last_items(count)
@@ -9,14 +11,22 @@ fn Machine.literal(edit self, count: Size, is_list: Bool) {
 }
 
 fn Machine.get_item(edit self) {
-  if @stack[@stack.size - 2] is :map(map) { return @read_entry(map) }
+  if @stack[@stack.size - 2] is :map(map) {
+    hint.cold_path()
+    return @read_entry(map)
+  }
+
   @charge(:item_access)
   (array, index) = @pop_place()
   @stack.push(@read_item(array, index))
 }
 
 fn Machine.set_item(edit self) {
-  if @stack[@stack.size - 3] is :map(map) { return @write_entry(map) }
+  if @stack[@stack.size - 3] is :map(map) {
+    hint.cold_path()
+    return @write_entry(map)
+  }
+
   @charge(:item_access)
   value = @pop()
   (array, index) = @pop_place()
