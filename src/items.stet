@@ -1,8 +1,6 @@
 // The instructions that make arrays and lists, or reach their items.
 part of machine
 
-import hint
-
 fn Machine.literal(edit self, count: Size, is_list: Bool) {
   @charge(:literal, count)
   items = @stack.last_items(count)
@@ -11,32 +9,28 @@ fn Machine.literal(edit self, count: Size, is_list: Bool) {
 }
 
 fn Machine.get_item(edit self) {
-  if @stack[@stack.size - 2] is :map(map) {
-    hint.cold_path()
-    return @read_entry(map)
-  }
-
+  subscript = @pop()
+  target = @pop()
+  if target is :map(map) { return @stack.push(@read_entry(map, subscript)) }
   @charge(:item_access)
-  (array, index) = @pop_place()
+  (array, index) = @place(target, subscript)
   @stack.push(@read_item(array, index))
 }
 
 fn Machine.set_item(edit self) {
-  if @stack[@stack.size - 3] is :map(map) {
-    hint.cold_path()
-    return @write_entry(map)
-  }
-
-  @charge(:item_access)
   value = @pop()
-  (array, index) = @pop_place()
+  subscript = @pop()
+  target = @pop()
+  if target is :map(map) { return @write_entry(map, subscript, value) }
+  @charge(:item_access)
+  (array, index) = @place(target, subscript)
   @touch(array, index, :write)
   @heap.set(array, index, value)
 }
 
-inline fn Machine.pop_place(edit self) -> (Id, Size) {
-  index = @pop_number()
-  array = @array(@pop())
+inline fn Machine.place(edit self, target: Value, subscript: Value) -> (Id, Size) {
+  index = @number(subscript)
+  array = @array(target)
   size = @read_size(array)
   if not 0 <= index < size {
     fail @mistake("index {index} is outside an array of {size.with_noun("item")}")

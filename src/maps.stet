@@ -11,17 +11,17 @@ spec fn key_price(heap: Heap, written: Value) -> Int {
   if written is :list(_) { 1 + heap.list_items(written).size } else { 1 }
 }
 
-fn Machine.read_entry(edit self, map: Id) {
-  written = @top()
+fn Machine.read_entry(edit self, map: Id, written: Value) -> Value {
   at = @look_up(map, written)
     else fail @mistake("the key {answers.text_of(@heap, written)} isn't in the map")
-  @replace_top(2, @read_item(map, at))
+  @read_item(map, at)
 }
 
-fn Machine.write_entry(edit self, map: Id) {
-  written = @stack[@stack.size - 2]
-  @put(map, @key(written), written, @top())
-  @discard(3)
+fn Machine.write_entry(edit self, map: Id, written: Value, value: Value) {
+  // The map has to be reachable while it grows, and a new key and its value then are too.
+  @stack.push(:map(map))
+  @put(map, @key(written), written, value)
+  @discard(1)
 }
 
 fn Machine.put(edit self, map: Id, key: Key, written: Value, value: Value) {
