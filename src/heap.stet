@@ -12,10 +12,9 @@ import ./values { Id, Value }
 // for each entry, which are the key as it was added and the value.
 data Object {
   items: List<Value>,
-  words: Size,  // This is 0 if the place is free.
-  released_at: Size = 0,  // How many samples there were when a reference to it was last let go.
+  words: Size,                // This is 0 if the place is free.
+  released_at: Size = 0,      // How many samples there were when a reference to it was last let go.
   watches: List<Watch> = [],  // Only as many as parallel branches have needed.
-  index: Box<KeyIndex>? = none,  // Only a map has one.
 }
 
 // Garbage is left to build up by at least this many words between collections.
@@ -24,7 +23,8 @@ const slack = 1024
 pub type Heap {
   objects: List<Object> = [],
   free: List<Id> = [],
-  pub readonly words: Size = 0,  // With the garbage that hasn't been collected.
+  indexes: Map<Id, KeyIndex> = Map(),  // One for each map, kept apart so that objects stay small.
+  pub readonly words: Size = 0,        // With the garbage that hasn't been collected.
 
   // The words in use, garbage and all, at each moment since the last collection that could turn
   // out to be a new peak.
@@ -90,42 +90,38 @@ pub fn Heap.pop(edit self, array: Id) -> Value? { @objects[array].items.pop() }
 
 pub fn Heap.new_map(edit self) -> Value {
   map = @allocate(1, [])
-  @objects[map].index = Box.of(KeyIndex())
+  @indexes[map] = KeyIndex()
   :map(map)
 }
 
-pub fn Heap.is_map(self, id: Id) -> Bool { @objects[id].index is not none }
+pub fn Heap.is_map(self, id: Id) -> Bool { @indexes.has(id) }
 pub fn Heap.key_count(self, map: Id) -> Size { @items(map).size / 2 }
 
-fn Heap.index(self, map: Id) -> edit KeyIndex {
-  (@objects[map].index else panic("a map has an index")).value
-}
-
 // Returns where the key's value is among the map's items.
-pub fn Heap.find(self, map: Id, key: Key) -> Size? { 2 * (try @index(map).find(key)) + 1 }
+pub fn Heap.find(self, map: Id, key: Key) -> Size? { 2 * (try @indexes[map].find(key)) + 1 }
 
 pub fn Heap.entry(self, map: Id, entry: Size) -> (Key, Value) {
-  (@index(map).key_of(entry), @items(map)[2 * entry + 1])
+  (@indexes[map].key_of(entry), @items(map)[2 * entry + 1])
 }
 
 // Returns each key followed by its value, in the order that the keys were added.
 pub fn Heap.map_items(self, map: Id) -> List<Value> {
   var items = List<Value>()
-  for entry in @index(map).oldest_first() { items.extend(@items(map)[2 * entry..2 * entry + 2]) }
+  for entry in @indexes[map].oldest_first() { items.extend(@items(map)[2 * entry..2 * entry + 2]) }
   items
 }
 
 // `written` is the key as the program gave it, which the map keeps.
 pub fn Heap.add_entry(edit self, map: Id, key: Key, written: Value, value: Value) {
   @make_room(map, needed: 2)
-  @index(map).add(key)
+  @indexes[map].add(key)
   @objects[map].items.extend([written, value])
 }
 
 // Does nothing if the key is missing. The map keeps its room.
 pub fn Heap.remove_entry(edit self, map: Id, key: Key) {
   at = @find(map, key) else return
-  @index(map).remove(key)
+  @indexes[map].remove(key)
 
   // The last entry fills the gap, as it does in the index.
   for item in reverse at - 1..=at { @release(@objects[map].items.swap_remove(item)) }
@@ -221,6 +217,8 @@ fn Heap.collect(edit self, roots: [Value]) {
     @objects[id] = Object { items: [], words: 0 }
     @free.push(id)
   }
+
+  @indexes.retain((map, _) => @objects[map].words > 0)
 }
 
 // Marks the unseen objects that a value reaches, and adds them to `found`.
