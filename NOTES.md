@@ -1,7 +1,7 @@
 # Notes
 
 ## Open questions
-None.
+- **Should a `par for` over a list have a chain of 1 + bits(k)?** The ticket that added `par for x in items` charges it like any `par for`. But a list's cell can only be reached through the one before it, so that would break rule 4: a mark would search or copy a linked list in ~log n, where `len`, `to_array` and `par reverse` all take ~n. So the rule was kept. Over a list, the work is the ticket's 1 + k, but the chain is 1 + k too, before the longest turn is added. Arrays and `keys(m)` are charged as the ticket says.
 
 ## Rules that must always hold
 1. The same program and input get the same whole-number costs, on anybody's laptop.
@@ -17,6 +17,7 @@ None.
 11. A map operation is charged just what the table says, whichever numbers its keys hold. There are no lucky or unlucky keys.
 12. Rules 4 and 5 hold for maps too. A map keeps its values reachable, and the very list that each key was added with, until the key is removed.
 13. A program and input without maps get the answer and figures that they got before there were maps.
+14. In `par for x in items`, each item gets exactly one turn.
 
 ## Other rules
 - Memory is that of one processor, which runs parallel branches from left to right. So a `par for` whose n turns each make an array of n items shows ~n.
@@ -38,7 +39,8 @@ None.
 - A map's key is a whole number or a list of them. `nil` is a key, as the empty list, but `list(nil)` isn't.
 - A write that makes a map grow counts the map, the key and the value as reachable until it's done. As with `push`, the old room isn't counted beside the new.
 - `par` is accepted before `concat` or `reverse` of a list, and changes nothing.
-- A `for` over a list lets go of the cells that it has passed.
+- A `for` or a `par for` over a list lets go of the cells that it has passed. One over an array holds the array until it ends.
+- A `par for` over an array doesn't copy it. Each turn reads its own item, for free and at the loop's line, even if it never uses it. So a run is refused if a turn changes another turn's item, or pushes or pops while there's another turn. What a lone turn pushes gets no turn.
 - A value that an expression is still working on is reachable, but takes no word of its own.
 - "Beyond input" is the peak less what the input took at the start.
 - Making an input has the same limit on work as the solution, counted separately.
