@@ -68,6 +68,18 @@ test "the turns of a par for can't affect each other through a variable or by le
     == "accepted"
 }
 
+test "a par for over items has the same limits, and its variable belongs to its turn" {
+  expect body_refusal(`par for x in a { a = x }`)
+    == "1: a `par for` can't assign to `a`, which all its turns share"
+  expect body_refusal(`par for x in a { par for y in x { x = y } }`)
+    == "1: a `par for` can't assign to `x`, which all its turns share"
+  expect body_refusal(`par for x in a { return }`) == "1: a `par for` can't be left by `return`"
+  expect body_refusal(`for x in a { par for y in x { break } }`)
+    == "1: a `par for` can't be left by `break`"
+  expect body_refusal(`par for x in a {}; return x`) == "1: there's no variable called `x`"
+  expect body_refusal(`par for x in a { for y in x { x = y; break }; continue }`) == "accepted"
+}
+
 test "mistakes with par are explained" {
   expect body_refusal("let b, c = par(1, 2, 3)") == "1: this has 2 names for 3 values"
   expect body_refusal("let b, c = 1") == "1: this has 2 names for 1 value"

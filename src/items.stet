@@ -59,9 +59,41 @@ fn Machine.next_item(edit self, exit: Size) {
       @stack.push(@heap.items(cell)[0])
     }
     :nil => @at = exit
-    :map(_) => fail @mistake("`for` can't go over a map, but it can go over `keys(m)`")
-    :number(_) | :truth(_) => fail @wrong_kind("an array, a list or a range", @stack[slot])
+    :map(_) | :number(_) | :truth(_) => fail @cannot_go_over(@stack[slot])
   }
+}
+
+fn Machine.cannot_go_over(self, value: Value) -> Mistake {
+  if value is :map(_) {
+    return @mistake("`for` can't go over a map, but it can go over `keys(m)`")
+  }
+
+  @wrong_kind("an array, a list or a range", value)
+}
+
+// Pushes the number of turns, which is fixed here so that no turn goes unpaid.
+fn Machine.fork_over_items(edit self) {
+  :array(array) = @top() else fail @cannot_go_over(@top())
+  turns = @read_size(array)
+  @fork(turns)
+  @stack.push(:number(turns))
+}
+
+// The top two slots are an array and how many turns are left.
+fn Machine.next_item_branch(edit self, exit: Size) {
+  slot = @stack.size - 2
+  turns_left = @number(@top())
+  if turns_left == 0 {
+    @at = exit
+    return
+  }
+
+  @overwrite(slot + 1, :number(turns_left - 1))
+
+  // The turn itself reads the length and the item, so it clashes with one that changes either.
+  array = @array(@stack[slot])
+  index = @read_size(array) - turns_left
+  @stack.push(@read_item(array, index))
 }
 
 inline fn Machine.read_size(edit self, array: Id) -> Size {

@@ -148,6 +148,8 @@ inline fn Machine.execute(edit self, op: Op) {
     :fork(branches) => @fork(branches)
     :fork_over_range => @fork(@range_size())
     :next_branch(exit) => @next_number(exit)
+    :fork_over_items => @fork_over_items()
+    :next_item_branch(exit) => @next_item_branch(exit)
     :end_branch => {
       @meter.end_branch()
       @branches.end_branch()

@@ -257,6 +257,42 @@ test "par for runs a branch for each number" {
     == "-2..9223372036854775807 has too many numbers to count their cost"
 }
 
+test "par for works out its items once, and gives each a turn that it doesn't pay for" {
+  body = `
+    let rows = [[[1], [2], [3]]]
+    let kept = rows[0]
+    par for row in pop(rows) { row[0] *= 10; row = nil }
+    return kept
+    `
+  expect answer(body) == "[[10], [20], [30]]"
+  expect costs(`par for x in [7, 7, 7, 7] { x = 1 }`) == (5 + 5 + 4, 5 + 4 + 1)
+}
+
+test "its turns go from left to right" {
+  expect answer(`par for x in [4, 5] { x = x / 0 }`) == "4 / 0 divides by zero"
+}
+
+test "par for refuses what for refuses" {
+  items = each("3", "true", "map()")
+  expect answer("par for x in {items} \{}") == answer("for x in {items} \{}")
+}
+
+test "a turn may change its own item, but can't pass anything to another through theirs" {
+  expect answer(`let a = range(3); par for x in a { a[x] = x + 1 }; return a`) == "[1, 2, 3]"
+  expect answer("let a = range(2)\npar for x in a \{\nif x == 0 \{ a[1] = 5 }\n}")
+    == "this reads item 1 of an array, which a parallel branch changes at line 4"
+  expect answer("let a = range(2)\npar for x in a \{\nif x == 1 \{ a[0] = 5 }\n}")
+    == "this changes item 0 of an array, which a parallel branch reads at line 3"
+}
+
+test "a push or a pop never adds a turn or loses one" {
+  expect answer(`let a = [1]; par for x in a { push(a, x + 1) }; return a`) == "[1, 2]"
+  expect answer(`let a = [1]; par for x in a { pop(a) }; return a`) == "[]"
+  change = each("push(a, 5)", "pop(a)")
+  expect answer("let a = range(2); par for x in a \{ if x == {each(0, 1)} \{ {change} } }")
+    .contains("the length of an array, which a parallel branch")
+}
+
 test "a marked built-in does the same work on a shorter chain" {
   (call, work_done) = each(
     ("array(1000, 0)", 1001),
@@ -285,6 +321,7 @@ test "every way of using an array is watched" {
     "to_list(a)",
     "shuffle(a, 1)",
     `for x in a {}`,
+    `par for x in a {}`,
     "let x = a[1]",
     "a[1] = 0",
     "push(a, 0)",

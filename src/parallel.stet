@@ -30,19 +30,21 @@ fn Compiler.eat_par_before_branches(edit self) -> Bool {
   @sees("par") and @tokens[@at + 1].text == "(" and @eat("par")
 }
 
+// As in `for`, two slots with no name hold what the loop goes over, and how far it has got.
 fn Compiler.par_for(edit self) {
   line = @last_line()
   outer_slots = @slots.size
   variable = @name()
   @need("in")
   @expression()
-  @need("..")
-  @expression()
+  is_range = @eat("..")
+  if is_range { @expression() }
+  @emit(if is_range { :fork_over_range } else { :fork_over_items }, line)
   @slots.append(["", ""])
-  @emit(:fork_over_range, line)
   start = @leave_room(line)
   @loop_body(start, variable, is_parallel: true)
-  @fill(start, :next_branch(exit: @here()))
+  exit = @here()
+  @fill(start, if is_range { :next_branch(exit) } else { :next_item_branch(exit) })
   @emit(:join, line)
   @end_scope(outer_slots)
 }

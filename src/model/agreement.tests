@@ -268,6 +268,7 @@ const array_uses: List<Text> = [
   "to_list(head(l))",
   `for x in a { break }`,
   `for x in a {}`,
+  `par for x in a {}`,
 ]
 
 test "any two uses of an array are refused in parallel just when the model finds that they clash" {
@@ -279,6 +280,16 @@ test "any two uses of an array are refused in parallel just when the model finds
     // With a join between them, they never clash.
     ending = expect_agreement(solving("for i in 0..2 \{ par for j in 0..1 \{ {branches} } }"))
     expect ending is not :stopped(Stop { reason: :race, .. })
+  }
+}
+
+test "a turn that uses the array that it goes over is refused just when the model's is" {
+  use = each(array_uses)
+  for count in 0..=4 {
+    for turn in 0..4 {
+      turns = "par for i in a \{\nif i == {turn} \{ {use} }\n}"
+      _ = expect_agreement(solving("a = range({count})\n{turns}\nreturn a"))
+    }
   }
 }
 

@@ -79,7 +79,8 @@ fn mentions_value_to_return(block: Block) -> Bool {
   block.any(statement => match statement.action {
     :give(value) => value is not none
     :choose(_, then, otherwise) => mentions_value_to_return(then + otherwise)
-    :repeat(_, body) | :count(_, _, body, _) | :walk(_, _, body) => mentions_value_to_return(body)
+    :repeat(_, body) | :count(_, _, body, _) | :walk(_, _, body, _) =>
+      mentions_value_to_return(body)
     else => false
   })
 }
@@ -165,9 +166,9 @@ fn Model.perform(edit self, statement: Statement) -> Flow {
       if after_turn(@block(body)) is some(flow) { return flow }
     }
     :count(name, bounds, body, is_parallel) => return @count(name, bounds, body, is_parallel, line)
-    :walk(name, items, body) => {
+    :walk(name, items, body, is_parallel) => {
       @hold(items)
-      flow = @walk(name, body, line)
+      flow = if is_parallel { @walk_in_parallel(name, body, line) } else { @walk(name, body, line) }
       _ = @held.pop()
       return flow
     }
@@ -246,6 +247,18 @@ fn Model.walk(edit self, name: Str, body: Block, line: Size) -> Flow {
     if after_turn(@block(body, Variable { name, value: item })) is some(flow) { return flow }
     index += 1
   }
+}
+
+// Gives a branch to each item of the last value that's held.
+fn Model.walk_in_parallel(edit self, name: Str, body: Block, line: Size) -> Flow {
+  @line = line
+  array = @array(@held[@held.size - 1])
+  @fork(line, @length(array), (edit model, at) => {
+    model.line = line
+    _ = model.block(body, Variable { name, value: model.get(array, at) })
+  })
+
+  :onward
 }
 
 fn Model.count(

@@ -25,7 +25,7 @@ pub type Action =
   | choose(condition: Expression, then: Block, otherwise: Block)
   | repeat(condition: Expression, body: Block)
   | count(name: Text, bounds: List<Expression>, body: Block, is_parallel: Bool)
-  | walk(name: Text, items: Expression, body: Block)
+  | walk(name: Text, items: Expression, body: Block, is_parallel: Bool)
   | give(Expression?)
   | leave_turn(is_break: Bool)
 
@@ -107,7 +107,7 @@ fn Parser.action(edit self, line: Size) -> Action {
   if @eat("for") {
     name = @names_until("in")[0]
     start = @expression()
-    if not @eat("..") { return :walk(name, start, @block()) }
+    if not @eat("..") { return :walk(name, start, @block(), is_parallel) }
     return :count(name, [start, @expression()], @block(), is_parallel)
   }
 
