@@ -98,6 +98,7 @@ let x = v, x = v                  1                                 1
 each test of if, while or for     1                                 1
 f(a, b)                           1 + k arguments                   1 + k
 par(a, b), par for                1 + k branches                    1 + bits(k)
+par for over a list               1 + k items walked                1 + k
 [a, b], list(a, b)                1 + k items                       1 + k
 a[i], a[i] = v                    1                                 1
 len(array)                        1                                 1

@@ -56,7 +56,7 @@ pub type Op =
   | fork(branches: Size)
   | fork_over_range  // There's a branch for each number in the range on top.
   | next_branch(exit: Size)  // This is `next_number` for a `par for`, whose fork has paid for it.
-  | fork_over_items  // There's a branch for each item of the array on top.
+  | fork_over_items  // There's a branch for each item of the array or list on top.
   | next_item_branch(exit: Size)  // Pushes the item for the next of those, or else jumps.
   | end_branch
   | join

@@ -11,6 +11,7 @@ pub table Operation | sharing: Sharing | written: Str                       | it
   test              | :serial          | "each test of if, while or for"
   call              | :serial          | "f(a, b)"                          | "arguments"
   fork              | :always          | "par(a, b), par for"               | "branches"
+  fork_over_list    | :serial          | "par for over a list"              | "items walked"
   literal           | :serial          | "[a, b], list(a, b)"               | "items"
   item_access       | :serial          | "a[i], a[i] = v"
   array_size        | :serial          | "len(array)"

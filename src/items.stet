@@ -54,13 +54,16 @@ fn Machine.next_item(edit self, exit: Size) {
       @overwrite(slot + 1, :number(index + 1))
       @stack.push(@read_item(array, index))
     }
-    :list(cell) => {
-      @overwrite(slot, @heap.items(cell)[1])
-      @stack.push(@heap.items(cell)[0])
-    }
+    :list(cell) => @pass_cell(slot, cell)
     :nil => @at = exit
     :map(_) | :number(_) | :truth(_) => fail @cannot_go_over(@stack[slot])
   }
+}
+
+// Pushes the cell's item, and leaves just the rest of the list in the slot.
+inline fn Machine.pass_cell(edit self, slot: Size, cell: Id) {
+  @overwrite(slot, @heap.items(cell)[1])
+  @stack.push(@heap.items(cell)[0])
 }
 
 fn Machine.cannot_go_over(self, value: Value) -> Mistake {
@@ -73,13 +76,19 @@ fn Machine.cannot_go_over(self, value: Value) -> Mistake {
 
 // Pushes the number of turns, which is fixed here so that no turn goes unpaid.
 fn Machine.fork_over_items(edit self) {
-  :array(array) = @top() else fail @cannot_go_over(@top())
-  turns = @read_size(array)
-  @fork(turns)
+  (operation, turns) = match @top() {
+    :array(array) => (Operation.fork, @read_size(array))
+
+    // A cell can only be reached through the one before it, so the whole walk goes on the chain.
+    :list(_) | :nil => (Operation.fork_over_list, @heap.list_items(@top()).size)
+    :map(_) | :number(_) | :truth(_) => fail @cannot_go_over(@top())
+  }
+
+  @fork(turns, operation)
   @stack.push(:number(turns))
 }
 
-// The top two slots are an array and how many turns are left.
+// The top two slots are an array or the rest of a list, and how many turns are left.
 fn Machine.next_item_branch(edit self, exit: Size) {
   slot = @stack.size - 2
   turns_left = @number(@top())
@@ -89,6 +98,7 @@ fn Machine.next_item_branch(edit self, exit: Size) {
   }
 
   @overwrite(slot + 1, :number(turns_left - 1))
+  if @stack[slot] is :list(cell) { return @pass_cell(slot, cell) }
 
   // The turn itself reads the length and the item, so it clashes with one that changes either.
   array = @array(@stack[slot])

@@ -221,8 +221,8 @@ fn Machine.range_size(self) -> Size {
   fail @mistake("{start}..{end} has too many numbers to count their cost")
 }
 
-fn Machine.fork(edit self, branches: Size) {
-  @charge(:fork, branches)
+fn Machine.fork(edit self, branches: Size, operation: Operation = :fork) {
+  @charge(operation, branches)
   @meter.fork()
   @branches.fork()
   if edit @graph is some(graph) { graph.fork() }

@@ -220,6 +220,13 @@ test "a loop over a list lets go of the cells that it has passed" {
   expect peak(`for x in list(1, 2, 3) { array(100 * x, 0) }`) == 2 + 301
 }
 
+test "so does a par for, which holds an array until it ends" {
+  expect peak(`par for x in list(1, 2, 3) { array(100, 0) }`) == 2 + 4 + 101
+  expect peak(`par for x in list(1, 2, 3) { array(100 * x, 0) }`) == 2 + 301
+  expect peak(`par for x in [1, 2, 3] { array(100 * x, 0) }`) == 2 + 4 + 301
+  expect peak(`par for x in [1, 2, 3] {}; array(100, 0)`) == 2 + 101
+}
+
 // NOTES.md has this as an open question.
 test "a par holds its branches' results until it joins, even if they aren't kept" {
   expect peak("par(range(100), range(100))") == 1 + 202
@@ -269,7 +276,23 @@ test "par for works out its items once, and gives each a turn that it doesn't pa
 }
 
 test "its turns go from left to right" {
-  expect answer(`par for x in [4, 5] { x = x / 0 }`) == "4 / 0 divides by zero"
+  items = each("[4, 5]", "list(4, 5)")
+  expect answer("par for x in {items} \{ x = x / 0 }") == "4 / 0 divides by zero"
+}
+
+test "each item gets exactly one turn" (count: u8, seed: Int) {
+  items = each("shuffle(range({count}), {seed})", "to_list(shuffle(range({count}), {seed}))")
+  body = "let turns = array({count}, 0); par for x in {items} \{ turns[x] += 1 }; return turns"
+  expect answer(body) == answer("return array({count}, 1)")
+}
+
+test "par for can't walk a list any faster than len does, but its turns are parallel" {
+  count = each(0, 1, 3, 1000)
+  setup = "let l = to_list(range({count}))"
+  (work_done, chain) = costs("{setup}; len(l)")
+  expect costs("{setup}; par for x in l \{}") == (work_done, chain)
+  expect costs("{setup}; par for x in l \{ x += 1 }")
+    == (work_done + 2 * count, chain + 2 * min(count, 1))
 }
 
 test "par for refuses what for refuses" {

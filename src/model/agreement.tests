@@ -241,6 +241,8 @@ test "literals, items and loops over items agree with the model" {
     _ = expect_agreement(solving("let b = {x}; b[{y}] += 1; return b"))
     _ = expect_agreement(solving("let m = filled(); m[{x}] = {y}; range(50); return m"))
     _ = expect_agreement(solving("for item in {x} \{ push(a, {y}); if len(a) > 6 \{ break } }"))
+    _ = expect_agreement(solving("par for item in {x} \{ item = {y}; range(50) }; return [a, l]"))
+    _ = expect_agreement(solving("par for item in list({x}, {y}) \{ range(50); item[0] = 1 }"))
   }
 }
 

@@ -252,10 +252,24 @@ fn Model.walk(edit self, name: Str, body: Block, line: Size) -> Flow {
 // Gives a branch to each item of the last value that's held.
 fn Model.walk_in_parallel(edit self, name: Str, body: Block, line: Size) -> Flow {
   @line = line
-  array = @array(@held[@held.size - 1])
-  @fork(line, @length(array), (edit model, at) => {
-    model.line = line
-    _ = model.block(body, Variable { name, value: model.get(array, at) })
+  last = @held.size - 1
+  items = @held[last]
+  if items is :array(array) {
+    @fork(line, @length(array), (edit model, at) => {
+      model.line = line
+      _ = model.block(body, Variable { name, value: model.get(array, at) })
+    })
+
+    return :onward
+  }
+
+  // A list is walked before any turn starts, and its cells are let go as their turns come.
+  heads = @cells(items)
+  @pay(heads.size)
+  @branch_out(heads.size, (edit model, at) => {
+    :list(cell) = model.held[last] else panic("there's a cell for each head")
+    model.held[last] = model.items(cell)[1]
+    _ = model.block(body, Variable { name, value: heads[at] })
   })
 
   :onward
@@ -290,10 +304,14 @@ fn Model.count(
   :onward
 }
 
-// Each branch goes on from the fork's chain, and the first of the longest is kept.
 fn Model.fork(edit self, line: Size, branches: Int, branch: fn(edit Model, Int) fails Stop) {
   @line = line
   @pay(branches, is_parallel: true)
+  @branch_out(branches, branch)
+}
+
+// Each branch goes on from the fork's chain, and the first of the longest is kept.
+fn Model.branch_out(edit self, branches: Int, branch: fn(edit Model, Int) fails Stop) {
   at_fork = @chain_by_line
   var longest = at_fork
   @forks += 1
