@@ -875,3 +875,184 @@ test "compare catches a wrong map that's left in place" with scenarios {
     expect result.stderr == "keep.ws and drop.ws give different answers at n = 4\n"
   })
 }
+
+const squares = `
+  fn solve(xs) {
+    let out = par array(len(xs), 0)
+    par for x in xs { out[x] = x * x }
+    return out
+  }
+  `
+
+test "par for goes over an array, with a branch for each item" with scenarios {
+  expected = """
+    answer  [0, 1, 4, 9]
+    work    20
+    chain   12
+    memory  14 words at the peak, 9 beyond the input
+
+    """
+  with_tool(() => {
+    write_file("squares.ws", squares)
+    expect run_command("run squares.ws -i '[2, 0, 3, 1]'") == CommandResult { stdout: expected }
+  })
+}
+
+test "the rows that par for goes over are shared, and can be left in place" with scenarios {
+  rows = `
+    fn solve(grid) {
+      par for row in grid {
+        for j in 0..len(row) { row[j] *= 2 }
+      }
+    }
+    `
+  expected = """
+    answer  [[2], [4, 6, 8], []] (in place)
+    work    26
+    chain   17
+    memory  15 words at the peak, 4 beyond the input
+
+    """
+  with_tool(() => {
+    write_file("rows.ws", rows)
+    expect run_command("run rows.ws -i '[[1], [2, 3, 4], []]'")
+      == CommandResult { stdout: expected }
+  })
+}
+
+test "par for goes over a map's keys, and a turn may continue" with scenarios {
+  counts = `
+    fn solve(xs) {
+      let m = map()
+      for x in xs { m[x] = get(m, x, 0) + 1 }
+      par for k in keys(m) {
+        if k < 0 { continue }
+        m[k] *= 10
+      }
+      return m
+    }
+    `
+  expected = """
+    answer  \{5: 20, -1: 1, 3: 10}
+    work    42
+    chain   34
+    memory  23 words at the peak, 18 beyond the input
+
+    """
+  with_tool(() => {
+    write_file("counts.ws", counts)
+    expect run_command("run counts.ws -i '[5, -1, 5, 3]'") == CommandResult { stdout: expected }
+  })
+}
+
+test "loops over items nest, and assigning to an item's variable changes nothing else"
+    with scenarios {
+  nested = `
+    fn solve(groups) {
+      let out = array(5, 0)
+      par for group in groups {
+        par for x in group {
+          x -= 1
+          out[x] = len(group)
+        }
+      }
+      return [out, groups]
+    }
+    `
+  expected = """
+    answer  [[2, 3, 3, 2, 3], [[1, 4], [], [5, 2, 3]]]
+    work    42
+    chain   20
+    memory  26 words at the peak, 14 beyond the input
+
+    """
+  with_tool(() => {
+    write_file("nested.ws", nested)
+    expect run_command("run nested.ws -i '[[1, 4], [], [5, 2, 3]]'")
+      == CommandResult { stdout: expected }
+  })
+}
+
+test "with no items, par for has no turns and costs 1" with scenarios {
+  divide = `
+    fn solve(xs) {
+      par for x in xs { x = 1 / 0 }
+      return 7
+    }
+    `
+  expected = """
+    answer  7
+    work    1
+    chain   1
+    memory  4 words at the peak, 3 beyond the input
+
+    """
+  with_tool(() => {
+    write_file("none.ws", divide)
+    expect run_command("run none.ws -i '[]'") == CommandResult { stdout: expected }
+  })
+}
+
+test "measure shows that par for over an array has a short chain" with scenarios {
+  expected = """
+           n   work   chain  peak memory  beyond input
+          32    132      18           70            37
+          64    260      20          134            69
+         128    516      22          262           133
+         256  1,028      24          518           261
+         512  2,052      26        1,030           517
+       1,024  4,100      28        2,054         1,029
+    estimate     ~n  ~log n           ~n            ~n
+
+    ~ marks an estimate from the largest sizes that were run. It isn't a proof.
+
+    """
+  with_tool(() => {
+    write_file("squares.ws", squares)
+    expect run_command("measure squares.ws -i 'range(n)' --sizes 32,64,128,256,512,1024 --lines 0")
+      == CommandResult { stdout: expected }
+  })
+}
+
+test "par for over a map names its line, and points to keys" with scenarios {
+  with_tool(() => {
+    write_file("over_map.ws", "fn solve(m) \{\n  par for k in m \{ m[k] = 0 }\n}\n")
+    expect run_command("run over_map.ws -i 'map()'") == failed(
+      "over_map.ws:2: `for` can't go over a map, but it can go over `keys(m)`\n    par for k in m \{ m[k] = 0 }"
+    )
+  })
+}
+
+test "a turn for an item can't assign to an outer variable" with scenarios {
+  with_tool(() => {
+    write_file("outer.ws", sum.replace("for x", "par for x"))
+    expect run_command("run outer.ws -i '[1, 2, 3]'") == failed(
+      "outer.ws:3: a `par for` can't assign to `total`, which all its turns share\n    par for x in xs \{ total += x }"
+    )
+  })
+}
+
+test "par for goes over items in graph, in compare and in making an input" with scenarios {
+  as_table = """
+       stretch  work  chain  lines  waits for
+    *        0     8      8  2 3    -
+    *        1     2      2  3      0
+             2     2      2  3      0
+    *        3     0      0  -      1 2
+
+    A stretch is the steps between one fork or join and the next. * marks the longest chain.
+
+    """
+  with_tool(() => {
+    write_file("squares.ws", squares)
+    write_file("serial.ws", squares.replace("par ", ""))
+    write_file(
+      "input.ws",
+      `fn input(n) { let a = range(n); par for x in a { a[x] = n - 1 - x }; return [a] }`,
+    )
+    expect run_command("graph squares.ws -n 2") == CommandResult { stdout: as_table }
+    expect run_command("compare squares.ws serial.ws --sizes 1,2,50").exit_code == 0
+    expect run_command("run squares.ws --input-file input.ws -n 4")
+      == run_command("run squares.ws -i '[3, 2, 1, 0]'")
+  })
+}
