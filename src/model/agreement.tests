@@ -386,6 +386,21 @@ test "so do 3,000 fixed ones, which use every built-in and end in every way" {
   }
 }
 
+test "programs whose par for goes over items agree with the model, and many of them race" {
+  set_time_limit(120s)
+  batch = each(0..3)
+  var endings = List<Ending>()
+  for seed in 1000 * batch..1000 * (batch + 1) {
+    source = programs.program(seed, has_par_over_items: true)
+    if source.lines().any(line => line.starts_with("par for ") and not line.contains(" in 0..")) {
+      endings.push(expect_agreement(source))
+    }
+  }
+
+  expect endings.count(ending => ending is :finished(_)) > 200
+  expect endings.count(ending => ending is :stopped(Stop { reason: :race, .. })) > 100
+}
+
 test "programs that only work on maps agree with the model, and many of them race" {
   set_time_limit(120s)
   batch = each(0..3)

@@ -17,6 +17,7 @@ type Writer {
   variables: List<Variable> = [],
   names: Int = 0,
   has_bare_returns: Bool = false,
+  has_par_over_items: Bool = false,
 }
 
 // There's no literal for a map. Most reads ask for the key 0, so that they find something.
@@ -24,8 +25,13 @@ const map_maker = "fn map_of(a, key, b) \{ let m = map(); m[key] = b; m[0] = a; 
 
 // The program has `input(n)`, `solve` and some helpers, which may call themselves and each other.
 // With `has_bare_returns`, few of `solve`'s returns have a value, so that it often works in place.
-pub fn program(seed: Int, has_bare_returns: Bool = false) -> Text {
-  var writer = Writer { generator: random.new(seed) }, source = ""
+// With `has_par_over_items`, most of its `par for` loops go over an array or a list.
+pub fn program(
+  seed: Int,
+  has_bare_returns: Bool = false,
+  has_par_over_items: Bool = false,
+) -> Text {
+  var writer = Writer { generator: random.new(seed), has_par_over_items }, source = ""
   for at in 0..writer.below(4) {
     parameters = List.filled_by(writer.below(3), _ => writer.kind())
     writer.helpers.push(Signature { name: "f{at}", parameters, gives: writer.kind() })
@@ -193,6 +199,7 @@ fn Writer.statement(edit self, depth: Int, rights: Rights) -> Text {
       text
     }
     15..=17 => @serial_loop(depth, Rights { ..rights, may_break: true, may_continue: true })
+    18 | 19 if @has_par_over_items and not @one_in(4) => @parallel_loop_over_items(depth)
     18 | 19 => @parallel_loop(depth)
     else => {
       kind = @kind()
@@ -238,6 +245,18 @@ fn Writer.parallel_loop(edit self, depth: Int) -> Text {
   body = @block(depth, Rights { may_return: none, may_continue: true }, first)
   @variables = outer
   "par for {index} in 0..{end} {body}"
+}
+
+// The items may be a variable's, so that a turn can change the array that it came from.
+fn Writer.parallel_loop_over_items(edit self, depth: Int) -> Text {
+  outer = @variables
+  item = @item_kind()
+  items = @expression(if @one_in(2) { :array(item) } else { :list(item) }, 1)
+  for edit variable in @variables { variable.is_assignable = false }
+  name = @declare(item)
+  body = @block(depth, Rights { may_return: none, may_continue: true })
+  @variables = outer
+  "par for {name} in {items} {body}"
 }
 
 fn Writer.call(edit self, helper: Signature, depth: Int) -> Text {
