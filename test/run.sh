@@ -117,6 +117,21 @@ echo 'fn solve(n) { let m = map(); for i in 0..n { m[list(i, 0)] = i }; return m
 echo 'fn solve(n) { let m = map(); for i in 1..n + 1 { m[list(n - i, 0)] = n - i }; return m }' > down.ws
 expect_exit 0 "$PROGRAM" compare up.ws down.ws --sizes 1000000 -i n
 
+# A million items get one turn each. Only an array's can be reached in ~log n.
+cat > turns.ws <<'END'
+fn solve(xs, n) {
+  let turns = par array(n, 0)
+  par for x in xs { turns[x] += 1 }
+  return turns
+}
+END
+echo 'fn solve(xs, n) { return array(n, 1) }' > ones.ws
+for items in 'shuffle(range(n), 1)' 'to_list(range(n))'; do
+  expect_exit 0 "$PROGRAM" compare turns.ws ones.ws --sizes 1000000 -i "$items, n"
+done
+expect_estimates '~n ~log n ~n ~n' turns.ws -i 'range(n), n'
+expect_estimates '~n ~n ~n ~n' turns.ws -i 'to_list(range(n)), n'
+
 echo 'fn solve(xs) { while true {} }' > endless.ws
 expect_exit 1 "$PROGRAM" measure endless.ws
 expect_text err 'endless.ws:1: stopped'
