@@ -76,6 +76,25 @@ fn Machine.cannot_go_over(self, value: Value) -> Mistake {
 
 // Pushes the number of turns, which is fixed here so that no turn goes unpaid.
 fn Machine.fork_over_items(edit self) {
+  spec before = old self
+  spec count = if before.top() is :array(id) {
+    before.heap.items(id).size
+  } else {
+    before.heap.list_items(before.top()).size
+  }
+
+  // There's a turn for each item, and each is paid for.
+  claim if succeeds {
+    @top() == :number(count) and @meter.work == before.meter.work + 1 + count
+  }
+
+  claim if succeeds and before.top() is :array(_) {
+    @meter.chain == before.meter.chain + 1 + count.bit_width()
+  }
+
+  // Nobody gets to the end of a list any sooner by marking the loop.
+  claim if succeeds and before.top() is :list(_) | :nil { @has_paid(before.meter, 1 + count) }
+
   (operation, turns) = match @top() {
     :array(array) => (Operation.fork, @read_size(array))
 
@@ -90,6 +109,9 @@ fn Machine.fork_over_items(edit self) {
 
 // The top two slots are an array or the rest of a list, and how many turns are left.
 fn Machine.next_item_branch(edit self, exit: Size) {
+  // A turn doesn't pay to be handed its item.
+  claim @has_paid(old @meter, 0)
+
   slot = @stack.size - 2
   turns_left = @number(@top())
   if turns_left == 0 {
