@@ -47,9 +47,12 @@ A statement ends at a `;` or at the end of its line, unless that's inside bracke
 | `par(f(a), g(b))` | Run two or more calls, or other expressions, in parallel. |
 | `let x, y = par(f(a), g(b))` | Do that, and keep their results. |
 | `par for i in low..high { … }` | Run every turn in parallel. A turn can't `break`, `return` or assign to an outer variable. |
+| `par for x in items { … }` | Do the same with a turn for each item of an array or a list. For a map, go over `keys(m)`. |
 | `par slice(a, low, high)` | Let `array`, `range`, `slice`, `concat` or `reverse` fill its new array in parallel. |
 
 What follows a `par` waits for all of its branches. `par(f(a), g(b))` holds each result until then, even if you don't keep it, so the results all count toward peak memory. Branches may read the same items of an array, and may change different ones. But if one changes an item that another reads or changes, the run stops and names both lines. `push` and `pop` count as changing the whole array.
+
+In `par for row in grid { … }`, `grid` is worked out once, before any turn, and nothing is copied. Each turn has its own `row`, and assigning to that doesn't change `grid`. A turn is handed its item for free, but that counts as reading it, so no turn may change another's item of `grid`. A list has to be walked one cell at a time before its turns start, so its whole length goes on the chain, where an array adds only the number of binary digits in its length.
 
 Branches may also read the same map, and replace the values of different keys. Replacing a value clashes with a branch that reads or replaces that value, but not with `has`, `len` or `keys`. Adding a key, or any `remove`, even of a missing key, changes the whole map.
 

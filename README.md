@@ -49,8 +49,9 @@ tmp/workspan costs                                  # the table
 
 ## How sure it is
 **Proved**
-- **Prices.** An operation's work is 1 plus its number of items, however it's marked. All of that goes on the chain, except that a fork, or a marked fill or copy of an array, adds exactly 1 + bits(k). Which row an operation is charged from, and how many items it has, are only tested, apart from what follows.
+- **Prices.** An operation's work is 1 plus its number of items, however it's marked. All of that goes on the chain, except that a fork that isn't over a list, or a marked fill or copy of an array, adds exactly 1 + bits(k). Which row an operation is charged from, and how many items it has, are only tested, apart from what follows.
 - **Map charges.** Looking a key up, writing it or removing it adds 1 to the work and the chain, plus 1 for each item of a list key, whichever numbers the key holds. A write adds 1 more for each key that's there just if it adds a key to a full map, and `keys` adds 1, plus 1 for each key. Which keys a map has, whether it's full, the walk that counts a list's items, and that each instruction makes just one such charge, are only tested.
+- **`par for` over items.** Starting one sets as many turns as there are items, k, and adds 1 + k to the work. It adds 1 + bits(k) to the chain for an array, and 1 + k for a list. Handing a turn its item adds nothing. That each item then gets exactly one turn, and the walk that counts a list's items, are only tested.
 - **Work and chain.** The meter adds each price to the work, the chain and the given line's work. A branch starts from its fork's chain, a join goes on from the longest branch, and neither changes the work. The chain never exceeds the work, and the work never passes its limit. That the meter is told of each fork is only tested.
 - **Lines.** The lines' work adds up to the total work, and their chains to the longest chain, both in the meter and in the figures that `measure` keeps for each size. That a step goes to the right line, and that the report lists it, are only tested.
 - **Nothing is copied for free.** No instruction adds more than 2 words of arrays, lists and maps for each step of work that it's charged. That's only a bound. The exact charges, and that the words are counted right, are only tested.
@@ -74,6 +75,7 @@ tmp/workspan costs                                  # the table
 - That `compare` tells just which answers differ, against a slow model on small heaps with cycles, including maps filled in different orders, and on every pair of eight ways to return an answer or leave it in place. That printing or comparing an answer takes time in step with its memory, by examples of sharing.
 - Which sizes a solution gets, that its figures in `compare` are those of `measure`, and that answers are checked at every size that two solutions finished. These are compared with a plain model, on generated solutions that are wrong, too costly or broken at some of the small sizes.
 - That `--sizes` is read as written, and refuses a leading zero, on generated lists.
+- That `par for x in items` gives each item one turn, on generated arrays and lists and on a million items. That a turn can't change another's item, or the array's length while there's another turn, against the model.
 - That a turn of a `par for` can't assign to an outer variable, and the reports, by examples.
 - The growth estimates, on known curves, on the examples, and on generated costs that jump. They can be wrong.
 - That a line with no estimate is never listed below one that costs less and grew less, on generated costs.
