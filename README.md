@@ -49,17 +49,20 @@ tmp/workspan costs                                  # the table
 
 ## How sure it is
 **Proved**
-- **Prices.** An operation's work is 1 plus its number of items, however it's marked. All of that goes on the chain, except that a fork that isn't over a list, or a marked fill or copy of an array, adds exactly 1 + bits(k). Which row an operation is charged from, and how many items it has, are only tested, apart from what follows.
-- **Map charges.** Looking a key up, writing it or removing it adds 1 to the work and the chain, plus 1 for each item of a list key, whichever numbers the key holds. A write adds 1 more for each key that's there just if it adds a key to a full map, and `keys` adds 1, plus 1 for each key. Which keys a map has, whether it's full, the walk that counts a list's items, and that each instruction makes just one such charge, are only tested.
-- **`par for` over items.** Starting one sets as many turns as there are items, k, and adds 1 + k to the work. It adds 1 + bits(k) to the chain for an array, and 1 + k for a list. Handing a turn its item adds nothing. That each item then gets exactly one turn, and the walk that counts a list's items, are only tested.
-- **Work and chain.** The meter adds each price to the work, the chain and the given line's work. A branch starts from its fork's chain, a join goes on from the longest branch, and neither changes the work. The chain never exceeds the work, and the work never passes its limit. That the meter is told of each fork is only tested.
-- **Lines.** The lines' work adds up to the total work, and their chains to the longest chain, both in the meter and in the figures that `measure` keeps for each size. That a step goes to the right line, and that the report lists it, are only tested.
-- **Nothing is copied for free.** No instruction adds more than 2 words of arrays, lists and maps for each step of work that it's charged. That's only a bound. The exact charges, and that the words are counted right, are only tested.
+
+The proofs are about the parts that price, add up and check a run's steps, and not about a whole run. Unless a rule below says so, it's only tested that those parts are told of every operation, branch and join, with the right operands, number of items and line, and that the reports show their results. Counting the items of a list is only tested too. Charges are proved for operations that succeed. That a run stops just when it should, as at a clash or at `--max-work`, is only tested.
+
+- **Prices.** An operation on k items costs 1 + k work, with or without `par`. Its chain is 1 + k too, except that it's 1 + bits(k) for starting k parallel branches, other than over a list, and for filling or copying an array after `par`. That each operation is charged from the right row of the table is only tested.
+- **Maps.** Looking up, writing or removing a key adds 1 to the work and the chain, plus 1 for each item of a list key, whichever numbers the key holds. Adding a key to a full map also pays 1 for each key that's already there. `keys` pays 1, plus 1 for each key. Keeping track of a map's keys, and of whether it's full, is only tested.
+- **`par for` over items.** Starting one over k items plans k turns, and adds 1 + k to the work. It adds 1 + bits(k) to the chain for an array, and 1 + k for a list. Handing a turn its item is free. That each item then gets exactly one turn is only tested.
+- **Work and chain.** Each charge is added to the work, to the chain and to its line's work. Parallel branches add all their work, but only the longest of their chains. The chain never exceeds the work, and the work that's counted never passes the run's limit.
+- **Lines.** The lines' work adds up to the total work, and their chains to the longest chain, at every size that's measured.
+- **Copying is never free.** No operation adds more than 2 words of arrays, lists and maps for each unit of work that it's charged. That's only a bound, which a copy of an array at half price would meet. Counting the words is only tested.
 - **In-place answers.** Gathering one changes no work, chain or memory figure. Which solutions work in place, and what their answers are, are only tested.
-- **Races.** Given the forks, the joins and the uses of one item or length, the check refuses a use just if an earlier one is parallel with it and either is a change. That every use of an array or a map reaches the check, under the right item or key, is only tested.
-- `+ - * / %` give the exact answer, and refuse only overflow and division by zero. That each is given the right operands is only tested.
-- Every label that names a growth rate starts with `~`. That the reports show those labels is only tested.
-- The compiler also checks that no command can reach a clock or a source of randomness, and that a run can't read a file.
+- **Clashes.** For any one item or length, the check finds a clash just when two uses of it are parallel and at least one changes it. That every use of an array or a map reaches the check, under the right item or key, is only tested.
+- **Arithmetic.** `+ - * / %` give the exact answer, with `/` rounding down, and refuse only overflow and division by zero.
+- **Labels.** Every label that names a growth rate starts with `~`. Nothing is proved about whether it's the right rate.
+- **No clock or chance.** No command can reach a clock or a source of randomness, and a solution can't read a file.
 
 **Checked at run time**
 - A join never leaves out steps of a branch that hasn't ended, and the lines' chains are only read once every fork has been joined. The tool would panic before it reported either.
