@@ -51,3 +51,64 @@ Each of these was seen, and is documented or looks deliberate, but could mislead
 - **Peak memory is that of one processor.** `par for i in 0..n { let a = array(n, 0) }` shows a chain of ~n and memory of ~n, though reaching that chain takes ~n² words.
 - **`--sizes 1,500,3,500`** runs 1, 3 and 500 with no warning.
 - **A `par for` over a list** has a chain of 1 + k, and not the ticket's 1 + bits(k). That's still the open question in NOTES.md.
+
+## 2027-01-09, of 1e7f8f2
+A second look at the same code, where the review above didn't go. Two more bugs were found, both in growth labels. No wrong answer, wrong whole-number cost or panic was seen.
+
+**Tried**, on the built program:
+- Eight solutions on eight kinds of `--sizes`: evenly spaced, powers of ten, and others that don't double.
+- A dozen exponential or very costly solutions at the sizes that the tool fills in, and some with a low or a high `--max-work`.
+- 113,000 runs of sources with one to three tokens changed, through `run`, `measure`, `compare` and `graph`. About 5,400 finished, and the rest exited 1.
+- 120 `graph --dot` outputs, with empty and nested forks. Their work, longest path and red edges, worked out separately, all matched `run`.
+- An input file that uses `par` and passes one array twice, odd line breaks and numbers, map keys that are multiples of 2³², and `compare` on answers of a million shared tails or 100,000 list keys. The slowest took 6 s.
+
+### Bug: with evenly spaced sizes, a map of n keys is labeled `~1`
+Save this as map.ws:
+
+```
+fn solve(xs) {
+  let seen = map()
+  for x in xs {
+    if has(seen, x) { return true }
+    seen[x] = true
+  }
+  return false
+}
+```
+
+Run `workspan measure map.ws --sizes 1000,2000,3000,4000,5000,6000,7000,8000`.
+
+**The right answer** for "beyond input" is `~n`, or at worst "unclear". The map ends with n keys, and the figure rises eightfold as n does. It doubles even within the six largest sizes, to which README.md says a label is fitted.
+
+**What it did:** it printed 2,053, 4,101, 8,197, 8,197, 16,389, 16,389, 16,389 and 16,389, and labeled them `~1`. In `compare`, the two nested loops for the same problem take 4 words at every size and are `~1` too, so the labels hide the very trade that the problem is set to show.
+
+With those sizes, an array built by `push`, a binary search's work and the chain of examples/parallel_sum.ws are also `~1`. So are all four at 10, 20, … 100 and at 100, 200, … 1000. With `--sizes 1000,2000,4000,8000`, the map is `~n`. README.md says that doubling is the most reliable, but these are sizes that anyone might type, and the report doesn't warn of them.
+
+### Bug: backtracking's linear memory is labeled `~n log n`, at the tool's own sizes
+Save this as bits.ws:
+
+```
+fn solve(n) { return go([], n) }
+fn go(cur, n) {
+  if len(cur) == n { return 1 }
+  let t = 0
+  for b in 0..2 {
+    push(cur, b)
+    t += go(cur, n)
+    pop(cur)
+  }
+  return t
+}
+```
+
+Run `workspan measure bits.ws --input n`.
+
+**The right answer** for both memory columns is `~n`, or at worst "unclear". There are n + 1 calls of `go` at 5 words each, and one array with room for under 2n items.
+
+**What it did:** for n = 14 to 19 it printed 94, 99, 104, 125, 130 and 135, and labeled them `~n log n`. In `compare`, the same search written with `array(n, 0)` and a depth takes *more* at each of those sizes (107 to 142) but is labeled `~n`, so the labels favor the wrong solution.
+
+### For the owner to decide
+Each of these was seen, and follows from what README.md says, but could mislead an interviewer.
+- **By default, `compare` tries no odd size above 1**, unless solutions are left off early. In examples/merge_sort.ws, change the second slice to `slice(xs, n - n / 2, n)`. It then sorts `[3, 1, 2]` to `[2, 3]`, yet `compare` with the original exits 0, since every size is a power of two. `--sizes 3` catches it. For the same reason, testing for a prime by trial division, with `--input n`, has its work labeled `~1`.
+- **The default input has no repeats.** So map.ws above agrees with a duplicate finder that can never return `true`.
+- **Some plainly exponential solutions are "unclear".** One is the recursive longest common subsequence, on `random(n, 4, 1), random(n, 4, 2)`, whose work goes from 669,632 to 8,820,524 between n = 12 and 15. Another is counting the balanced strings of n brackets.
