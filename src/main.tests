@@ -1056,3 +1056,254 @@ test "par for goes over items in graph, in compare and in making an input" with 
       == run_command("run squares.ws -i '[3, 2, 1, 0]'")
   })
 }
+
+const merge_sort = `
+  # Sorts the two halves in parallel. The merge is serial, so it makes up most of the chain.
+  fn solve(xs) {
+    let n = len(xs)
+    if n <= 1 { return xs }
+    let left, right = par(solve(slice(xs, 0, n / 2)), solve(slice(xs, n / 2, n)))
+    return merge(left, right)
+  }
+
+  fn merge(a, b) {
+    let out = array(len(a) + len(b), 0)
+    let i = 0
+    let j = 0
+    for k in 0..len(out) {
+      if j == len(b) or i < len(a) and a[i] <= b[j] {
+        out[k] = a[i]
+        i += 1
+      } else {
+        out[k] = b[j]
+        j += 1
+      }
+    }
+    return out
+  }
+  `
+
+test "compare catches a sort that only loses items at odd sizes" with scenarios {
+  expected = """
+    Total work
+           n  merge_sort.ws    odd.ws
+           1              4         4
+           2             68        69
+           4            227       230
+           8            607       614
+          16          1,524     1,539
+          32          3,582     3,613
+          64          8,248     8,311
+         128         18,599    18,726
+         256         41,717    41,972
+         512         92,320    92,831
+       1,024        201,858   202,881
+       2,048        438,858   440,905
+       4,096        947,263   951,358
+    estimate       ~n log n  ~n log n
+
+    Longest chain
+           n  merge_sort.ws   odd.ws
+           1              4        4
+           2             59       60
+           4            144      146
+           8            295      298
+          16            578      580
+          32          1,128    1,133
+          64          2,200    2,203
+         128          4,340    4,344
+         256          8,571    8,575
+         512         17,038   17,043
+       1,024         33,971   33,977
+       2,048         67,767   67,772
+       4,096        135,379  135,387
+    estimate             ~n       ~n
+
+    Peak memory, in words
+           n  merge_sort.ws  odd.ws
+           1              7       7
+           2             22      22
+           4             35      35
+           8             54      54
+          16             85      85
+          32            140     140
+          64            243     243
+         128            442     442
+         256            833     833
+         512          1,608   1,608
+       1,024          3,151   3,151
+       2,048          6,230   6,230
+       4,096         12,381  12,381
+    estimate             ~n      ~n
+
+    Peak memory beyond the input, in words
+           n  merge_sort.ws  odd.ws
+           1              5       5
+           2             19      19
+           4             30      30
+           8             45      45
+          16             68      68
+          32            107     107
+          64            178     178
+         128            313     313
+         256            576     576
+         512          1,095   1,095
+       1,024          2,126   2,126
+       2,048          4,181   4,181
+       4,096          8,284   8,284
+    estimate             ~n      ~n
+
+    ~ marks an estimate from the largest sizes that were run. It isn't a proof.
+
+    """
+  with_tool(() => {
+    write_file("merge_sort.ws", merge_sort)
+    write_file("odd.ws", merge_sort.replace("slice(xs, n / 2, n)", "slice(xs, n - n / 2, n)"))
+    expect run_command("compare merge_sort.ws odd.ws") == CommandResult {
+      exit_code: 1,
+      stdout: expected,
+      stderr: "merge_sort.ws and odd.ws give different answers at n = 3\n",
+    }
+  })
+}
+
+// Adds up its input as sum.ws does, but reads past the end of an odd number of items.
+const sum_of_pairs = `
+  fn solve(xs) {
+    if len(xs) == 1 { return xs[0] }
+    let total = 0
+    let i = 0
+    while i < len(xs) {
+      total += xs[i] + xs[i + 1]
+      i += 2
+    }
+    return total
+  }
+  `
+
+test "compare reports a failure between the doubling sizes, and keeps every row" with scenarios {
+  expected = """
+    Total work
+           n  total.ws  pairs.ws
+           1         5         4
+           2         8        19
+           4        14        30
+           8        26        52
+          16        50        96
+          32        98       184
+          64       194       360
+         128       386       712
+         256       770     1,416
+         512     1,538     2,824
+       1,024     3,074     5,640
+       2,048     6,146    11,272
+       4,096    12,290    22,536
+    estimate        ~n        ~n
+
+    Longest chain
+           n  total.ws  pairs.ws
+           1         5         4
+           2         8        19
+           4        14        30
+           8        26        52
+          16        50        96
+          32        98       184
+          64       194       360
+         128       386       712
+         256       770     1,416
+         512     1,538     2,824
+       1,024     3,074     5,640
+       2,048     6,146    11,272
+       4,096    12,290    22,536
+    estimate        ~n        ~n
+
+    Peak memory, in words
+           n  total.ws  pairs.ws
+           1         6         6
+           2         7         7
+           4         9         9
+           8        13        13
+          16        21        21
+          32        37        37
+          64        69        69
+         128       133       133
+         256       261       261
+         512       517       517
+       1,024     1,029     1,029
+       2,048     2,053     2,053
+       4,096     4,101     4,101
+    estimate        ~n        ~n
+
+    Peak memory beyond the input, in words
+           n  total.ws  pairs.ws
+           1         4         4
+           2         4         4
+           4         4         4
+           8         4         4
+          16         4         4
+          32         4         4
+          64         4         4
+         128         4         4
+         256         4         4
+         512         4         4
+       1,024         4         4
+       2,048         4         4
+       4,096         4         4
+    estimate        ~1        ~1
+
+    ~ marks an estimate from the largest sizes that were run. It isn't a proof.
+
+    """
+  with_tool(() => {
+    write_file("total.ws", sum)
+    write_file("pairs.ws", sum_of_pairs)
+    result = run_command("compare total.ws pairs.ws -i 'range(n)'")
+    expect result.exit_code == 1 and result.stdout == expected
+    expect result.stderr.starts_with("Failed at n = 3: pairs.ws:6: ")
+  })
+}
+
+test "compare checks nothing between sizes that were named" with scenarios {
+  expected = """
+    Total work
+           n  total.ws  pairs.ws
+           8        26        52
+          16        50        96
+          32        98       184
+          64       194       360
+    estimate        ~n        ~n
+
+    Longest chain
+           n  total.ws  pairs.ws
+           8        26        52
+          16        50        96
+          32        98       184
+          64       194       360
+    estimate        ~n        ~n
+
+    Peak memory, in words
+           n  total.ws  pairs.ws
+           8        13        13
+          16        21        21
+          32        37        37
+          64        69        69
+    estimate        ~n        ~n
+
+    Peak memory beyond the input, in words
+           n  total.ws  pairs.ws
+           8         4         4
+          16         4         4
+          32         4         4
+          64         4         4
+    estimate        ~1        ~1
+
+    ~ marks an estimate from the largest sizes that were run. It isn't a proof.
+
+    """
+  with_tool(() => {
+    write_file("total.ws", sum)
+    write_file("pairs.ws", sum_of_pairs)
+    expect run_command("compare total.ws pairs.ws -i 'range(n)' --sizes 8,16,32,64")
+      == CommandResult { stdout: expected }
+  })
+}
