@@ -1307,3 +1307,30 @@ test "compare checks nothing between sizes that were named" with scenarios {
       == CommandResult { stdout: expected }
   })
 }
+
+test "a slip at any one size below 32 fails compare, and changes nothing in its tables"
+    with scenarios {
+  size = each(1..=33)
+  (slip, note) = each(
+    ("return 0", "good.ws and other.ws give different answers at n = {size}\n"),
+    ("pop([])", "Failed at n = {size}: other.ws:1: "),
+    ("range(999)", ""),
+  )
+
+  solution = `fn solve(n) { if n == SIZE { SLIP }; return n }`.replace("SLIP", slip)
+  with_tool(() => {
+    write_file("good.ws", solution.replace("SIZE", "0"))
+    write_file("other.ws", solution.replace("SIZE", "0"))
+    without_slip = run_command("compare good.ws other.ws -i n --max-work 100")
+    write_file("other.ws", solution.replace("SIZE", "{size}"))
+    result = run_command("compare good.ws other.ws -i n --max-work 100")
+
+    is_in_tables = size is 1 | 2 | 4 | 8 | 16 | 32
+    if not is_in_tables { expect result.stdout == without_slip.stdout }
+    if size <= 32 and not note.is_empty() {
+      expect result.exit_code == 1 and result.stderr.starts_with(note)
+    } else if not is_in_tables {
+      expect result.exit_code == 0 and result.stderr == ""
+    }
+  })
+}

@@ -5,7 +5,7 @@ import ../study { Disagreement, Study }
 import ../trial { Script }
 
 type Fate = right | wrong | too_costly | crashes
-type SmallSize = Int where 1 <= it <= 18
+type SmallSize = Int where 1 <= it <= 33
 type Reach = Int where 0 <= it <= 70
 
 data Quirk { size: SmallSize, fate: Fate }
@@ -55,6 +55,13 @@ fn Solution.default_walk(self) -> Walk {
   is_left_off = doubled.stopped_at is some(size) and @fate(size) is :too_costly
   if not is_left_off or not 1 <= doubled.finished.size <= 5 { return doubled }
   @walk(List.filled_by(4096, at => at + 1))
+}
+
+// The sizes below 32 and below its stop, at which compare has to try it if it's not too costly.
+fn Solution.checking_walk(self) -> Walk {
+  stop = @default_walk().stopped_at else 32
+  small = List.filled_by(31, at => at + 1)
+  @walk(small.filter(size => size < stop and @fate(size) is not :too_costly))
 }
 
 fn walk_of(found: Study) -> Walk {
@@ -107,9 +114,12 @@ fn expect_comparison(solutions: [Solution]) {
   expect sizes.is_empty() or lines[2 + sizes.size].starts_with("estimate")
 
   // A size that was finished while doubling counts, even if a smaller one then stops the solution.
-  finished = solutions.map(each => each.walk(doubling).finished + each.default_walk().finished)
+  finished = solutions.map(each => {
+    each.walk(doubling).finished + each.default_walk().finished + each.checking_walk().finished
+  })
+
   var expected = List<Disagreement>()
-  for size in 1..=18 {
+  for size in 1..=33 {
     first = finished.find_where(own => own.has(size)) else continue
     for other, solution in solutions {
       if not finished[other].has(size) or solution.fate(size) == solutions[first].fate(size) {
@@ -143,4 +153,5 @@ test "and does so wherever a wrong answer falls, before or after the solution st
   far = Solution { ..right, reach: none }
   expect_comparison([faulty, right, far])
   expect_comparison([far, right, faulty])
+  expect_comparison([right, Solution { ..faulty, reach: none }, far])
 }
