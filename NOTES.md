@@ -18,6 +18,7 @@
 12. Rules 4 and 5 hold for maps too. A map keeps its values reachable, and the very list that each key was added with, until the key is removed.
 13. A program and input without maps get the answer and figures that they got before there were maps.
 14. In `par for x in items`, each item gets exactly one turn.
+15. Without `--sizes`, `compare` never exits 0 if two solutions differ at an n below 32 that both can finish, and that's below where either stopped.
 
 ## Other rules
 - Memory is that of one processor, which runs parallel branches from left to right. So a `par for` whose n turns each make an array of n items shows ~n.
@@ -45,7 +46,8 @@
 - "Beyond input" is the peak less what the input took at the start.
 - Making an input has the same limit on work as the solution, counted separately.
 - `--sizes` are sorted, and repeats are dropped. After a solution fails at one size, it isn't run at larger ones.
-- A solution that fails while doubling gets no sizes in between. One that fails at a size in between has failed, and has only the sizes below that.
+- A solution that fails while doubling gets no rows in between. One that's left off early, and then fails at a size in between, has failed, and has only the rows below that.
+- A solution that fails at a size that `compare` only checks isn't checked at larger ones. It keeps its rows, so if it also stopped while doubling, both are reported, the check first.
 - `compare` checks each answer against that of the first solution that finished at that size, and names the smallest size at which each such pair differs. An array, a list and a map never equal one another. Maps agree if they have the same keys with the same values, in any order.
 - `compare` checks an answer even at a size that's then dropped, as when a solution finishes n = 4 while doubling but is too costly at n = 3. So a disagreement can name a size where the tables have `-`.
 - An in-place answer has an array or a map that's passed twice in it twice, and leaves out one that's only inside a list argument.

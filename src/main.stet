@@ -2,7 +2,7 @@
 import cli
 import io
 import ./report
-import ./study { InputSize, Plan, Study }
+import ./study { InputSize, Plan, Stop }
 import ./trial { Failure, Script }
 
 // Counts the work, the longest chain and the peak memory of interview solutions.
@@ -89,11 +89,11 @@ fn plan_of(options: Options, sizes: Sizes?) -> Plan {
 // What a command has to say. The notes are for standard error, and a failure may have a report.
 data Response { report: Text, notes: List<Text> = [], has_failed: Bool = false }
 
-fn response_to(studies: [Study], take text: Text) -> Response {
+fn response_to(stops: [Stop], take text: Text) -> Response {
   Response {
     report: text,
-    notes: studies.filter_map(each => report.stop_note(each)),
-    has_failed: studies.any(each => each.stop is some(stop) and not stop.is_planned),
+    notes: stops.map(stop => report.stop_note(stop)),
+    has_failed: stops.any(stop => not stop.is_planned),
   }
 }
 
@@ -109,12 +109,14 @@ fn respond(options: Options) -> Response uses files.read {
     :measure(file, measure) => {
       found =
         study.measure(read_solution(file), read_input(options), plan_of(options, measure.sizes))
-      response_to([found], report.measurements(found, measure.lines))
+      stops: List<Stop> = if found.stop is some(stop) { [stop] } else { [] }
+      response_to(stops, report.measurements(found, measure.lines))
     }
     :compare(files, compare) => {
       solutions = files.map(file => read_solution(file))
       found = study.compare(solutions, read_input(options), plan_of(options, compare.sizes))
-      var response = response_to(found.studies, report.comparison(found.studies))
+      stops = found.failed_checks + found.studies.filter_map(each => each.stop)
+      var response = response_to(stops, report.comparison(found.studies))
       response.notes.append(found.disagreements.map(each => report.disagreement_note(each)))
       if not found.disagreements.is_empty() { response.has_failed = true }
       response

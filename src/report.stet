@@ -4,7 +4,7 @@ import ./cost { Operation }
 import ./graph { Graph, Stretch }
 import ./machine { Outcome }
 import ./answers
-import ./study { Disagreement, LineCost, Measure, Study }
+import ./study { Disagreement, LineCost, Measure, Stop, Study }
 
 pub fn cost_table() -> Text {
   var rows: List<List<Text>> = [["operation", "work", "chain"]]
@@ -129,9 +129,8 @@ pub fn disagreement_note(found: Disagreement) -> Text {
   "{found.first} and {found.second} give different answers at n = {found.size.with_commas()}"
 }
 
-// Says why a study ended early, if it did.
-pub fn stop_note(study: Study) -> Text? {
-  stop = try study.stop
+// Says why a solution went no further.
+pub fn stop_note(stop: Stop) -> Text {
   what = if stop.is_planned { "Left off" } else { "Failed" }
   advice = if stop.is_planned { "\nTo go further, raise --max-work or give --sizes." } else { "" }
   "{what} at n = {stop.size.with_commas()}: {stop.failure.message}{advice}"

@@ -7,7 +7,7 @@ import ./trial { Failure, Script }
 pub type InputSize = Size where it >= 1
 
 // The sizes are increasing. If they were our choice and not the user's, running out of work just
-// means that we've gone far enough, and `compare` may add sizes between them.
+// means that we've gone far enough, and sizes between them may be run too.
 pub data Plan { sizes: List<InputSize>, max_work: Int, are_sizes_ours: Bool }
 
 // This keeps each run under a second or so, even if the solution never ends.
@@ -22,6 +22,12 @@ pub fn plan(sizes: [InputSize], max_work: Int?) -> Plan {
   var increasing = sizes.sorted()
   increasing.dedup()
   Plan { sizes: increasing, max_work: max_work else Int.max_value(), are_sizes_ours: false }
+}
+
+// The sizes below 32 that doubling skips, in order. Named sizes are never added to.
+fn Plan.sizes_between(self) -> List<InputSize> {
+  if not @are_sizes_ours { return [] }
+  List.filled_by(31, at => InputSize(at + 1)).filter(size => not @sizes.has(size))
 }
 
 pub table Measure | title: Str     | heading: Str {
@@ -68,29 +74,48 @@ pub data Stop { size: InputSize, failure: Failure, is_planned: Bool }
 pub data Study { solution: Script, rows: List<Row> = [], stop: Stop? = none }
 
 pub fn measure(solution: Script, input: Script, plan: Plan) -> Study {
-  compare([solution], input, plan).studies[0]
+  var study = Study { solution }
+  for size in plan.sizes { _ = study.add_size(size, input, plan) }
+  if study.is_left_off_early() {
+    for size in plan.sizes_between() { _ = study.add_size(size, input, plan) }
+  }
+
+  study
+}
+
+// A solution that's left off after fewer doubling sizes than this gets the sizes between them too.
+const enough_doublings = 6
+
+fn Study.is_left_off_early(self) -> Bool {
+  @stop is some(stop) and stop.is_planned and @rows.size < enough_doublings
 }
 
 // The first size at which two solutions gave different answers.
 pub data Disagreement { size: InputSize, first: Text, second: Text }
 
-pub data Comparison { studies: List<Study>, disagreements: List<Disagreement> = [] }
+// The studies are just what `measure` gives. So a failure at a size that was only run to check the
+// answer is kept apart from them.
+pub data Comparison {
+  studies: List<Study>,
+  failed_checks: List<Stop>,
+  disagreements: List<Disagreement>,
+}
 
-// A solution that's left off after fewer doubling sizes than this gets the sizes between them too.
-const enough_doublings = 6
+// A solution that's being compared.
+data Entrant { study: Study, is_measuring: Bool = true, failed_check: Stop? = none }
 
 // All of the solutions run one size before any runs the next, so that answers needn't be kept.
 pub fn compare(solutions: [Script], input: Script, plan: Plan) -> Comparison {
-  var studies = solutions.map(solution => Study { solution }), mismatches = List<Mismatch>()
-  everyone = List.filled_by(studies.size, index => index)
+  var entrants = solutions.map(solution => Entrant { study: Study { solution } })
+  var mismatches = List<Mismatch>()
   for size in plan.sizes {
-    mismatches.append(run_size(edit studies, everyone, size, input, plan))
+    mismatches.append(run_size(edit entrants, size, input, plan))
   }
 
-  left_off_early = everyone.filter(index => studies[index].is_left_off_early())
-  for size in 1..1 << (enough_doublings - 1) {
-    if plan.sizes.has(size) { continue }
-    mismatches.append(run_size(edit studies, left_off_early, size, input, plan))
+  // Powers of two hide slips at odd sizes, so everyone runs the sizes between, if only as a check.
+  for edit entrant in entrants { entrant.is_measuring = entrant.study.is_left_off_early() }
+  for size in plan.sizes_between() {
+    mismatches.append(run_size(edit entrants, size, input, plan))
   }
 
   var disagreements = Map<(Int, Int), Disagreement>()
@@ -100,28 +125,27 @@ pub fn compare(solutions: [Script], input: Script, plan: Plan) -> Comparison {
     _ = disagreements.get_or_insert((each.first, each.second), found)
   }
 
-  Comparison { studies, disagreements: disagreements.values() }
-}
-
-fn Study.is_left_off_early(self) -> Bool {
-  @stop is some(stop) and stop.is_planned and @rows.size < enough_doublings
+  Comparison {
+    studies: entrants.map(entrant => entrant.study),
+    failed_checks: entrants.filter_map(entrant => entrant.failed_check),
+    disagreements: disagreements.values(),
+  }
 }
 
 // Two solutions, by their places in the list, whose answers differ at a size.
 data Mismatch { size: InputSize, first: Int, second: Int }
 
-// Each chosen solution gets its own copy of the input, and its answer is checked against that of
-// the first to finish.
+// Each solution gets its own copy of the input, and its answer is checked against that of the first
+// to finish.
 fn run_size(
-  edit studies: [Study],
-  chosen: [Int],
+  edit entrants: [Entrant],
   size: InputSize,
   input: Script,
   plan: Plan,
 ) -> List<Mismatch> {
   var reference: (Int, Outcome)? = none, mismatches = List<Mismatch>()
-  for index in chosen {
-    outcome = studies[index].add_size(size, input, plan) else continue
+  for index in 0..entrants.size {
+    outcome = entrants[index].run(size, input, plan) else continue
     if reference is some((first, known)) {
       if answers.are_same(known.heap, known.answer, outcome.heap, outcome.answer) { continue }
       mismatches.push(Mismatch { size, first, second: index })
@@ -133,10 +157,29 @@ fn run_size(
   mismatches
 }
 
+// Returns none if the solution has no answer at this size.
+fn Entrant.run(edit self, size: InputSize, input: Script, plan: Plan) -> Outcome? {
+  if @is_measuring { @study.add_size(size, input, plan) } else { @check(size, input, plan) }
+}
+
+// Runs a size just for its answer. One that's too costly is skipped, and larger ones are still run.
+fn Entrant.check(edit self, size: InputSize, input: Script, plan: Plan) -> Outcome? {
+  // A check adds no row, drops none, and changes no figure.
+  claim identical(@study, old @study)
+
+  if @study.has_stopped_by(size) or @failed_check is not none { return none }
+  trial.run(@study.solution, input, size, plan.max_work) catch failure {
+    if not failure.is_out_of_work { @failed_check = Stop { size, failure, is_planned: false } }
+    return none
+  }
+}
+
+fn Study.has_stopped_by(self, size: InputSize) -> Bool { @stop is some(stop) and stop.size <= size }
+
 // Returns none if the study stops at this size or a smaller one. The size may be below some that
 // have been run, and then stopping at it drops those.
 fn Study.add_size(edit self, size: InputSize, input: Script, plan: Plan) -> Outcome? {
-  if @stop is some(stop) and stop.size <= size { return none }
+  if @has_stopped_by(size) { return none }
   smaller = @rows.partition_point(row => row.size < size)
   outcome = trial.run(@solution, input, size, plan.max_work) catch failure {
     @rows.truncate(smaller)

@@ -78,7 +78,7 @@ fn expect_sizes(solution: Solution) {
   if walk.stopped_at is some(size) {
     is_left_off = size > 1 and solution.fate(size) is :too_costly
     opening = "{if is_left_off { "Left off" } else { "Failed" }} at n = {size}: "
-    expect report.stop_note(found) is some(note) and note.starts_with(opening)
+    expect found.stop is some(stop) and report.stop_note(stop).starts_with(opening)
   }
 
   named = study.measure(solution.script("a"), input(), study.plan([1, 2, 4, 8, 16], max_work))
@@ -97,6 +97,8 @@ fn expect_comparison(solutions: [Solution]) {
   found = study.compare(scripts, input(), plan)
   alone = scripts.map(script => study.measure(script, input(), plan))
   expect found.studies == alone
+  expect found.failed_checks.map(stop => Int(stop.size))
+    == solutions.filter_map(solution => solution.checking_walk().stopped_at)
 
   // The table of work has a row for each size, and each figure is in its own row and column.
   walks = solutions.map(solution => solution.default_walk())
