@@ -1334,3 +1334,136 @@ test "a slip at any one size below 32 fails compare, and changes nothing in its 
     }
   })
 }
+
+fn only_nil(name: Str) -> Text {
+  "{name} only ever returned nil, and what it left in place wasn't checked\n"
+}
+
+test "compare refuses sorts that return the nil of a helper that works in place" with scenarios {
+  right = `
+    fn solve(a) { return sort(a) }
+    fn sort(a) {
+      for i in 1..len(a) {
+        let j = i
+        while j > 0 and a[j - 1] > a[j] {
+          let t = a[j]; a[j] = a[j - 1]; a[j - 1] = t
+          j -= 1
+        }
+      }
+    }
+    `
+  wrong = `
+    fn solve(a) { return sort(a) }
+    fn sort(a) { a[0] = 99 }
+    `
+  expected = """
+    Total work
+           n  right.ws  wrong.ws
+           8       487         3
+          16     1,999         3
+          32     8,095         3
+          64    32,575         3
+    estimate      ~n^2        ~1
+
+    Longest chain
+           n  right.ws  wrong.ws
+           8       487         3
+          16     1,999         3
+          32     8,095         3
+          64    32,575         3
+    estimate      ~n^2        ~1
+
+    Peak memory, in words
+           n  right.ws  wrong.ws
+           8        16        13
+          16        24        21
+          32        40        37
+          64        72        69
+    estimate        ~n        ~n
+
+    Peak memory beyond the input, in words
+           n  right.ws  wrong.ws
+           8         7         4
+          16         7         4
+          32         7         4
+          64         7         4
+    estimate        ~1        ~1
+
+    ~ marks an estimate from the largest sizes that were run. It isn't a proof.
+
+    """
+  with_tool(() => {
+    write_file("right.ws", right)
+    write_file("wrong.ws", wrong)
+    expect run_command("compare right.ws wrong.ws -i 'reverse(range(n))' --sizes 8,16,32,64")
+      == CommandResult {
+        exit_code: 1,
+        stdout: expected,
+        stderr: only_nil("right.ws") + only_nil("wrong.ws"),
+      }
+  })
+}
+
+test "an answer may be nil at some sizes" with scenarios {
+  built = `
+    fn solve(xs) {
+      let l = nil
+      for i in 1..len(xs) { l = cons(xs[len(xs) - i], l) }
+      return l
+    }
+    `
+  expected = """
+    Total work
+           n  rest.ws  built.ws
+           1        3         3
+           2        4         9
+           4        6        21
+           8       10        45
+          16       18        93
+          32       34       189
+          64       66       381
+    estimate       ~n        ~n
+
+    Longest chain
+           n  rest.ws  built.ws
+           1        3         3
+           2        4         9
+           4        6        21
+           8       10        45
+          16       18        93
+          32       34       189
+          64       66       381
+    estimate       ~n        ~n
+
+    Peak memory, in words
+           n  rest.ws  built.ws
+           1        6         6
+           2        9         9
+           4       15        15
+           8       27        27
+          16       51        51
+          32       99        99
+          64      195       195
+    estimate       ~n        ~n
+
+    Peak memory beyond the input, in words
+           n  rest.ws  built.ws
+           1        4         4
+           2        6         6
+           4       10        10
+           8       18        18
+          16       34        34
+          32       66        66
+          64      130       130
+    estimate       ~n        ~n
+
+    ~ marks an estimate from the largest sizes that were run. It isn't a proof.
+
+    """
+  with_tool(() => {
+    write_file("rest.ws", `fn solve(xs) { return tail(to_list(xs)) }`)
+    write_file("built.ws", built)
+    expect run_command("compare rest.ws built.ws -i 'range(n)' --sizes 1,2,4,8,16,32,64")
+      == CommandResult { stdout: expected }
+  })
+}
