@@ -1467,3 +1467,46 @@ test "an answer may be nil at some sizes" with scenarios {
       == CommandResult { stdout: expected }
   })
 }
+
+// What a solution may be given, and whether it could leave its answer there.
+table Argument | written: Str | is_changeable: Bool {
+  number       | "n"          | false
+  list         | "list([n])"  | false
+  array        | "[n]"        | true
+  map          | "map()"      | true
+}
+
+// Whether each of these only returns nil, at the sizes that it finishes.
+table Habit        | body: Str                            | is_always_nil: Bool {
+  says_nil         | "return nil"                         | true
+  passes_on        | "return helper(x)"                   | true
+  falls_off        | "if n == 0 \{ return 1 }"            | true
+  left_off         | "range(n * 9); return nil"           | true
+  crashes_later    | "if n == 4 \{ pop([]) }; return nil" | true
+  no_return        | "helper(x)"                          | false
+  answers_first    | "if n == 1 \{ return 0 }"            | false
+  answers_last     | "if n == 4096 \{ return false }"     | false
+  answers_in_check | "if n == 31 \{ return [] }"          | false
+  answers_dropped  | "if n == 4 \{ return 1 }; if n > 2 \{ range(999) }" | false
+  never_finishes   | "pop([]); return nil"                | false
+}
+
+test "compare refuses just the solutions whose answers could only be in what they were given"
+    with scenarios {
+  (argument, habit) = (each(Argument.all), each(Habit.all))
+  with_tool(() => {
+    write_file("a.ws", "fn solve(n, x) \{ {habit.body} }\nfn helper(x) \{}")
+    options = "-i 'n, {argument.written}' --max-work 100"
+    result = run_command("compare a.ws a.ws {options}")
+    is_refused = argument.is_changeable and habit.is_always_nil
+    expect result.stderr.count(only_nil("a.ws")) == if is_refused { 2 } else { 0 }
+    expect result.exit_code
+      == if is_refused { 1 } else { run_command("measure a.ws {options}").exit_code }
+    expect not run_command("measure a.ws {options}").stderr.contains("only ever")
+
+    // Each solution is judged by itself.
+    write_file("b.ws", `fn solve(n, x) { return n }`)
+    beside = run_command("compare b.ws a.ws {options}").stderr
+    expect beside.contains(only_nil("a.ws")) == is_refused and not beside.contains(only_nil("b.ws"))
+  })
+}
