@@ -19,6 +19,7 @@
 13. A program and input without maps get the answer and figures that they got before there were maps.
 14. In `par for x in items`, each item gets exactly one turn.
 15. Without `--sizes`, `compare` never exits 0 if two solutions differ at an n below 32 that both can finish, and that's below where either stopped.
+16. `compare` never exits 0 if a solution is given an array or a map, isn't in place, and returns `nil` at every size that it finishes, of which there's at least one.
 
 ## Other rules
 - Memory is that of one processor, which runs parallel branches from left to right. So a `par for` whose n turns each make an array of n items shows ~n.
@@ -50,6 +51,7 @@
 - A solution that fails at a size that `compare` only checks isn't checked at larger ones. It keeps its rows, so if it also stopped while doubling, both are reported, the check first.
 - `compare` checks each answer against that of the first solution that finished at that size, and names the smallest size at which each such pair differs. An array, a list and a map never equal one another. Maps agree if they have the same keys with the same values, in any order.
 - `compare` checks an answer even at a size that's then dropped, as when a solution finishes n = 4 while doubling but is too costly at n = 3. So a disagreement can name a size where the tables have `-`.
+- In deciding whether a solution only ever returned `nil`, every size that it finished counts, even one that has no row. It's enough that it was given an array or a map at one of them, but not one that's only inside a list.
 - An in-place answer has an array or a map that's passed twice in it twice, and leaves out one that's only inside a list argument.
 - An array or a map that's inside itself is printed as `...`. What's shared is printed each time that it's met, but the answer is cut short, and says so, once it has a million more items than the input and answer have words. A map's keys and values each count as an item.
 - Blocks and expressions can each nest 500 deep in the source, since the compiler recurses. Calls at run time have no such limit.

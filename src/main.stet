@@ -117,8 +117,10 @@ fn respond(options: Options) -> Response uses files.read {
       found = study.compare(solutions, read_input(options), plan_of(options, compare.sizes))
       stops = found.failed_checks + found.studies.filter_map(each => each.stop)
       var response = response_to(stops, report.comparison(found.studies))
-      response.notes.append(found.disagreements.map(each => report.disagreement_note(each)))
-      if not found.disagreements.is_empty() { response.has_failed = true }
+      objections = found.disagreements.map(each => report.disagreement_note(each))
+        + found.only_nil.map(name => report.only_nil_note(name))
+      if not objections.is_empty() { response.has_failed = true }
+      response.notes.append(objections)
       response
     }
     :graph(file, wanted) => {

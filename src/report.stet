@@ -129,6 +129,10 @@ pub fn disagreement_note(found: Disagreement) -> Text {
   "{found.first} and {found.second} give different answers at n = {found.size.with_commas()}"
 }
 
+pub fn only_nil_note(name: Str) -> Text {
+  "{name} only ever returned nil, and what it left in place wasn't checked"
+}
+
 // Says why a solution went no further.
 pub fn stop_note(stop: Stop) -> Text {
   what = if stop.is_planned { "Left off" } else { "Failed" }

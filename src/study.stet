@@ -99,10 +99,22 @@ pub data Comparison {
   studies: List<Study>,
   failed_checks: List<Stop>,
   disagreements: List<Disagreement>,
+  only_nil: List<Text>,  // The names of the solutions that never gave an answer worth checking.
 }
 
 // A solution that's being compared.
-data Entrant { study: Study, is_measuring: Bool = true, failed_check: Stop? = none }
+data Entrant {
+  study: Study,
+  is_measuring: Bool = true,
+  failed_check: Stop? = none,
+
+  // Whether each of these was so at any size that it finished, with a row or without.
+  was_given_changeable: Bool = false,
+  has_answered: Bool = false,  // Its answer wasn't nil, as one that's left in place never is.
+}
+
+// Its real answer may be in an array or a map that it was given, where nothing looks.
+fn Entrant.is_only_nil(self) -> Bool { @was_given_changeable and not @has_answered }
 
 // All of the solutions run one size before any runs the next, so that answers needn't be kept.
 pub fn compare(solutions: [Script], input: Script, plan: Plan) -> Comparison {
@@ -129,6 +141,9 @@ pub fn compare(solutions: [Script], input: Script, plan: Plan) -> Comparison {
     studies: entrants.map(entrant => entrant.study),
     failed_checks: entrants.filter_map(entrant => entrant.failed_check),
     disagreements: disagreements.values(),
+    only_nil: entrants
+      .filter(entrant => entrant.is_only_nil())
+      .map(entrant => entrant.study.solution.name),
   }
 }
 
@@ -159,7 +174,16 @@ fn run_size(
 
 // Returns none if the solution has no answer at this size.
 fn Entrant.run(edit self, size: InputSize, input: Script, plan: Plan) -> Outcome? {
-  if @is_measuring { @study.add_size(size, input, plan) } else { @check(size, input, plan) }
+  finished = if @is_measuring {
+    @study.add_size(size, input, plan)
+  } else {
+    @check(size, input, plan)
+  }
+
+  outcome = try finished
+  if outcome.was_given_changeable { @was_given_changeable = true }
+  if outcome.answer is not :nil { @has_answered = true }
+  finished
 }
 
 // Runs a size just for its answer. One that's too costly is skipped, and larger ones are still run.

@@ -62,8 +62,11 @@ pub fn run(
   arguments = copy made.heap.items(array)
   solution.check_arguments(arguments.size)
   var outcome = solution.call(take made.heap, arguments, max_work, wants_graph)
-  if not solution.program.functions[solution.entry].has_return_value {
-    gather_in_place(edit outcome, arguments)
+  changeable = arguments.filter(argument => argument is :array(_) | :map(_))
+  outcome.was_given_changeable = not changeable.is_empty()
+  if outcome.was_given_changeable
+      and not solution.program.functions[solution.entry].has_return_value {
+    gather_in_place(edit outcome, changeable)
   }
 
   outcome
@@ -71,14 +74,12 @@ pub fn run(
 
 // Makes the answer the array or map that the caller passed, or an array of them if there are
 // several.
-fn gather_in_place(edit outcome: Outcome, arguments: [Value]) {
+fn gather_in_place(edit outcome: Outcome, changeable: [Value]) {
   // This costs the solution nothing.
   claim identical(outcome.meter, old outcome.meter)
   claim outcome.peak_words == old outcome.peak_words
   claim outcome.input_words == old outcome.input_words
 
-  changeable = arguments.filter(argument => argument is :array(_) | :map(_))
-  if changeable.is_empty() { return }
   outcome.answer = if changeable is [only] { only } else { outcome.heap.new_array(changeable) }
   outcome.is_in_place = true
 }
