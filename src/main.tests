@@ -1510,3 +1510,37 @@ test "compare refuses just the solutions whose answers could only be in what the
     expect beside.contains(only_nil("a.ws")) == is_refused and not beside.contains(only_nil("b.ws"))
   })
 }
+
+test "a map of n keys isn't ~1, though its room is the same at the last four sizes" with scenarios {
+  source = `
+    fn solve(xs) {
+      let seen = map()
+      for x in xs {
+        if has(seen, x) { return true }
+        seen[x] = true
+      }
+      return false
+    }
+    `
+  expected = """
+           n    work   chain  peak memory  beyond input
+       1,000   5,026   5,026        3,054         2,053
+       2,000  10,050  10,050        6,102         4,101
+       3,000  16,098  16,098       11,198         8,197
+       4,000  20,098  20,098       12,198         8,197
+       5,000  28,194  28,194       21,390        16,389
+       6,000  32,194  32,194       22,390        16,389
+       7,000  36,194  36,194       23,390        16,389
+       8,000  40,194  40,194       24,390        16,389
+    estimate      ~n      ~n           ~n       unclear
+
+    ~ marks an estimate from the largest sizes that were run. It isn't a proof.
+
+    """
+  with_tool(() => {
+    write_file("map.ws", source)
+    expect run_command(
+      "measure map.ws -i 'range(n)' --sizes 1000,2000,3000,4000,5000,6000,7000,8000 --lines 0"
+    ) == CommandResult { stdout: expected }
+  })
+}
