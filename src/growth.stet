@@ -37,8 +37,36 @@ const power_tolerance = 0.12
 // A cost has to rise faster than this power of n to be exponential.
 const steep_power = 3.5
 
+spec fn never_falls(points: [Point]) -> Bool {
+  every at in 1..points.size { points[at - 1].cost <= points[at].cost }
+}
+
+spec fn is_in_order(points: [Point]) -> Bool {
+  every later in 0..points.size {
+    every at in 0..later { points[at].size < points[later].size }
+  }
+}
+
 // The points are in order of size, and no two have the same one.
 pub fn estimate(all_points: [Point]) -> Growth {
+  spec count = all_points.size
+  spec is_called_level = result is :curve(:constant) and never_falls(all_points.last_items(6))
+
+  // A cost that never falls is only ~1 if it's level from half of the largest size, or from less.
+  claim if is_called_level {
+    any start in 0..count {
+      2 * all_points[start].size <= all_points[count - 1].size
+        and every at in start..count { all_points[at].cost == all_points[count - 1].cost }
+    }
+  }
+
+  // So nobody is told that it's level when it rose while n last doubled.
+  claim if is_called_level and is_in_order(all_points) {
+    every point in all_points {
+      if 2 * point.size >= all_points[count - 1].size { point.cost == all_points[count - 1].cost }
+    }
+  }
+
   recent = all_points.last_items(points_used)
   if recent.size < fewest_points { return :unclear }
   if recent.last_items(fewest_points).all(point => point.cost == recent[recent.size - 1].cost) {

@@ -122,3 +122,36 @@ test "an exponential cost keeps its label under any overhead that it has outgrow
   fixed = base.powi(sizes[count - 2]) * F64(overhead) / 255.0
   expect label_at(sizes, n => 10.0 * (fixed + base.pow(n))) == "~exponential"
 }
+
+type StepCount = Int where 4 <= it <= 20
+
+test "a cost that makes one step up is ~1 just if n has doubled since, on any even sizes" (
+  first: u8,
+  gap: u8,
+  count: StepCount,
+  overhead: u16,
+) {
+  sizes = List.filled_by(count, at => 1 + Int(first) + at * (1 + Int(gap)))
+  largest = sizes[count - 1]
+  for step_at in sizes {
+    label = label_at(sizes, n => F64(overhead) + if n >= F64(step_at) { 2.0 } else { 1.0 })
+    if 2 * step_at > largest {
+      expect label != "~1"
+    } else if step_at <= sizes[count - 4] {
+      expect label == "~1"
+    }
+  }
+}
+
+test "a slight rise at doubling sizes is unclear if it's in the last doubling, and otherwise ~1" {
+  expect label_of_costs(128, [20, 20, 21, 21, 21, 22]) == "unclear"
+  expect label_of_costs(128, [20, 20, 21, 21, 22, 22]) == "~1"
+
+  // The rule is only about a cost that never falls.
+  expect label_of_costs(128, [20, 21, 20, 21, 20, 21]) == "~1"
+}
+
+test "a cost isn't shown to be level by a smaller size that only happens to match it" {
+  expect label_of_points([(5, 7), (8, 9), (10, 7), (11, 7), (12, 7), (13, 7), (14, 7), (15, 7)])
+    == "unclear"
+}
