@@ -20,6 +20,7 @@
 14. In `par for x in items`, each item gets exactly one turn.
 15. Without `--sizes`, `compare` never exits 0 if two solutions differ at an n below 32 that both can finish, and that's below where either stopped.
 16. `compare` never exits 0 if a solution is given an array or a map, isn't in place, and returns `nil` at every size that it finishes, of which there's at least one.
+17. A cost that never falls, and rose while n last doubled, is never "~1".
 
 ## Other rules
 - Memory is that of one processor, which runs parallel branches from left to right. So a `par for` whose n turns each make an array of n items shows ~n.
@@ -33,6 +34,7 @@
 - Lines are ranked by their estimated growth, and then by their cost at the largest size. A line that costs nothing at that size isn't listed.
 - An "unclear" line ranks as high as any line that costs no more and rose by no larger a factor over the six largest sizes, and always above "~1".
 - A cost that falls anywhere in the six largest sizes, or that just makes one small jump, isn't labeled "~exponential". The closer the sizes are, the less noise it takes to be "unclear".
+- A cost that never falls over the six largest sizes is only "~1" if it's exactly the same at every measured size from half of the largest, or from less. That goes for a cost of 0 too.
 - A call's own charge goes to the line of the call, and what it does goes to the lines of its function.
 - Where an expression runs over several lines, an operator's charge goes to the operator's line.
 - A statement also goes on after a line that ends with `=`, `..`, `if`, `in` or `while`.

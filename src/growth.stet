@@ -67,7 +67,36 @@ pub fn estimate(all_points: [Point]) -> Growth {
     }
   }
 
+  // But one that's the same at every size is ~1, given four sizes that span a doubling.
+  claim if count >= 4 and 2 * all_points[0].size <= all_points[count - 1].size {
+    if (every point in all_points { point.cost == all_points[0].cost }) {
+      result is :curve(:constant)
+    }
+  }
+
   recent = all_points.last_items(points_used)
+  growth = best_fit(recent)
+
+  // An array's room or a search's depth can stay the same for almost a whole doubling.
+  if growth is :curve(:constant)
+      and not has_fall(recent)
+      and not is_level_for_a_doubling(all_points) {
+    return :unclear
+  }
+
+  growth
+}
+
+fn has_fall(points: [Point]) -> Bool { not points.map(point => point.cost).is_sorted() }
+
+// Whether the cost is the same all the way from half of the largest size, or from less.
+fn is_level_for_a_doubling(points: [Point]) -> Bool {
+  largest = points.last() else return false
+  start = points.find_last_where(point => point.size <= largest.size / 2) else return false
+  points[start..].all(point => point.cost == largest.cost)
+}
+
+fn best_fit(recent: [Point]) -> Growth {
   if recent.size < fewest_points { return :unclear }
   if recent.last_items(fewest_points).all(point => point.cost == recent[recent.size - 1].cost) {
     return :curve(:constant)
@@ -98,7 +127,7 @@ pub fn rise(all_points: [Point]) -> F64 {
 // The cost never falls, it ends by rising faster than any curve, and its logarithm follows n better
 // than log n.
 fn is_exponential(points: [Point]) -> Bool {
-  if not points.map(point => point.cost).is_sorted() or is_one_jump(points) { return false }
+  if has_fall(points) or is_one_jump(points) { return false }
   ending = points.last_items(3)
   by_size = fit_line(ending.map(point => F64(point.size)), log_costs(ending))
   fit_power(ending.last_items(2)).slope > steep_power
