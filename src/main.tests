@@ -1544,3 +1544,52 @@ test "a map of n keys isn't ~1, though its room is the same at the last four siz
     ) == CommandResult { stdout: expected }
   })
 }
+
+test "backtracking's memory gets no rate from close sizes at which its array doubled"
+    with scenarios {
+  bits = `
+    fn solve(n) { return go([], n) }
+    fn go(cur, n) {
+      if len(cur) == n { return 1 }
+      let t = 0
+      for b in 0..2 {
+        push(cur, b)
+        t += go(cur, n)
+        pop(cur)
+      }
+      return t
+    }
+    `
+  expected = """
+           n          work         chain  peak memory  beyond input
+           1            31            31           14            14
+           2            80            80           20            20
+           3           178           178           27            27
+           4           370           370           32            32
+           5           758           758           41            41
+           6         1,526         1,526           46            46
+           7         3,062         3,062           51            51
+           8         6,134         6,134           56            56
+           9        12,286        12,286           69            69
+          10        24,574        24,574           74            74
+          11        49,150        49,150           79            79
+          12        98,302        98,302           84            84
+          13       196,606       196,606           89            89
+          14       393,214       393,214           94            94
+          15       786,430       786,430           99            99
+          16     1,572,862     1,572,862          104           104
+          17     3,145,742     3,145,742          125           125
+          18     6,291,470     6,291,470          130           130
+          19    12,582,926    12,582,926          135           135
+    estimate  ~exponential  ~exponential      unclear       unclear
+
+    ~ marks an estimate from the largest sizes that were run. It isn't a proof.
+
+    """
+  with_tool(() => {
+    write_file("bits.ws", bits)
+    result = run_command("measure bits.ws -i n --lines 0")
+    expect result.exit_code == 0 and result.stdout == expected
+    expect result.stderr.starts_with("Left off at n = 20: ")
+  })
+}
