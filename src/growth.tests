@@ -155,3 +155,89 @@ test "a cost isn't shown to be level by a smaller size that only happens to matc
   expect label_of_points([(5, 7), (8, 9), (10, 7), (11, 7), (12, 7), (13, 7), (14, 7), (15, 7)])
     == "unclear"
 }
+
+type FittedCount = Int where 4 <= it <= 6
+
+// Sizes that span less than a doubling, and needn't be evenly spaced.
+data CloseSizes { count: FittedCount, headroom: u16, gaps: [u8; 5] }
+
+fn CloseSizes.list(self) -> List<Int> {
+  offset = List.filled_by(@count, at => @gaps[..at].sum(gap => 1 + Int(gap)))
+  offset.map(each => offset[@count - 1] + 5 + Int(@headroom) + each)
+}
+
+fn label_of_formula(sizes: [Int], cost: fn(Int) -> Int) -> Text {
+  label_of_points(sizes.map(size => (size, cost(size))))
+}
+
+test "at close sizes, a linear cost is ~n until its array doubles, and then has no rate" {
+  overhead = each(0, 9, 1_000_000)
+  for first in 9..140 {
+    for (count, gap) in [(4, 1), (6, 1), (5, 2), (6, first / 6)] {
+      sizes = evenly_spaced(first, gap, SizeCount(count))
+      is_steady = (first - 1).bit_width() == (sizes[count - 1] - 1).bit_width()
+      for per_item in 1..=12 {
+        label = label_of_formula(sizes, n => overhead + per_item * n + (1 << (n - 1).bit_width()))
+        expect label == if is_steady { "~n" } else { "unclear" }
+      }
+    }
+  }
+}
+
+test "at close sizes, a polynomial gets its degree, whatever its lower terms" (
+  close: CloseSizes,
+  scale: u8,
+  lower: [u8; 2],
+  overhead: u16,
+) {
+  (sizes, a, b, c) = (close.list(), 1 + Int(scale), Int(lower[0]), Int(lower[1]))
+  expect label_of_formula(sizes, n => a * n + overhead) == "~n"
+  expect label_of_formula(sizes, n => (a * n + b) * n + overhead) == "~n^2"
+  if sizes.size > 4 {
+    expect label_of_formula(sizes, n => ((a * n + b) * n + c) * n + overhead) == "~n^3"
+  }
+}
+
+test "and so do nested loops, even if there are too few sizes to pin down every term" {
+  (depth, label) = each((2, "~n^2"), (3, "~n^3"), (4, "~n^4.0"), (5, "~n^5.0"))
+  (first, gap) = each((20, 1), (30, 3), (100, 10))
+  sizes = evenly_spaced(first, gap, SizeCount(each(4..=6)))
+  expect label_of_formula(sizes, n => List.filled_by(depth + 1, at => 3 * n.pow(at)).sum()) == label
+}
+
+test "at close sizes, a cost that's rounded gets its own rate" {
+  (sizes, per_turn) = (evenly_spaced(1000, 100, 6), each(1, 4))
+  expect label_of_formula(sizes, n => per_turn * (n / 3) + 900) == "~n"
+  expect label_of_formula(sizes, n => per_turn * (n * n / 7) + 5 * n) == "~n^2"
+  expect label_of_formula(sizes, n => per_turn * (n * 90_000).isqrt() + 900) == "~sqrt n"
+  expect label_of_formula(sizes, n => per_turn * n.pow(3).isqrt() + 5) == "~n^1.5"
+  expect label_of_formula(evenly_spaced(14, 1, 6), n => per_turn * (n / 2) + 1) == "~n"
+}
+
+test "at close sizes, a cost with one step in it has no rate" (
+  close: CloseSizes,
+  overhead: u16,
+  step: u8,
+) {
+  sizes = close.list()
+  for step_at in sizes[1..] {
+    label =
+      label_of_formula(sizes, n => 20 + overhead + if n >= step_at { 1 + Int(step) } else { 0 })
+    expect label == "unclear"
+  }
+}
+
+test "at close sizes, a cost that depends on the data has no rate, however slight the noise" {
+  // Merge sort's work.
+  expect label_of_points([(1000, 196_857), (1100, 219_621), (1200, 242_763), (1300, 266_007)])
+    == "unclear"
+
+  // One that falls isn't level, just because it ends that way.
+  expect label_of_points([(14, 9), (15, 7), (16, 5), (17, 5), (18, 5), (19, 5)]) == "unclear"
+}
+
+test "sizes that span just a doubling aren't close" {
+  costs = [41, 46, 51, 56, 69, 74]
+  expect label_of_points(List.filled_by(6, at => (5 + at, costs[at]))).starts_with("~")
+  expect label_of_points(List.filled_by(6, at => (6 + at, costs[at]))) == "unclear"
+}
