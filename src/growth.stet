@@ -1,5 +1,6 @@
 // Estimates how a cost grows, from a few measurements. This uses floating point, but nothing here
 // feeds back into a cost.
+part exact_fits
 
 pub data Point { size: Int, cost: Int } where size >= 1 and cost >= 0
 
@@ -99,13 +100,14 @@ fn is_level_for_a_doubling(points: [Point]) -> Bool {
 fn best_fit(recent: [Point]) -> Growth {
   if recent.size < fewest_points { return :unclear }
   if recent.last_items(fewest_points).all(point => point.cost == recent[recent.size - 1].cost) {
-    return :curve(:constant)
+    return if are_close(recent) and has_fall(recent) { :unclear } else { :curve(:constant) }
   }
 
   // A line that only runs on large inputs is judged by those.
   points = recent[(recent.find_last_where(point => point.cost == 0) else -1) + 1..]
   if points.size < fewest_points { return :unclear }
   if is_exponential(points) { return :exponential }
+  if are_close(points) { return exact_rate(points) else :unclear }
 
   // Most costs are a formula in n, and then a curve shows even under large lower terms.
   if best_curve(points, exact_error, has_lower_term: true) is some(curve) { return :curve(curve) }
@@ -115,6 +117,9 @@ fn best_fit(recent: [Point]) -> Growth {
   if best_curve(points, better_error, has_lower_term: false) is some(curve) { return :curve(curve) }
   nearest_by_slope(points)
 }
+
+// Whether the sizes span less than a doubling.
+fn are_close(points: [Point]) -> Bool { points[0].size > points[points.size - 1].size / 2 }
 
 // How many times over the cost rose, across the sizes that an estimate looks at.
 pub fn rise(all_points: [Point]) -> F64 {
@@ -149,13 +154,12 @@ fn pace(from: Point, to: Point) -> F64 { F64(to.cost - from.cost) / F64(to.size 
 fn best_curve(points: [Point], max_error: F64, has_lower_term: Bool) -> Curve? {
   weights = points.map(point => F64(point.cost).powi(-2))
   (first, last) = (points[0], points[points.size - 1])
-  increase = F64(last.cost - first.cost)
-  if increase <= 0.0 { return none }
+  if increase(points) <= 0 { return none }
   var best: Curve? = none, to_beat = max_error
   for curve in Curve.all[1..] {
     fit = fit_curve(points, weights, curve, has_lower_term)
     explained = fit.slope * (curve.at(last.size) - curve.at(first.size))
-    if explained > least_share * increase and fit.error(weights) < to_beat {
+    if explained > least_share * F64(increase(points)) and fit.error(weights) < to_beat {
       // A faster curve has to do clearly better, and by more than rounding.
       (best, to_beat) = (curve, fit.error(weights) * 0.8 - 1e-9)
     }
@@ -164,17 +168,19 @@ fn best_curve(points: [Point], max_error: F64, has_lower_term: Bool) -> Curve? {
   best
 }
 
-// Fits a + b × curve. A lower term is allowed for by taking its part out of both sides first.
+// Fits a + b × curve.
 fn fit_curve(points: [Point], weights: [F64], curve: Curve, has_lower_term: Bool) -> Fit {
-  var costs = points.map(point => F64(point.cost))
-  var terms = points.map(point => curve.at(point.size))
+  terms = points.map(point => curve.at(point.size))
   if has_lower_term and curve.next_term() is some(next) {
-    lower = points.map(point => next.at(point.size))
-    costs = fit_line(lower, costs, weights).residuals
-    terms = fit_line(lower, terms, weights).residuals
+    return fit_beside(points.map(point => next.at(point.size)), terms, costs_of(points), weights)
   }
 
-  fit_line(terms, costs, weights)
+  fit_line(terms, costs_of(points), weights)
+}
+
+// Fits a line, and allows for a lower term by taking its part out of both sides first.
+fn fit_beside(lower: [F64], xs: [F64], ys: [F64], weights: [F64] = []) -> Fit {
+  fit_line(fit_line(lower, xs, weights).residuals, fit_line(lower, ys, weights).residuals, weights)
 }
 
 // A cost that depends on the data is too noisy for that, so this goes by its slope on log-log axes.
@@ -210,6 +216,8 @@ fn Curve.next_term(self) -> Curve? {
   }
 }
 
+fn increase(points: [Point]) -> Int { points[points.size - 1].cost - points[0].cost }
+fn costs_of(points: [Point]) -> List<F64> { points.map(point => F64(point.cost)) }
 fn log_costs(points: [Point]) -> List<F64> { points.map(point => F64(point.cost).ln()) }
 
 fn fit_power(points: [Point]) -> Fit {

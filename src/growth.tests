@@ -170,15 +170,20 @@ fn label_of_formula(sizes: [Int], cost: fn(Int) -> Int) -> Text {
   label_of_points(sizes.map(size => (size, cost(size))))
 }
 
+fn room_for(items: Int) -> Int { 1 << (items - 1).bit_width() }
+
 test "at close sizes, a linear cost is ~n until its array doubles, and then has no rate" {
   overhead = each(0, 9, 1_000_000)
   for first in 9..140 {
     for (count, gap) in [(4, 1), (6, 1), (5, 2), (6, first / 6)] {
       sizes = evenly_spaced(first, gap, SizeCount(count))
-      is_steady = (first - 1).bit_width() == (sizes[count - 1] - 1).bit_width()
+      jump = room_for(sizes[count - 1]) - room_for(first)
       for per_item in 1..=12 {
-        label = label_of_formula(sizes, n => overhead + per_item * n + (1 << (n - 1).bit_width()))
-        expect label == if is_steady { "~n" } else { "unclear" }
+        label = label_of_formula(sizes, n => overhead + per_item * n + room_for(n))
+
+        // A jump that's just one more step gives the same figures as rounding could.
+        if jump == per_item * gap and label == "~n" { continue }
+        expect label == if jump == 0 { "~n" } else { "unclear" }
       }
     }
   }
@@ -198,7 +203,12 @@ test "at close sizes, a polynomial gets its degree, whatever its lower terms" (
   }
 }
 
-test "and so do nested loops, even if there are too few sizes to pin down every term" {
+test "even one whose costs have more digits than floating point holds" {
+  expect label_of_formula(evenly_spaced(58_571, 11, 6), n => ((110 * n + 29) * n + 29) * n)
+    == "~n^3"
+}
+
+test "at close sizes, nested loops get their depth, even if there are too few sizes to pin down every term" {
   (depth, label) = each((2, "~n^2"), (3, "~n^3"), (4, "~n^4.0"), (5, "~n^5.0"))
   (first, gap) = each((20, 1), (30, 3), (100, 10))
   sizes = evenly_spaced(first, gap, SizeCount(each(4..=6)))
@@ -214,6 +224,24 @@ test "at close sizes, a cost that's rounded gets its own rate" {
   expect label_of_formula(evenly_spaced(14, 1, 6), n => per_turn * (n / 2) + 1) == "~n"
 }
 
+test "at close sizes, any curve is named once it bends by more than its rounding" {
+  curve = each(Curve.all[1..])
+  lower = curve.next_term() else Curve.constant
+  share = each(0.0, 3.0)
+  label = label_at(evenly_spaced(100, 17, 6), n => {
+    size = n.to_int() else panic("a size is whole")
+    100_000.0 * (curve.at(size) + share * lower.at(size)) + 40.0
+  })
+
+  expect label == "~{curve.label}"
+}
+
+test "and if it doesn't, it isn't taken for a line" {
+  sizes = evenly_spaced(14, 1, 6)
+  expect label_at(sizes, n => n * n.log2()) == "unclear"
+  expect label_at(sizes, n => n.pow(1.5).ceil()) == "unclear"
+}
+
 test "at close sizes, a cost with one step in it has no rate" (
   close: CloseSizes,
   overhead: u16,
@@ -223,7 +251,10 @@ test "at close sizes, a cost with one step in it has no rate" (
   for step_at in sizes[1..] {
     label =
       label_of_formula(sizes, n => 20 + overhead + if n >= step_at { 1 + Int(step) } else { 0 })
-    expect label == "unclear"
+
+    // A leap of over ten times at the last size may be exponential, however close the sizes are.
+    is_leap = step_at == sizes[sizes.size - 1] and 1 + Int(step) > 10 * (20 + Int(overhead))
+    expect label == "unclear" or (is_leap and label == "~exponential")
   }
 }
 

@@ -1,0 +1,106 @@
+// Finds the rate that a cost follows exactly, where a fit that's only near would mislead.
+part of growth
+
+// Rounding to whole steps leaves errors of about 0.3 of a step, and never more than 0.5.
+const rounding_error = 0.4
+
+// How much of a polynomial's rise may be put down to the terms after its first two.
+const later_terms = 0.0001
+
+// Between close sizes every curve is nearly straight, and one jump can tilt it into any other. So
+// this only allows for lower terms and rounding.
+fn exact_rate(points: [Point]) -> Growth? {
+  if has_fall(points) { return none }
+  if exact_degree(points) is some(degree) { return whole_power(F64(degree)) }
+
+  // A loop whose count is rounded is off by up to a whole turn. One step alone could be anything.
+  var step = 0
+  for point in points { step = step.gcd(point.cost - points[0].cost) }
+  if increase(points) <= step { return none }
+  rounding = rounding_error * F64(step)
+  if is_rounded_line(points, rounding) { return :curve(:linear) }
+  leading_power(points, rounding) else rounded_rate(points, rounding)
+}
+
+// Returns the degree of a rising polynomial that goes through every point, with one to spare. This
+// takes Newton's divided differences until they're all the same.
+fn exact_degree(points: [Point]) -> Int? {
+  // Taking the first cost off keeps the low digits of large ones.
+  var differences = points.map(point => F64(point.cost - points[0].cost))
+  for degree in 1..points.size - 1 {
+    differences = List.filled_by(points.size - degree, at => {
+      (differences[at + 1] - differences[at]) / F64(points[at + degree].size - points[at].size)
+    })
+
+    leading = differences[0]
+    if differences.all(each => (each - leading).abs() < 1e-7 * leading) {
+      // Noise can match just one spare point by chance, but then the terms mostly cancel out.
+      is_chance = differences.size == 2 and share_of_cost(points, leading, F64(degree)) > 3.0
+      return if is_chance { none } else { degree }
+    }
+  }
+
+  none
+}
+
+// Other curves pass for a line too, so it has to be most of the cost, or plainly straighter than a
+// square root. One that overshoots the cost is more likely the tangent of a faster curve.
+fn is_rounded_line(points: [Point], rounding: F64) -> Bool {
+  line = fit_curve(points, [], :linear, has_lower_term: false)
+  root = fit_curve(points, [], :square_root, has_lower_term: false)
+  share = share_of_cost(points, line.slope, 1.0)
+  line.error() < rounding and share < 1.1 and (share > 0.7 or root.error() > 2.0 * rounding)
+}
+
+// Nested loops can have more terms than the points can pin down. So this fits the first two, for
+// the whole power that the slope suggests, and wants the first to be about all of the cost.
+fn leading_power(points: [Point], rounding: F64) -> Growth? {
+  power = fit_power(points).slope.round()
+  if not power >= 2.0 { return none }
+  fit = fit_beside(powers_of(points, power - 1.0), powers_of(points, power), costs_of(points))
+  is_exact = fit.error() < max(rounding, later_terms * F64(increase(points)))
+  if is_exact and 0.7 < share_of_cost(points, fit.slope, power) < 1.5 {
+    whole_power(power)
+  } else {
+    none
+  }
+}
+
+// Returns the curve or the power that's within rounding of the cost, if no other comes near. Lower
+// terms are only tried if nothing simpler does, and if that leaves two points to spare.
+fn rounded_rate(points: [Point], rounding: F64) -> Growth? {
+  power = fit_power(points).slope
+  is_power = fit_line(powers_of(points, power), costs_of(points)).error() < rounding
+  for has_lower_term in [false, true] {
+    fits = Curve.all[1..].map(curve => (curve, fit_curve(points, [], curve, has_lower_term)))
+    near = fits.filter(((_, fit)) => fit.error() < 2.0 * rounding)
+    if near is [(curve, fit)]
+        and fit.error() < rounding
+        and fit.slope > 0.0
+        and (curve.logs == 0 or not is_power) {
+      return :curve(curve)
+    }
+
+    if not near.is_empty() { return none }
+    if is_power { return :power(power) }
+    if points.size < 5 { return none }
+  }
+
+  none
+}
+
+fn powers_of(points: [Point], power: F64) -> List<F64> {
+  points.map(point => F64(point.size).pow(power))
+}
+
+// How scale × n^power compares with the cost, at the largest size.
+fn share_of_cost(points: [Point], scale: F64, power: F64) -> F64 {
+  largest = points[points.size - 1]
+  scale * F64(largest.size).pow(power) / F64(largest.cost)
+}
+
+fn whole_power(power: F64) -> Growth {
+  curve = Curve.all.first_where(curve => curve.power == power and curve.logs == 0)
+    else return :power(power)
+  :curve(curve)
+}
