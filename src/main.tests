@@ -1593,3 +1593,42 @@ test "backtracking's memory gets no rate from close sizes at which its array dou
     expect result.stderr.starts_with("Left off at n = 20: ")
   })
 }
+
+test "a parallel matrix product's chain and memory are ~n^2" with scenarios {
+  set_time_limit(120s)
+  product = `
+    fn solve(a, b, n) {
+      let c = array(n * n, 0)
+      par for i in 0..n {
+        par for j in 0..n { c[i * n + j] = dot(a, b, n, i, j, 0, n) }
+      }
+      return c
+    }
+    fn dot(a, b, n, i, j, l, h) {
+      if h - l == 1 { return a[i * n + l] * b[l * n + j] }
+      let m = (l + h) / 2
+      let x, y = par(dot(a, b, n, i, j, l, m), dot(a, b, n, i, j, m, h))
+      return x + y
+    }
+    `
+  expected = """
+           n       work  chain  peak memory  beyond input
+           1         29     29           24            20
+           2        252     54           44            34
+           4      2,204     88           91            57
+           8     18,516    158          246           116
+          16    151,844    372          833           319
+          32  1,229,892  1,162        3,148         1,098
+          64  9,900,164  4,256       12,375         4,181
+    estimate       ~n^3   ~n^2         ~n^2          ~n^2
+
+    ~ marks an estimate from the largest sizes that were run. It isn't a proof.
+
+    """
+  with_tool(() => {
+    write_file("product.ws", product)
+    result = run_command("measure product.ws -i 'array(n * n, 1), array(n * n, 2), n' --lines 0")
+    expect result.exit_code == 0 and result.stdout == expected
+    expect result.stderr.starts_with("Left off at n = 128: ")
+  })
+}
