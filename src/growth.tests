@@ -272,3 +272,34 @@ test "sizes that span just a doubling aren't close" {
   expect label_of_points(List.filled_by(6, at => (5 + at, costs[at]))).starts_with("~")
   expect label_of_points(List.filled_by(6, at => (6 + at, costs[at]))) == "unclear"
 }
+
+// What each curve comes to at n = 2^k, with logarithms to base 2.
+fn at_power_of_two(curve: Curve, k: Int) -> F64 {
+  F64(1 << k).pow(curve.power) * F64(k).powi(curve.logs)
+}
+
+test "a curve is named under any term in log n and any constant, at six doubling sizes" (
+  first: u8,
+  scale: u8,
+  per_doubling: u16,
+  overhead: u16,
+) {
+  for curve in Curve.all[1..] {
+    // A square root can't be whole at all six, so it's scaled up until rounding is negligible.
+    factor = F64(1 + Int(scale)) * if curve is :square_root { 10_000.0 } else { 1.0 }
+    start = Int(first % 6)
+    costs = List.filled_by(6, at => {
+      main_term =
+        (factor * at_power_of_two(curve, start + at)).round().to_int() else panic("too large")
+      main_term + (start + at) * per_doubling + overhead
+    })
+
+    expect label_of_costs(1 << start, costs) == "~{curve.label}"
+  }
+}
+
+test "whether or not the sizes are powers of two, and if the term in log n is taken off" {
+  sizes = List.filled_by(6, at => 3 << at)
+  expect label_of_formula(sizes, n => n * n + 500 * n.bit_width()) == "~n^2"
+  expect label_of_formula(sizes, n => n * n - 40 * n.bit_width() + 900) == "~n^2"
+}
