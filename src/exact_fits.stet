@@ -7,6 +7,26 @@ const rounding_error = 0.4
 // How much of a polynomial's rise may be put down to the terms after its first two.
 const later_terms = 0.0001
 
+// Halving a problem adds a term in log n, which can outweigh the curve at all but the largest
+// sizes. This returns the curve if six doubling sizes show exactly it, such a term and a constant.
+fn curve_beside_log(points: [Point]) -> Curve? {
+  if points.size < points_used { return none }
+  for at in 1..points.size {
+    if points[at].size - points[at - 1].size != points[at - 1].size { return none }
+  }
+
+  // A square root is never whole at all six. So allow for rounding, where it's next to nothing
+  // beside what the curve accounts for.
+  logs = points.map(point => Curve.logarithmic.at(point.size))
+  max_error = min(0.5, 0.001 * fit_line(logs, costs_of(points)).error())
+  for curve in Curve.all[2..] {
+    fit = fit_beside(logs, points.map(point => curve.at(point.size)), costs_of(points))
+    if fit.slope > 0.0 and fit.error() < max_error { return curve }
+  }
+
+  none
+}
+
 // Between close sizes every curve is nearly straight, and one jump can tilt it into any other. So
 // this only allows for lower terms and rounding.
 fn exact_rate(points: [Point]) -> Growth? {

@@ -103,6 +103,8 @@ fn best_fit(recent: [Point]) -> Growth {
     return if are_close(recent) and has_fall(recent) { :unclear } else { :curve(:constant) }
   }
 
+  if curve_beside_log(recent) is some(curve) { return :curve(curve) }
+
   // A line that only runs on large inputs is judged by those.
   points = recent[(recent.find_last_where(point => point.cost == 0) else -1) + 1..]
   if points.size < fewest_points { return :unclear }
