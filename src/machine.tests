@@ -158,7 +158,7 @@ test "a built-in refuses what it can't work on" {
   expect answer("head(nil)") == "expected a list that isn't empty, but found nil"
   expect answer("cons(1, [])") == "expected a list, but found an array"
   expect answer("concat([], nil)") == "expected an array, but found nil"
-  expect answer("len(3)") == "expected an array or a list, but found a number"
+  expect answer("len(3)") == "expected an array, a list or a map, but found a number"
   expect answer("pop([])") == "can't pop from an empty array"
   expect answer("slice([1], 1, 0)") == "can't slice 1..0 from an array of 1 item"
   expect answer("array(-1, 0)") == "an array can't have -1 items"
