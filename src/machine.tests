@@ -169,6 +169,41 @@ test "a built-in refuses what it can't work on" {
   expect outcome_of(in_main("array(1000000000000, 0)")) fails OutOfWork { .. }
 }
 
+test "a refusal names just the kinds of collection that would have been accepted" {
+  use = each(
+    "len(x)",
+    "x[0]",
+    "x[0] = 1",
+    "x[0] += 1",
+    "reverse(x)",
+    "concat(x, x)",
+    "slice(x, 0, 0)",
+    "push(x, 1)",
+    "pop(x)",
+    "shuffle(x, 1)",
+    "to_list(x)",
+    "to_array(x)",
+    "cons(1, x)",
+    "head(x)",
+    "tail(x)",
+    "has(x, 0)",
+    "get(x, 0, 0)",
+    "remove(x, 0)",
+    "keys(x)",
+    "for y in x \{}",
+    "par for y in x \{}",
+  )
+  (kind, setup) = each(
+    ("an array", "let x = [1]"),
+    ("a list", "let x = list(1)"),
+    ("a map", "let x = map(); x[0] = 1"),
+  )
+
+  refusal = answer("let x = 3; {use}")
+  expect refusal.starts_with("expected ")
+  expect refusal.contains(kind) == (answer("{setup}; {use}; return 7") == "7")
+}
+
 test "a program's own function hides a built-in" {
   expect outcome_of(`fn main() { return len(1, 2) }; fn len(a, b) { return 7 }`).answer
     == :number(7)
