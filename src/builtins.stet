@@ -96,7 +96,7 @@ fn Machine.length(edit self, value: Value) -> Size {
     return @read_key_count(map)
   }
 
-  if value is not :list(_) | :nil { fail @wrong_kind("an array or a list", value) }
+  if value is not :list(_) | :nil { fail @wrong_kind("an array, a list or a map", value) }
   size = @heap.list_items(value).size
   @charge(:list_size, size)
   size
@@ -126,7 +126,7 @@ fn Machine.concat(edit self, front: Value, back: Value, is_marked: Bool) -> Valu
     return @heap.new_array(items)
   }
 
-  items = @heap.list_items(@list(front))
+  items = @heap.list_items(@list(front, wanted: "an array or a list"))
   @charge(:join_lists, items.size)
   @heap.new_list(items, tail: @list(back))
 }
@@ -138,7 +138,7 @@ fn Machine.reverse(edit self, value: Value, is_marked: Bool) -> Value {
     return @heap.new_array(items.reversed())
   }
 
-  items = @heap.list_items(@list(value))
+  items = @heap.list_items(@list(value, wanted: "an array or a list"))
   @charge(:copy_list, items.size)
   @heap.new_list(items.reversed())
 }
@@ -166,7 +166,7 @@ fn Machine.count(self, value: Value) -> Size {
   count
 }
 
-fn Machine.list(self, value: Value) -> Value {
-  if value is not :list(_) | :nil { fail @wrong_kind("a list", value) }
+fn Machine.list(self, value: Value, wanted: Str = "a list") -> Value {
+  if value is not :list(_) | :nil { fail @wrong_kind(wanted, value) }
   value
 }

@@ -30,7 +30,7 @@ fn Machine.set_item(edit self) {
 
 inline fn Machine.place(edit self, target: Value, subscript: Value) -> (Id, Size) {
   index = @number(subscript)
-  array = @array(target)
+  :array(array) = target else fail @wrong_kind("an array or a map", target)
   size = @read_size(array)
   if not 0 <= index < size {
     fail @mistake("index {index} is outside an array of {size.with_noun("item")}")

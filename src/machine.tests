@@ -107,7 +107,7 @@ test "a literal pays for its items, and reading or writing one costs 1" {
 test "misusing an array stops the run" {
   expect answer("return [1][1]") == "index 1 is outside an array of 1 item"
   expect answer("let a = []; a[-1] = 0") == "index -1 is outside an array of 0 items"
-  expect answer("return list(1)[0]") == "expected an array, but found a list"
+  expect answer("return list(1)[0]") == "expected an array or a map, but found a list"
   expect answer("return [1] == [1]") == "`==` can't compare an array with an array"
   expect answer(`for x in 3 {}`) == "expected an array, a list or a range, but found a number"
 }
