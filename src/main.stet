@@ -6,6 +6,9 @@ import ./study { InputSize, Plan, Stop }
 import ./trial { Failure, Script }
 
 // Counts the work, the longest chain and the peak memory of interview solutions.
+// Without --sizes, measure and compare run n = 1, 2, 4 and so on up to 4096, or until it's too
+// costly. A solution that's left off after one to five sizes gets those in between too.
+// compare also checks the answers at every n from 1 to 31 that's below where a solution stopped.
 data Options {
   // solve's arguments, which may use n (default: 'shuffle(range(n), 1)')
   input: Text?,
@@ -26,12 +29,17 @@ data Run {
 }
 
 data Measure {
-  sizes: Sizes?,    // values of n, as in 10,20,40,80 (default: 1, 2, 4 and so on, up to 4096)
+  // values of n, as in 10,20,40,80 (default: 1, 2, 4 and so on up to 4096, and the sizes in between
+  // for a solution that's left off after one to five of those)
+  sizes: Sizes?,
   lines: Size = 5,  // how many of the fastest growing lines to show
 }
 
 data Compare {
-  sizes: Sizes?,  // values of n, as in 10,20,40,80 (default: 1, 2, 4 and so on, up to 4096)
+  // values of n, as in 10,20,40,80 (default: 1, 2, 4 and so on up to 4096, and the sizes in between
+  // for a solution that's left off after one to five of those, with answers also checked at every n
+  // from 1 to 31)
+  sizes: Sizes?,
 }
 
 data Graph {

@@ -1632,3 +1632,12 @@ test "a parallel matrix product's chain and memory are ~n^2" with scenarios {
     expect result.stderr.starts_with("Left off at n = 128: ")
   })
 }
+
+test "the help says which sizes are run" with scenarios {
+  command = each("", "measure", "compare")
+  with_tool(() => {
+    help = run_command("{command} --help").stdout.words().list().join(" ")
+    expect help.contains("1, 2, 4 and so on up to 4096") and help.contains("in between")
+    expect help.contains("every n from 1 to 31") == (command != "measure")
+  })
+}

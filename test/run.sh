@@ -41,6 +41,16 @@ mv out first
 expect_exit 0 "$PROGRAM" compare "$examples/insertion_sort.ws" "$examples/merge_sort.ws"
 diff first out
 
+# A sort that's only wrong at odd sizes is caught between the doubling ones.
+sed 's|slice(xs, n / 2, n)|slice(xs, n - n / 2, n)|' "$examples/merge_sort.ws" > odd.ws
+expect_exit 1 "$PROGRAM" compare "$examples/merge_sort.ws" odd.ws
+expect_text err 'odd.ws give different answers at n = 3'
+
+# The costliest checks there can be, where each of the 26 runs uses up the whole limit on work.
+echo 'fn solve(n) { while 4096 % n != 0 {}; return n }' > stuck.ws
+expect_exit 0 "$PROGRAM" compare stuck.ws stuck.ws -i n
+diff /dev/null err
+
 # The table that candidates read is the one that they're charged from.
 expect_exit 0 "$PROGRAM" costs
 sed -n '/^operation  /,/^```/p' "$project/LANGUAGE.md" | sed '$d' | diff - out
