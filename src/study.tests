@@ -137,3 +137,17 @@ test "two solutions disagree just if their answers differ, however each hands it
   expect found.studies.all(study => study.stop is none)
   expect found.disagreements.is_empty() == (v == 1)
 }
+
+fn line_label(line: Str, sizes: [InputSize]) -> Text {
+  solution = trial.load_solution("test.ws", "fn solve(n) \{ {line} }")
+  study = measure(solution, trial.load_arguments("n"), plan(sizes, none))
+  study.ranked_lines((row, at) => row.work_by_line[at])[0].growth.label()
+}
+
+test "a line's label follows the same rules as a total's" {
+  halving = `while n > 1 { n = n / 2; range(50) }`
+  expect line_label(halving, [40, 41, 42, 43]) == "unclear"
+  expect line_label(`let a = []; for i in 0..n { push(a, i) }`, [14, 15, 16, 17, 18, 19])
+    == "unclear"
+  expect line_label("range(n * n); {halving}", [2, 4, 8, 16, 32, 64]) == "~n^2"
+}
