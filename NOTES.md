@@ -35,7 +35,7 @@
 - An "unclear" line ranks as high as any line that costs no more and rose by no larger a factor over the six largest sizes, and always above "~1".
 - A cost that falls anywhere in the six largest sizes, or that just makes one small jump, isn't labeled "~exponential". The closer the sizes are, the less noise it takes to be "unclear".
 - A cost that never falls over the six largest sizes is only "~1" if it's exactly the same at every measured size from half of the largest, or from less. That goes for a cost of 0 too.
-- Where the fitted sizes span less than a doubling, one jump or any noise makes a cost "unclear", however large the rest of it is. Rounding is up to half of the step that the cost moves in, as when a loop has `n / 3` turns. If that leaves two rates open, it's "unclear" too, except that a whole power of n is preferred.
+- Where the fitted sizes span less than a doubling, a jump or noise that's more than rounding makes a cost "unclear", however large a constant it's added to. Rounding is under half of the largest step that divides all of the cost's changes, such as one turn of a loop that has `n / 3` turns. If that leaves two rates open, it's "unclear" too, except that a whole power of n is preferred. With n^2 or more, lower terms may account for a further 0.01% of the rise.
 - A cost that's exactly a named curve, a term in log n and a constant, at six doubling sizes, gets that curve even if the term in log n is the larger at those sizes.
 - A call's own charge goes to the line of the call, and what it does goes to the lines of its function.
 - Where an expression runs over several lines, an operator's charge goes to the operator's line.
