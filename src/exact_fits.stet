@@ -18,10 +18,10 @@ fn curve_beside_log(points: [Point]) -> Curve? {
   // A square root is never whole at all six. So allow for rounding, where it's next to nothing
   // beside what the curve accounts for.
   logs = points.map(point => Curve.logarithmic.at(point.size))
-  max_error = min(0.5, 0.001 * fit_line(logs, costs_of(points)).error())
+  max_error = min(0.5, 0.001 * fit_line(logs, costs_of(points)).error)
   for curve in Curve.all[2..] {
     fit = fit_beside(logs, points.map(point => curve.at(point.size)), costs_of(points))
-    if fit.slope > 0.0 and fit.error() < max_error { return curve }
+    if fit.slope > 0.0 and fit.error < max_error { return curve }
   }
 
   none
@@ -69,7 +69,7 @@ fn is_rounded_line(points: [Point], rounding: F64) -> Bool {
   line = fit_curve(points, [], :linear, has_lower_term: false)
   root = fit_curve(points, [], :square_root, has_lower_term: false)
   share = share_of_cost(points, line.slope, 1.0)
-  line.error() < rounding and share < 1.1 and (share > 0.7 or root.error() > 2.0 * rounding)
+  line.error < rounding and share < 1.1 and (share > 0.7 or root.error > 2.0 * rounding)
 }
 
 // Nested loops can have more terms than the points can pin down. So this fits the first two, for
@@ -78,7 +78,7 @@ fn leading_power(points: [Point], rounding: F64) -> Growth? {
   power = fit_power(points).slope.round()
   if not power >= 2.0 { return none }
   fit = fit_beside(powers_of(points, power - 1.0), powers_of(points, power), costs_of(points))
-  is_exact = fit.error() < max(rounding, later_terms * F64(increase(points)))
+  is_exact = fit.error < max(rounding, later_terms * F64(increase(points)))
   if is_exact and 0.7 < share_of_cost(points, fit.slope, power) < 1.5 {
     whole_power(power)
   } else {
@@ -90,12 +90,12 @@ fn leading_power(points: [Point], rounding: F64) -> Growth? {
 // terms are only tried if nothing simpler does, and if that leaves two points to spare.
 fn rounded_rate(points: [Point], rounding: F64) -> Growth? {
   power = fit_power(points).slope
-  is_power = fit_line(powers_of(points, power), costs_of(points)).error() < rounding
+  is_power = fit_line(powers_of(points, power), costs_of(points)).error < rounding
   for has_lower_term in [false, true] {
     fits = Curve.all[1..].map(curve => (curve, fit_curve(points, [], curve, has_lower_term)))
-    near = fits.filter(((_, fit)) => fit.error() < 2.0 * rounding)
+    near = fits.filter(((_, fit)) => fit.error < 2.0 * rounding)
     if near is [(curve, fit)]
-        and fit.error() < rounding
+        and fit.error < rounding
         and fit.slope > 0.0
         and (curve.logs == 0 or not is_power) {
       return :curve(curve)

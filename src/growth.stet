@@ -2,6 +2,8 @@
 // feeds back into a cost.
 part exact_fits
 
+import ./least_squares { Fit, fit_beside, fit_line }
+
 pub data Point { size: Int, cost: Int } where size >= 1 and cost >= 0
 
 // Each is n^power × (log n)^logs. The slowest come first.
@@ -115,7 +117,7 @@ fn best_fit(recent: [Point]) -> Growth {
   if best_curve(points, exact_error, has_lower_term: true) is some(curve) { return :curve(curve) }
 
   // Overhead flattens a slope, so look for a curve that does much better than any power.
-  better_error = min(fit_power(points).error() / 2.0, close_error)
+  better_error = min(fit_power(points).error / 2.0, close_error)
   if best_curve(points, better_error, has_lower_term: false) is some(curve) { return :curve(curve) }
   nearest_by_slope(points)
 }
@@ -137,8 +139,7 @@ fn is_exponential(points: [Point]) -> Bool {
   if has_fall(points) or is_one_jump(points) { return false }
   ending = points.last_items(3)
   by_size = fit_line(ending.map(point => F64(point.size)), log_costs(ending))
-  fit_power(ending.last_items(2)).slope > steep_power
-    and by_size.error() < fit_power(ending).error()
+  fit_power(ending.last_items(2)).slope > steep_power and by_size.error < fit_power(ending).error
 }
 
 // Between sizes that are close together, an array that doubles is steeper than any curve. But it's
@@ -161,9 +162,9 @@ fn best_curve(points: [Point], max_error: F64, has_lower_term: Bool) -> Curve? {
   for curve in Curve.all[1..] {
     fit = fit_curve(points, weights, curve, has_lower_term)
     explained = fit.slope * (curve.at(last.size) - curve.at(first.size))
-    if explained > least_share * F64(increase(points)) and fit.error(weights) < to_beat {
+    if explained > least_share * F64(increase(points)) and fit.error < to_beat {
       // A faster curve has to do clearly better, and by more than rounding.
-      (best, to_beat) = (curve, fit.error(weights) * 0.8 - 1e-9)
+      (best, to_beat) = (curve, fit.error * 0.8 - 1e-9)
     }
   }
 
@@ -180,11 +181,6 @@ fn fit_curve(points: [Point], weights: [F64], curve: Curve, has_lower_term: Bool
   fit_line(terms, costs_of(points), weights)
 }
 
-// Fits a line, and allows for a lower term by taking its part out of both sides first.
-fn fit_beside(lower: [F64], xs: [F64], ys: [F64], weights: [F64] = []) -> Fit {
-  fit_line(fit_line(lower, xs, weights).residuals, fit_line(lower, ys, weights).residuals, weights)
-}
-
 // A cost that depends on the data is too noisy for that, so this goes by its slope on log-log axes.
 fn nearest_by_slope(points: [Point]) -> Growth {
   fit = fit_power(points)
@@ -192,7 +188,7 @@ fn nearest_by_slope(points: [Point]) -> Growth {
   // The closer the sizes, the less noise it takes to tilt the slope. Four that double count in
   // full.
   spread = min((F64(points[points.size - 1].size) / F64(points[0].size)).log2() / 3.0, 1.0)
-  if not fit.error() < worst_error * spread { return :unclear }
+  if not fit.error < worst_error * spread { return :unclear }
 
   // A logarithm's curve is 0 at n = 1, which has no place on those axes.
   sizes = points.map(point => point.size).filter(size => size > 1)
@@ -224,35 +220,6 @@ fn log_costs(points: [Point]) -> List<F64> { points.map(point => F64(point.cost)
 
 fn fit_power(points: [Point]) -> Fit {
   fit_line(points.map(point => F64(point.size).ln()), log_costs(points))
-}
-
-data Fit { slope: F64, residuals: List<F64> }
-
-// Least squares. With no weights, every point counts the same.
-fn fit_line(xs: [F64], ys: [F64], weights: [F64] = []) -> Fit {
-  total = weighted_sum(xs.size, weights, _ => 1.0)
-  mean_x = weighted_sum(xs.size, weights, at => xs[at]) / total
-  mean_y = weighted_sum(xs.size, weights, at => ys[at]) / total
-  slope = weighted_sum(xs.size, weights, at => (xs[at] - mean_x) * (ys[at] - mean_y))
-    / weighted_sum(xs.size, weights, at => (xs[at] - mean_x).powi(2))
-  Fit {
-    slope,
-    residuals: List.filled_by(xs.size, at => ys[at] - mean_y - slope * (xs[at] - mean_x)),
-  }
-}
-
-fn Fit.error(self, weights: [F64] = []) -> F64 {
-  count = @residuals.size
-  (weighted_sum(count, weights, at => @residuals[at].powi(2)) / F64(count)).sqrt()
-}
-
-fn weighted_sum(count: Size, weights: [F64], term: fn(Int) -> F64) -> F64 {
-  var sum = 0.0
-  for at in 0..count {
-    sum += term(at) * if weights.is_empty() { 1.0 } else { weights[at] }
-  }
-
-  sum
 }
 
 // Every label that names a rate starts with `~`, to mark it as an estimate.
