@@ -9,7 +9,7 @@ const later_terms = 0.0001
 
 // Halving a problem adds a term in log n, which can outweigh the curve at all but the largest
 // sizes. This returns the curve if six doubling sizes show exactly it, such a term and a constant.
-fn curve_beside_log(points: [Point]) -> Curve? {
+fn curve_beside_log(points: [Point]) -> RisingCurve? {
   if points.size < points_used { return none }
   for at in 1..points.size {
     if points[at].size - points[at - 1].size != points[at - 1].size { return none }
@@ -17,14 +17,9 @@ fn curve_beside_log(points: [Point]) -> Curve? {
 
   // A square root is never whole at all six. So allow for rounding, where it's next to nothing
   // beside what the curve accounts for.
-  logs = points.map(point => Curve.logarithmic.at(point.size))
-  max_error = min(0.5, 0.001 * fit_line(logs, costs_of(points)).error)
-  for curve in Curve.all[2..] {
-    fit = fit_beside(logs, points.map(point => curve.at(point.size)), costs_of(points))
-    if fit.slope > 0.0 and fit.error < max_error { return curve }
-  }
-
-  none
+  max_error = min(0.5, 0.001 * fit_line(Curve.logarithmic.values(points), costs_of(points)).error)
+  search = CurveSearch { points, lower_term: :logarithm, max_error }
+  search.first_where(fit => fit.scale > 0.0)?.curve
 }
 
 // Between close sizes every curve is nearly straight, and one jump can tilt it into any other. So
@@ -66,8 +61,8 @@ fn exact_degree(points: [Point]) -> Int? {
 // Other curves pass for a line too, so it has to be most of the cost, or plainly straighter than a
 // square root. One that overshoots the cost is more likely the tangent of a faster curve.
 fn is_rounded_line(points: [Point], rounding: F64) -> Bool {
-  line = fit_curve(points, [], :linear, has_lower_term: false)
-  root = fit_curve(points, [], :square_root, has_lower_term: false)
+  line = fit_line(Curve.linear.values(points), costs_of(points))
+  root = fit_line(Curve.square_root.values(points), costs_of(points))
   share = share_of_cost(points, line.slope, 1.0)
   line.error < rounding and share < 1.1 and (share > 0.7 or root.error > 2.0 * rounding)
 }
@@ -91,14 +86,13 @@ fn leading_power(points: [Point], rounding: F64) -> Growth? {
 fn rounded_rate(points: [Point], rounding: F64) -> Growth? {
   power = fit_power(points).slope
   is_power = fit_line(powers_of(points, power), costs_of(points)).error < rounding
-  for has_lower_term in [false, true] {
-    fits = Curve.all[1..].map(curve => (curve, fit_curve(points, [], curve, has_lower_term)))
-    near = fits.filter(((_, fit)) => fit.error < 2.0 * rounding)
-    if near is [(curve, fit)]
+  for lower_term in [LowerTerm.nothing, :next_term] {
+    near = CurveSearch { points, lower_term, max_error: 2.0 * rounding }.list()
+    if near is [fit]
         and fit.error < rounding
-        and fit.slope > 0.0
-        and (curve.logs == 0 or not is_power) {
-      return :curve(curve)
+        and fit.scale > 0.0
+        and (fit.curve.logs == 0 or not is_power) {
+      return :curve(fit.curve)
     }
 
     if not near.is_empty() { return none }
@@ -120,7 +114,7 @@ fn share_of_cost(points: [Point], scale: F64, power: F64) -> F64 {
 }
 
 fn whole_power(power: F64) -> Growth {
-  curve = Curve.all.first_where(curve => curve.power == power and curve.logs == 0)
+  curve = rising_curves.first_where(curve => curve.power == power and curve.logs == 0)
     else return :power(power)
   :curve(curve)
 }

@@ -1,24 +1,10 @@
 // Estimates how a cost grows, from a few measurements. This uses floating point, but nothing here
 // feeds back into a cost.
-part exact_fits
+part curves, exact_fits
 
 import ./least_squares { Fit, fit_beside, fit_line }
 
 pub data Point { size: Int, cost: Int } where size >= 1 and cost >= 0
-
-// Each is n^power × (log n)^logs. The slowest come first.
-pub table Curve | label: Str  | power: F64 | logs: Int {
-  constant      | "1"         | 0.0        | 0
-  logarithmic   | "log n"     | 0.0        | 1
-  log_squared   | "log^2 n"   | 0.0        | 2
-  square_root   | "sqrt n"    | 0.5        | 0
-  linear        | "n"         | 1.0        | 0
-  n_log_n       | "n log n"   | 1.0        | 1
-  n_log_squared | "n log^2 n" | 1.0        | 2
-  quadratic     | "n^2"       | 2.0        | 0
-  n2_log_n      | "n^2 log n" | 2.0        | 1
-  cubic         | "n^3"       | 3.0        | 0
-}
 
 pub type Growth = unclear | curve(Curve) | power(F64) | exponential
 
@@ -30,9 +16,6 @@ const fewest_points = 4
 const exact_error = 0.0003
 const close_error = 0.05
 const worst_error = 0.4
-
-// A curve has to account for this much of the rise, or it may just be soaking up the error.
-const least_share = 0.1
 
 // A power of n that's further than this from every curve is named by its number.
 const power_tolerance = 0.12
@@ -114,11 +97,11 @@ fn best_fit(recent: [Point]) -> Growth {
   if are_close(points) { return exact_rate(points) else :unclear }
 
   // Most costs are a formula in n, and then a curve shows even under large lower terms.
-  if best_curve(points, exact_error, has_lower_term: true) is some(curve) { return :curve(curve) }
+  if best_curve(points, exact_error, :next_term) is some(curve) { return :curve(curve) }
 
   // Overhead flattens a slope, so look for a curve that does much better than any power.
   better_error = min(fit_power(points).error / 2.0, close_error)
-  if best_curve(points, better_error, has_lower_term: false) is some(curve) { return :curve(curve) }
+  if best_curve(points, better_error, :nothing) is some(curve) { return :curve(curve) }
   nearest_by_slope(points)
 }
 
@@ -153,34 +136,6 @@ fn is_one_jump(points: [Point]) -> Bool {
 
 fn pace(from: Point, to: Point) -> F64 { F64(to.cost - from.cost) / F64(to.size - from.size) }
 
-// Returns the rising curve that fits best, if its error is below `max_error`.
-fn best_curve(points: [Point], max_error: F64, has_lower_term: Bool) -> Curve? {
-  weights = points.map(point => F64(point.cost).powi(-2))
-  (first, last) = (points[0], points[points.size - 1])
-  if increase(points) <= 0 { return none }
-  var best: Curve? = none, to_beat = max_error
-  for curve in Curve.all[1..] {
-    fit = fit_curve(points, weights, curve, has_lower_term)
-    explained = fit.slope * (curve.at(last.size) - curve.at(first.size))
-    if explained > least_share * F64(increase(points)) and fit.error < to_beat {
-      // A faster curve has to do clearly better, and by more than rounding.
-      (best, to_beat) = (curve, fit.error * 0.8 - 1e-9)
-    }
-  }
-
-  best
-}
-
-// Fits a + b × curve.
-fn fit_curve(points: [Point], weights: [F64], curve: Curve, has_lower_term: Bool) -> Fit {
-  terms = points.map(point => curve.at(point.size))
-  if has_lower_term and curve.next_term() is some(next) {
-    return fit_beside(points.map(point => next.at(point.size)), terms, costs_of(points), weights)
-  }
-
-  fit_line(terms, costs_of(points), weights)
-}
-
 // A cost that depends on the data is too noisy for that, so this goes by its slope on log-log axes.
 fn nearest_by_slope(points: [Point]) -> Growth {
   fit = fit_power(points)
@@ -199,19 +154,6 @@ fn nearest_by_slope(points: [Point]) -> Growth {
 
   nearest = distances.find_min_by(distance => distance) else panic("there are curves")
   if distances[nearest] < power_tolerance { :curve(Curve.all[nearest]) } else { :power(fit.slope) }
-}
-
-fn Curve.at(self, size: Int) -> F64 { F64(size).pow(@power) * F64(size).ln().powi(@logs) }
-
-// The term that usually comes second in a formula that starts with this curve.
-fn Curve.next_term(self) -> Curve? {
-  match self {
-    :constant | :logarithmic | :square_root => none
-    :log_squared | :linear => :logarithmic
-    :n_log_n | :quadratic => :linear
-    :n_log_squared => :n_log_n
-    :n2_log_n | :cubic => :quadratic
-  }
 }
 
 fn increase(points: [Point]) -> Int { points[points.size - 1].cost - points[0].cost }
