@@ -10,18 +10,9 @@ pub type Growth = unclear | curve(Curve) | power(F64) | exponential
 
 // Small inputs are mostly overhead, so only this many of the largest are looked at.
 const points_used = 6
+
+// A curve, a lower term and a constant can go through any three points.
 const fewest_points = 4
-
-// Errors are the typical distance between a fit and a measurement, as a fraction of its cost.
-const exact_error = 0.0003
-const close_error = 0.05
-const worst_error = 0.4
-
-// A power of n that's further than this from every curve is named by its number.
-const power_tolerance = 0.12
-
-// A cost has to rise faster than this power of n to be exponential.
-const steep_power = 3.5
 
 spec fn never_falls(points: [Point]) -> Bool {
   every at in 1..points.size { points[at - 1].cost <= points[at].cost }
@@ -33,7 +24,8 @@ spec fn is_in_order(points: [Point]) -> Bool {
   }
 }
 
-// The points are in order of size, and no two have the same one.
+// Applies the rules for a label in order, and the first that has an answer wins. The points are in
+// order of size, and no two have the same one.
 pub fn estimate(all_points: [Point]) -> Growth {
   spec count = all_points.size
   spec is_called_level = result is :curve(:constant) and never_falls(all_points.last_items(6))
@@ -61,60 +53,56 @@ pub fn estimate(all_points: [Point]) -> Growth {
   }
 
   recent = all_points.last_items(points_used)
-  growth = best_fit(recent)
+  if recent.size < fewest_points { return :unclear }
+  if is_level(recent.last_items(fewest_points)) { return constant_or_unclear(all_points) }
 
-  // An array's room or a search's depth can stay the same for almost a whole doubling.
-  if growth is :curve(:constant)
-      and not has_fall(recent)
-      and not is_level_for_a_doubling(all_points) {
-    return :unclear
-  }
+  // First come the costs that follow a formula, or that outrun every curve.
+  if curve_beside_log(recent) is some(curve) { return :curve(curve) }
+  points = after_last_zero(recent)
+  if points.size < fewest_points { return :unclear }
+  if is_exponential(points) { return :exponential }
+  if are_close(points) { return rate_at_close_sizes(points) else :unclear }
+  if curve_of_formula(points) is some(curve) { return :curve(curve) }
 
-  growth
+  // A cost that depends on the data is too noisy for those, so it goes by its trend.
+  trend = fit_power(points)
+  if curve_under_overhead(points, trend) is some(curve) { return :curve(curve) }
+  if is_too_noisy(points, trend) { return :unclear }
+  nearest = curve_with_slope(points, trend.slope) else return :power(trend.slope)
+  if nearest is :constant { constant_or_unclear(all_points) } else { :curve(nearest) }
 }
 
-fn has_fall(points: [Point]) -> Bool { not points.map(point => point.cost).is_sorted() }
+// Judges a cost that looks flat. Nothing else gives ~1.
+//
+// An array's room or a search's depth can stay the same for almost a whole doubling, so a cost that
+// never falls has to be level for a whole one. One that falls is noisy, and only needs sizes that
+// span one.
+fn constant_or_unclear(all_points: [Point]) -> Growth {
+  recent = all_points.last_items(points_used)
+  is_constant = if has_fall(recent) {
+    not are_close(recent)
+  } else {
+    is_level_for_a_doubling(all_points)
+  }
+
+  if is_constant { :curve(:constant) } else { :unclear }
+}
 
 // Whether the cost is the same all the way from half of the largest size, or from less.
 fn is_level_for_a_doubling(points: [Point]) -> Bool {
   largest = points.last() else return false
   start = points.find_last_where(point => point.size <= largest.size / 2) else return false
-  points[start..].all(point => point.cost == largest.cost)
+  is_level(points[start..])
 }
 
-fn best_fit(recent: [Point]) -> Growth {
-  if recent.size < fewest_points { return :unclear }
-  if recent.last_items(fewest_points).all(point => point.cost == recent[recent.size - 1].cost) {
-    return if are_close(recent) and has_fall(recent) { :unclear } else { :curve(:constant) }
-  }
-
-  if curve_beside_log(recent) is some(curve) { return :curve(curve) }
-
-  // A line that only runs on large inputs is judged by those.
-  points = recent[(recent.find_last_where(point => point.cost == 0) else -1) + 1..]
-  if points.size < fewest_points { return :unclear }
-  if is_exponential(points) { return :exponential }
-  if are_close(points) { return exact_rate(points) else :unclear }
-
-  // Most costs are a formula in n, and then a curve shows even under large lower terms.
-  if best_curve(points, exact_error, :next_term) is some(curve) { return :curve(curve) }
-
-  // Overhead flattens a slope, so look for a curve that does much better than any power.
-  better_error = min(fit_power(points).error / 2.0, close_error)
-  if best_curve(points, better_error, :nothing) is some(curve) { return :curve(curve) }
-  nearest_by_slope(points)
+// A line that only runs on large inputs is judged by those.
+fn after_last_zero(points: [Point]) -> [Point] {
+  points[(points.find_last_where(point => point.cost == 0) else -1) + 1..]
 }
 
-// Whether the sizes span less than a doubling.
-fn are_close(points: [Point]) -> Bool { points[0].size > points[points.size - 1].size / 2 }
-
-// How many times over the cost rose, across the sizes that an estimate looks at.
-pub fn rise(all_points: [Point]) -> F64 {
-  require not all_points.is_empty()
-
-  recent = all_points.last_items(points_used)
-  F64(recent[recent.size - 1].cost) / F64(max(recent[0].cost, 1))
-}
+// A cost has to rise faster than this power of n to be exponential. It's clear of the steepest
+// curve, which is n^3.
+const steep_power = 3.5
 
 // The cost never falls, it ends by rising faster than any curve, and its logarithm follows n better
 // than log n.
@@ -126,7 +114,8 @@ fn is_exponential(points: [Point]) -> Bool {
 }
 
 // Between sizes that are close together, an array that doubles is steeper than any curve. But it's
-// a small jump, and the steps before it don't speed up toward it as an exponential's do.
+// a small jump, and the steps before it don't speed up toward it as an exponential's do. Those
+// speed up by about the same factor each time, so a last factor that's its cube counts as a jump.
 fn is_one_jump(points: [Point]) -> Bool {
   [a, b, c, d] = points.last_items(4) else panic("there are at least four")
   if F64(d.cost) > F64(c.cost) * F64(2).pow(steep_power) { return false }
@@ -136,32 +125,68 @@ fn is_one_jump(points: [Point]) -> Bool {
 
 fn pace(from: Point, to: Point) -> F64 { F64(to.cost - from.cost) / F64(to.size - from.size) }
 
-// A cost that depends on the data is too noisy for that, so this goes by its slope on log-log axes.
-fn nearest_by_slope(points: [Point]) -> Growth {
-  fit = fit_power(points)
+// A curve that's off by more than this much of each cost doesn't fit, however a power does.
+const near_error = 0.05
 
-  // The closer the sizes, the less noise it takes to tilt the slope. Four that double count in
-  // full.
-  spread = min((F64(points[points.size - 1].size) / F64(points[0].size)).log2() / 3.0, 1.0)
-  if not fit.error < worst_error * spread { return :unclear }
+// Overhead flattens a trend, so this looks for a curve that has under half of the trend's error.
+fn curve_under_overhead(points: [Point], trend: Fit) -> RisingCurve? {
+  best_curve(points, min(trend.error / 2.0, near_error), :nothing)
+}
 
-  // A logarithm's curve is 0 at n = 1, which has no place on those axes.
+// With this error in its logarithm, a cost is typically half as large again as its trend, or two
+// thirds of it.
+const worst_error = 0.4
+
+// The closer the sizes, the less noise it takes to tilt the trend. Only sizes that span this many
+// doublings, as the fewest that double do, are allowed all of `worst_error`.
+const full_spread = F64(fewest_points - 1)
+
+fn is_too_noisy(points: [Point], trend: Fit) -> Bool {
+  doublings = (F64(points[points.size - 1].size) / F64(points[0].size)).log2()
+  not trend.error < worst_error * min(doublings / full_spread, 1.0)
+}
+
+// A power of n that's further than this from every curve is named by its number. It's about the gap
+// between n and n log n at the largest default sizes.
+const power_tolerance = 0.12
+
+// Returns the curve whose own trend, over the same sizes, is nearest to the slope.
+fn curve_with_slope(points: [Point], slope: F64) -> Curve? {
+  // A logarithm's curve is 0 at n = 1, which has no place on log-log axes.
   sizes = points.map(point => point.size).filter(size => size > 1)
   distances = Curve.all.map(curve => {
     line = fit_line(sizes.map(size => F64(size).ln()), sizes.map(size => curve.at(size).ln()))
-    (line.slope - max(fit.slope, 0.0)).abs()
+    (line.slope - max(slope, 0.0)).abs()
   })
 
   nearest = distances.find_min_by(distance => distance) else panic("there are curves")
-  if distances[nearest] < power_tolerance { :curve(Curve.all[nearest]) } else { :power(fit.slope) }
+  if distances[nearest] < power_tolerance { Curve.all[nearest] } else { none }
 }
+
+// Fits a line on log-log axes, so that its slope is a power of n.
+fn fit_power(points: [Point]) -> Fit {
+  fit_line(points.map(point => F64(point.size).ln()), log_costs(points))
+}
+
+fn is_level(points: [Point]) -> Bool {
+  points.all(point => point.cost == points[points.size - 1].cost)
+}
+
+fn has_fall(points: [Point]) -> Bool { not points.map(point => point.cost).is_sorted() }
+
+// Whether the sizes span less than a doubling.
+fn are_close(points: [Point]) -> Bool { points[0].size > points[points.size - 1].size / 2 }
 
 fn increase(points: [Point]) -> Int { points[points.size - 1].cost - points[0].cost }
 fn costs_of(points: [Point]) -> List<F64> { points.map(point => F64(point.cost)) }
 fn log_costs(points: [Point]) -> List<F64> { points.map(point => F64(point.cost).ln()) }
 
-fn fit_power(points: [Point]) -> Fit {
-  fit_line(points.map(point => F64(point.size).ln()), log_costs(points))
+// How many times over the cost rose, across the sizes that an estimate looks at.
+pub fn rise(all_points: [Point]) -> F64 {
+  require not all_points.is_empty()
+
+  recent = all_points.last_items(points_used)
+  F64(recent[recent.size - 1].cost) / F64(max(recent[0].cost, 1))
 }
 
 // Every label that names a rate starts with `~`, to mark it as an estimate.
@@ -176,12 +201,15 @@ pub fn Growth.label(self) -> Text {
   }
 }
 
+// A factor of log n adds this to a rank, which is less than the tenth that sets two powers apart.
+const rank_of_log = 0.01
+
 // Faster growth has a higher rank. A cost that changes in no clear way comes just above a level
-// one.
+// one, and a power ranks as it's printed.
 pub fn Growth.rank(self) -> F64 {
   match self {
-    :unclear => 0.001
-    :curve(curve) => curve.power + 0.01 * F64(curve.logs)
+    :unclear => rank_of_log / 10.0
+    :curve(curve) => curve.power + rank_of_log * F64(curve.logs)
     :power(power) => (power * 10.0).round() / 10.0
     :exponential => F64.infinity()
   }

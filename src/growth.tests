@@ -224,8 +224,10 @@ test "at close sizes, a cost that's rounded gets its own rate" {
   expect label_of_formula(evenly_spaced(14, 1, 6), n => per_turn * (n / 2) + 1) == "~n"
 }
 
+fn curves_that_rise() -> List<Curve> { Curve.all.filter(curve => curve is not :constant) }
+
 test "at close sizes, any curve is named once it bends by more than its rounding" {
-  curve = each(Curve.all[1..])
+  curve = each(curves_that_rise())
   lower = curve.next_term() else Curve.constant
   share = each(0.0, 3.0)
   label = label_at(evenly_spaced(100, 17, 6), n => {
@@ -284,7 +286,7 @@ test "a curve is named under any term in log n and any constant, at six doubling
   per_doubling: u16,
   overhead: u16,
 ) {
-  for curve in Curve.all[1..] {
+  for curve in curves_that_rise() {
     // A square root can't be whole at all six, so it's scaled up until rounding is negligible.
     factor = F64(1 + Int(scale)) * if curve is :square_root { 10_000.0 } else { 1.0 }
     start = Int(first % 6)
