@@ -4,7 +4,8 @@ import ./cost { Operation }
 import ./graph { Graph, Stretch }
 import ./machine { Outcome }
 import ./answers
-import ./study { Disagreement, LineCost, Measure, Stop, Study }
+import ./ranking { LineCost }
+import ./study { Disagreement, Measure, Stop, Study }
 
 pub fn cost_table() -> Text {
   var rows: List<List<Text>> = [["operation", "work", "chain"]]
@@ -66,12 +67,12 @@ pub fn measurements(study: Study, lines_shown: Size) -> Text {
   )
   var sections: List<Text> = [right_aligned(rows)]
 
-  by_work = study.ranked_lines((row, line) => row.work_by_line[line])
+  by_work = ranking.ranked_lines(study, (row, line) => row.work_by_line[line])
   sections.push(line_table(study, :work, by_work.first_items(lines_shown)))
 
   // With nothing in parallel, this would repeat the table above.
   if largest.cost(:chain) < largest.cost(:work) {
-    by_chain = study.ranked_lines((row, line) => row.chain_by_line[line])
+    by_chain = ranking.ranked_lines(study, (row, line) => row.chain_by_line[line])
     sections.push(line_table(study, :chain, by_chain.first_items(lines_shown)))
   }
 

@@ -223,40 +223,6 @@ pub fn Study.cost_at(self, size: InputSize, measure: Measure) -> Int? {
 
 pub fn Study.growth(self, cost: fn(Row) -> Int) -> Growth { growth.estimate(@points(cost)) }
 
-fn Study.points(self, cost: fn(Row) -> Int) -> List<Point> {
+pub fn Study.points(self, cost: fn(Row) -> Int) -> List<Point> {
   @rows.map(row => Point { size: row.size, cost: cost(row) })
-}
-
-// A line's growth, how many times over its cost rose, and its cost on the largest input.
-pub data LineCost { line: Size, growth: Growth, rise: F64, cost: Int }
-
-// Returns the lines that cost anything on the largest input, with the fastest growing first, and
-// the costliest first among equals.
-pub fn Study.ranked_lines(self, cost: fn(Row, Size) -> Int) -> List<LineCost> {
-  largest = @rows.last() else return []
-  var lines = List<LineCost>()
-  for line in 1..=@solution.program.last_line {
-    if cost(largest, line) == 0 { continue }
-    points = @points(row => cost(row, line))
-    lines.push(LineCost {
-      line,
-      growth: growth.estimate(points),
-      rise: growth.rise(points),
-      cost: cost(largest, line),
-    })
-  }
-
-  lines.sorted_by(each => (-each.rank_among(lines), -each.cost))
-}
-
-// The innermost line often has no label, since small inputs don't reach it. So a line with none
-// ranks as high as any that rose no more and costs no more.
-fn LineCost.rank_among(self, lines: [LineCost]) -> F64 {
-  var rank = @growth.rank()
-  if @growth is not :unclear { return rank }
-  for other in lines {
-    if other.rise <= @rise and other.cost <= @cost { rank = max(rank, other.growth.rank()) }
-  }
-
-  rank
 }
