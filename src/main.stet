@@ -1,8 +1,9 @@
 // The command line. This is the only module that reads files or prints.
 import cli
 import io
+import ./plans { InputSize, Plan }
 import ./report
-import ./study { InputSize, Plan, Stop }
+import ./study { Stop }
 import ./trial { Failure, Script }
 
 // Counts the work, the longest chain and the peak memory of interview solutions.
@@ -91,7 +92,7 @@ fn read_input(options: Options) -> Script {
 }
 
 fn plan_of(options: Options, sizes: Sizes?) -> Plan {
-  study.plan(if sizes is some(given) { given.values } else { [] }, options.max_work)
+  plans.plan(if sizes is some(given) { given.values } else { [] }, options.max_work)
 }
 
 // What a command has to say. The notes are for standard error, and a failure may have a report.
@@ -101,7 +102,7 @@ fn response_to(stops: [Stop], take text: Text) -> Response {
   Response {
     report: text,
     notes: stops.map(stop => report.stop_note(stop)),
-    has_failed: stops.any(stop => not stop.is_planned),
+    has_failed: stops.any(stop => not stop.is_left_off),
   }
 }
 

@@ -1,9 +1,9 @@
-import ./study { InputSize }
+import ./plans { InputSize }
 import ./trial
 
 fn study_of(source: Str, sizes: [InputSize]) -> Study {
   solution = trial.load_solution("test.ws", source)
-  study.measure(solution, trial.load_arguments("n"), study.plan(sizes, none))
+  study.measure(solution, trial.load_arguments("n"), plans.plan(sizes, none))
 }
 
 // Its first and last lines both cost something.

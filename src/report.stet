@@ -136,8 +136,8 @@ pub fn only_nil_note(name: Str) -> Text {
 
 // Says why a solution went no further.
 pub fn stop_note(stop: Stop) -> Text {
-  what = if stop.is_planned { "Left off" } else { "Failed" }
-  advice = if stop.is_planned { "\nTo go further, raise --max-work or give --sizes." } else { "" }
+  what = if stop.is_left_off { "Left off" } else { "Failed" }
+  advice = if stop.is_left_off { "\nTo go further, raise --max-work or give --sizes." } else { "" }
   "{what} at n = {stop.size.with_commas()}: {stop.failure.message}{advice}"
 }
 

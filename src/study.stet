@@ -2,33 +2,8 @@
 import ./answers
 import ./growth { Growth, Point }
 import ./machine { Outcome }
+import ./plans { InputSize, Plan, Step }
 import ./trial { Failure, Script }
-
-pub type InputSize = Size where it >= 1
-
-// The sizes are increasing. If they were our choice and not the user's, running out of work just
-// means that we've gone far enough, and sizes between them may be run too.
-pub data Plan { sizes: List<InputSize>, max_work: Int, are_sizes_ours: Bool }
-
-// This keeps each run under a second or so, even if the solution never ends.
-const default_max_work = 20_000_000
-
-pub fn plan(sizes: [InputSize], max_work: Int?) -> Plan {
-  if sizes.is_empty() {
-    doubling = List.filled_by(13, doublings => InputSize(1 << doublings))
-    return Plan { sizes: doubling, max_work: max_work else default_max_work, are_sizes_ours: true }
-  }
-
-  var increasing = sizes.sorted()
-  increasing.dedup()
-  Plan { sizes: increasing, max_work: max_work else Int.max_value(), are_sizes_ours: false }
-}
-
-// The sizes below 32 that doubling skips, in order. Named sizes are never added to.
-fn Plan.sizes_between(self) -> List<InputSize> {
-  if not @are_sizes_ours { return [] }
-  List.filled_by(31, at => InputSize(at + 1)).filter(size => not @sizes.has(size))
-}
 
 pub table Measure | title: Str     | heading: Str {
   work            | "work"         | "Total work"
@@ -67,27 +42,28 @@ fn row_of(size: InputSize, outcome: Outcome) -> Row {
   }
 }
 
-// The size at which a study ended early.
-pub data Stop { size: InputSize, failure: Failure, is_planned: Bool }
+// The size at which a study ended early. A solution is left off, and hasn't failed, if it only ran
+// out of work at a size of our choosing, and has a row to show.
+pub data Stop { size: InputSize, failure: Failure, is_left_off: Bool }
 
 // The rows are in order of size, and come before the stop.
 pub data Study { solution: Script, rows: List<Row> = [], stop: Stop? = none }
 
 pub fn measure(solution: Script, input: Script, plan: Plan) -> Study {
   var study = Study { solution }
-  for size in plan.sizes { _ = study.add_size(size, input, plan) }
-  if study.is_left_off_early() {
-    for size in plan.sizes_between() { _ = study.add_size(size, input, plan) }
+  for step in plan.steps {
+    if study.wants_row(step) { _ = study.add_row(step.size, input, plan) }
   }
 
   study
 }
 
-// A solution that's left off after fewer doubling sizes than this gets the sizes between them too.
-const enough_doublings = 6
+fn Study.wants_row(self, step: Step) -> Bool {
+  not @has_stopped_by(step.size) and (not step.is_between or @is_left_off_early())
+}
 
 fn Study.is_left_off_early(self) -> Bool {
-  @stop is some(stop) and stop.is_planned and @rows.size < enough_doublings
+  @stop is some(stop) and stop.is_left_off and plans.is_early(stop.size)
 }
 
 // The first size at which two solutions gave different answers.
@@ -105,7 +81,6 @@ pub data Comparison {
 // A solution that's being compared.
 data Entrant {
   study: Study,
-  is_measuring: Bool = true,
   failed_check: Stop? = none,
 
   // Whether each of these was so at any size that it finished, with a row or without.
@@ -120,14 +95,8 @@ fn Entrant.is_only_nil(self) -> Bool { @was_given_changeable and not @has_answer
 pub fn compare(solutions: [Script], input: Script, plan: Plan) -> Comparison {
   var entrants = solutions.map(solution => Entrant { study: Study { solution } })
   var mismatches = List<Mismatch>()
-  for size in plan.sizes {
-    mismatches.append(run_size(edit entrants, size, input, plan))
-  }
-
-  // Powers of two hide slips at odd sizes, so everyone runs the sizes between, if only as a check.
-  for edit entrant in entrants { entrant.is_measuring = entrant.study.is_left_off_early() }
-  for size in plan.sizes_between() {
-    mismatches.append(run_size(edit entrants, size, input, plan))
+  for step in plan.steps {
+    mismatches.append(run_step(edit entrants, step, input, plan))
   }
 
   var disagreements = Map<(Int, Int), Disagreement>()
@@ -152,18 +121,13 @@ data Mismatch { size: InputSize, first: Int, second: Int }
 
 // Each solution gets its own copy of the input, and its answer is checked against that of the first
 // to finish.
-fn run_size(
-  edit entrants: [Entrant],
-  size: InputSize,
-  input: Script,
-  plan: Plan,
-) -> List<Mismatch> {
+fn run_step(edit entrants: [Entrant], step: Step, input: Script, plan: Plan) -> List<Mismatch> {
   var reference: (Int, Outcome)? = none, mismatches = List<Mismatch>()
   for index in 0..entrants.size {
-    outcome = entrants[index].run(size, input, plan) else continue
+    outcome = entrants[index].run(step, input, plan) else continue
     if reference is some((first, known)) {
       if answers.are_same(known.heap, known.answer, outcome.heap, outcome.answer) { continue }
-      mismatches.push(Mismatch { size, first, second: index })
+      mismatches.push(Mismatch { size: step.size, first, second: index })
     } else {
       reference = (index, outcome)
     }
@@ -172,12 +136,13 @@ fn run_size(
   mismatches
 }
 
-// Returns none if the solution has no answer at this size.
-fn Entrant.run(edit self, size: InputSize, input: Script, plan: Plan) -> Outcome? {
-  finished = if @is_measuring {
-    @study.add_size(size, input, plan)
+// Returns none if the solution has no answer at this size. Powers of two hide slips at odd sizes,
+// so a size that gets no row is still run, as a check.
+fn Entrant.run(edit self, step: Step, input: Script, plan: Plan) -> Outcome? {
+  finished = if @study.wants_row(step) {
+    @study.add_row(step.size, input, plan)
   } else {
-    @check(size, input, plan)
+    @check(step.size, input, plan)
   }
 
   outcome = try finished
@@ -193,22 +158,21 @@ fn Entrant.check(edit self, size: InputSize, input: Script, plan: Plan) -> Outco
 
   if @study.has_stopped_by(size) or @failed_check is not none { return none }
   trial.run(@study.solution, input, size, plan.max_work) catch failure {
-    if not failure.is_out_of_work { @failed_check = Stop { size, failure, is_planned: false } }
+    if not failure.is_out_of_work { @failed_check = Stop { size, failure, is_left_off: false } }
     return none
   }
 }
 
 fn Study.has_stopped_by(self, size: InputSize) -> Bool { @stop is some(stop) and stop.size <= size }
 
-// Returns none if the study stops at this size or a smaller one. The size may be below some that
-// have been run, and then stopping at it drops those.
-fn Study.add_size(edit self, size: InputSize, input: Script, plan: Plan) -> Outcome? {
-  if @has_stopped_by(size) { return none }
+// Returns none if the study stops at this size. The size may be below some that have been run, and
+// then stopping at it drops those.
+fn Study.add_row(edit self, size: InputSize, input: Script, plan: Plan) -> Outcome? {
   smaller = @rows.partition_point(row => row.size < size)
   outcome = trial.run(@solution, input, size, plan.max_work) catch failure {
     @rows.truncate(smaller)
-    is_planned = failure.is_out_of_work and plan.are_sizes_ours and not @rows.is_empty()
-    @stop = Stop { size, failure, is_planned }
+    is_left_off = failure.is_out_of_work and plan.are_sizes_ours and not @rows.is_empty()
+    @stop = Stop { size, failure, is_left_off }
     return none
   }
 

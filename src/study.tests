@@ -20,7 +20,7 @@ test "two solutions disagree just if their answers differ, however each hands it
   found = compare(
     [first.solution(1), second.solution(v)],
     trial.load_arguments("n, [0, 0]"),
-    plan([1], none),
+    plans.plan([1], none),
   )
   expect found.studies.all(study => study.stop is none)
   expect found.disagreements.is_empty() == (v == 1)

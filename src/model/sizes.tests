@@ -1,5 +1,6 @@
 // Draws solutions that go wrong at any sizes, and holds measure and compare to a plain account of
 // which sizes each gets and which answers differ.
+import ../plans
 import ../report
 import ../study { Disagreement, Study }
 import ../trial { Script }
@@ -72,7 +73,7 @@ fn walk_of(found: Study) -> Walk {
 }
 
 fn expect_sizes(solution: Solution) {
-  found = study.measure(solution.script("a"), input(), study.plan([], max_work))
+  found = study.measure(solution.script("a"), input(), plans.plan([], max_work))
   walk = solution.default_walk()
   expect walk_of(found) == walk
   if walk.stopped_at is some(size) {
@@ -81,7 +82,7 @@ fn expect_sizes(solution: Solution) {
     expect found.stop is some(stop) and report.stop_note(stop).starts_with(opening)
   }
 
-  named = study.measure(solution.script("a"), input(), study.plan([1, 2, 4, 8, 16], max_work))
+  named = study.measure(solution.script("a"), input(), plans.plan([1, 2, 4, 8, 16], max_work))
   expect walk_of(named) == solution.walk(doubling[..5])
 }
 
@@ -93,7 +94,7 @@ test "and whatever happens to it on the way" (solution: Solution) { expect_sizes
 
 fn expect_comparison(solutions: [Solution]) {
   scripts = List.filled_by(solutions.size, at => solutions[at].script("s{at}"))
-  plan = study.plan([], max_work)
+  plan = plans.plan([], max_work)
   found = study.compare(scripts, input(), plan)
   alone = scripts.map(script => study.measure(script, input(), plan))
   expect found.studies == alone
