@@ -1,9 +1,10 @@
 // The command line. This is the only module that reads files or prints.
 import cli
 import io
+import ./comparisons
 import ./plans { InputSize, Plan }
 import ./report
-import ./study { Stop }
+import ./study
 import ./trial { Failure, Script }
 
 // Counts the work, the longest chain and the peak memory of interview solutions.
@@ -98,14 +99,6 @@ fn plan_of(options: Options, sizes: Sizes?) -> Plan {
 // What a command has to say. The notes are for standard error, and a failure may have a report.
 data Response { report: Text, notes: List<Text> = [], has_failed: Bool = false }
 
-fn response_to(stops: [Stop], take text: Text) -> Response {
-  Response {
-    report: text,
-    notes: stops.map(stop => report.stop_note(stop)),
-    has_failed: stops.any(stop => not stop.is_left_off),
-  }
-}
-
 // This can't reach a clock or a source of randomness, so the report depends on the command line and
 // the files alone.
 fn respond(options: Options) -> Response uses files.read {
@@ -118,19 +111,20 @@ fn respond(options: Options) -> Response uses files.read {
     :measure(file, measure) => {
       found =
         study.measure(read_solution(file), read_input(options), plan_of(options, measure.sizes))
-      stops: List<Stop> = if found.stop is some(stop) { [stop] } else { [] }
-      response_to(stops, report.measurements(found, measure.lines))
+      Response {
+        report: report.measurements(found, measure.lines),
+        notes: report.study_notes(found),
+        has_failed: found.has_failed(),
+      }
     }
     :compare(files, compare) => {
       solutions = files.map(file => read_solution(file))
-      found = study.compare(solutions, read_input(options), plan_of(options, compare.sizes))
-      stops = found.failed_checks + found.studies.filter_map(each => each.stop)
-      var response = response_to(stops, report.comparison(found.studies))
-      objections = found.disagreements.map(each => report.disagreement_note(each))
-        + found.only_nil.map(name => report.only_nil_note(name))
-      if not objections.is_empty() { response.has_failed = true }
-      response.notes.append(objections)
-      response
+      found = comparisons.compare(solutions, read_input(options), plan_of(options, compare.sizes))
+      Response {
+        report: report.comparison(found.studies),
+        notes: report.comparison_notes(found),
+        has_failed: found.has_failed(),
+      }
     }
     :graph(file, wanted) => {
       outcome = trial.run(

@@ -1,11 +1,12 @@
 // Words the results for a terminal.
 import unicode
+import ./answers
+import ./comparisons { Comparison, Disagreement }
 import ./cost { Operation }
 import ./graph { Graph, Stretch }
 import ./machine { Outcome }
-import ./answers
 import ./ranking { LineCost }
-import ./study { Disagreement, Measure, Stop, Study }
+import ./study { Measure, Stop, Study }
 
 pub fn cost_table() -> Text {
   var rows: List<List<Text>> = [["operation", "work", "chain"]]
@@ -126,11 +127,24 @@ fn right_aligned(rows: [List<Text>]) -> Text {
   unicode.format_table(rows, List.filled(rows[0].size, unicode.Align.right))
 }
 
-pub fn disagreement_note(found: Disagreement) -> Text {
-  "{found.first} and {found.second} give different answers at n = {found.size.with_commas()}"
+// Says where each solution went no further, and then what's wrong with the answers.
+pub fn comparison_notes(found: Comparison) -> List<Text> {
+  found.failed_checks.map(stop => stop_note(stop))
+    + found.studies.flat_map(study => study_notes(study))
+    + found.disagreements.map(each => disagreement_note(found.studies, each))
+    + found.only_nil.map(name => only_nil_note(name))
 }
 
-pub fn only_nil_note(name: Str) -> Text {
+pub fn study_notes(study: Study) -> List<Text> {
+  if study.stop is some(stop) { [stop_note(stop)] } else { [] }
+}
+
+fn disagreement_note(studies: [Study], found: Disagreement) -> Text {
+  (first, second) = (studies[found.first].solution.name, studies[found.second].solution.name)
+  "{first} and {second} give different answers at n = {found.size.with_commas()}"
+}
+
+fn only_nil_note(name: Str) -> Text {
   "{name} only ever returned nil, and what it left in place wasn't checked"
 }
 

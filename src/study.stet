@@ -1,5 +1,4 @@
 // Measures a solution across inputs of increasing size.
-import ./answers
 import ./growth { Growth, Point }
 import ./machine { Outcome }
 import ./plans { InputSize, Plan, Step }
@@ -58,7 +57,13 @@ pub fn measure(solution: Script, input: Script, plan: Plan) -> Study {
   study
 }
 
-fn Study.wants_row(self, step: Step) -> Bool {
+pub fn Study.has_failed(self) -> Bool { @stop is some(stop) and not stop.is_left_off }
+
+pub fn Study.has_stopped_by(self, size: InputSize) -> Bool {
+  @stop is some(stop) and stop.size <= size
+}
+
+pub fn Study.wants_row(self, step: Step) -> Bool {
   not @has_stopped_by(step.size) and (not step.is_between or @is_left_off_early())
 }
 
@@ -66,108 +71,9 @@ fn Study.is_left_off_early(self) -> Bool {
   @stop is some(stop) and stop.is_left_off and plans.is_early(stop.size)
 }
 
-// The first size at which two solutions gave different answers.
-pub data Disagreement { size: InputSize, first: Text, second: Text }
-
-// The studies are just what `measure` gives. So a failure at a size that was only run to check the
-// answer is kept apart from them.
-pub data Comparison {
-  studies: List<Study>,
-  failed_checks: List<Stop>,
-  disagreements: List<Disagreement>,
-  only_nil: List<Text>,  // The names of the solutions that never gave an answer worth checking.
-}
-
-// A solution that's being compared.
-data Entrant {
-  study: Study,
-  failed_check: Stop? = none,
-
-  // Whether each of these was so at any size that it finished, with a row or without.
-  was_given_changeable: Bool = false,
-  has_answered: Bool = false,  // Its answer wasn't nil, as one that's left in place never is.
-}
-
-// Its real answer may be in an array or a map that it was given, where nothing looks.
-fn Entrant.is_only_nil(self) -> Bool { @was_given_changeable and not @has_answered }
-
-// All of the solutions run one size before any runs the next, so that answers needn't be kept.
-pub fn compare(solutions: [Script], input: Script, plan: Plan) -> Comparison {
-  var entrants = solutions.map(solution => Entrant { study: Study { solution } })
-  var mismatches = List<Mismatch>()
-  for step in plan.steps {
-    mismatches.append(run_step(edit entrants, step, input, plan))
-  }
-
-  var disagreements = Map<(Int, Int), Disagreement>()
-  for each in mismatches.sorted_by(each => each.size) {
-    (first, second) = (solutions[each.first].name, solutions[each.second].name)
-    found = Disagreement { size: each.size, first, second }
-    _ = disagreements.get_or_insert((each.first, each.second), found)
-  }
-
-  Comparison {
-    studies: entrants.map(entrant => entrant.study),
-    failed_checks: entrants.filter_map(entrant => entrant.failed_check),
-    disagreements: disagreements.values(),
-    only_nil: entrants
-      .filter(entrant => entrant.is_only_nil())
-      .map(entrant => entrant.study.solution.name),
-  }
-}
-
-// Two solutions, by their places in the list, whose answers differ at a size.
-data Mismatch { size: InputSize, first: Int, second: Int }
-
-// Each solution gets its own copy of the input, and its answer is checked against that of the first
-// to finish.
-fn run_step(edit entrants: [Entrant], step: Step, input: Script, plan: Plan) -> List<Mismatch> {
-  var reference: (Int, Outcome)? = none, mismatches = List<Mismatch>()
-  for index in 0..entrants.size {
-    outcome = entrants[index].run(step, input, plan) else continue
-    if reference is some((first, known)) {
-      if answers.are_same(known.heap, known.answer, outcome.heap, outcome.answer) { continue }
-      mismatches.push(Mismatch { size: step.size, first, second: index })
-    } else {
-      reference = (index, outcome)
-    }
-  }
-
-  mismatches
-}
-
-// Returns none if the solution has no answer at this size. Powers of two hide slips at odd sizes,
-// so a size that gets no row is still run, as a check.
-fn Entrant.run(edit self, step: Step, input: Script, plan: Plan) -> Outcome? {
-  finished = if @study.wants_row(step) {
-    @study.add_row(step.size, input, plan)
-  } else {
-    @check(step.size, input, plan)
-  }
-
-  outcome = try finished
-  if outcome.was_given_changeable { @was_given_changeable = true }
-  if outcome.answer is not :nil { @has_answered = true }
-  finished
-}
-
-// Runs a size just for its answer. One that's too costly is skipped, and larger ones are still run.
-fn Entrant.check(edit self, size: InputSize, input: Script, plan: Plan) -> Outcome? {
-  // A check adds no row, drops none, and changes no figure.
-  claim identical(@study, old @study)
-
-  if @study.has_stopped_by(size) or @failed_check is not none { return none }
-  trial.run(@study.solution, input, size, plan.max_work) catch failure {
-    if not failure.is_out_of_work { @failed_check = Stop { size, failure, is_left_off: false } }
-    return none
-  }
-}
-
-fn Study.has_stopped_by(self, size: InputSize) -> Bool { @stop is some(stop) and stop.size <= size }
-
 // Returns none if the study stops at this size. The size may be below some that have been run, and
 // then stopping at it drops those.
-fn Study.add_row(edit self, size: InputSize, input: Script, plan: Plan) -> Outcome? {
+pub fn Study.add_row(edit self, size: InputSize, input: Script, plan: Plan) -> Outcome? {
   smaller = @rows.partition_point(row => row.size < size)
   outcome = trial.run(@solution, input, size, plan.max_work) catch failure {
     @rows.truncate(smaller)

@@ -1,8 +1,9 @@
 // Draws solutions that go wrong at any sizes, and holds measure and compare to a plain account of
 // which sizes each gets and which answers differ.
+import ../comparisons { Disagreement }
 import ../plans
 import ../report
-import ../study { Disagreement, Study }
+import ../study { Study }
 import ../trial { Script }
 
 type Fate = right | wrong | too_costly | crashes
@@ -95,7 +96,7 @@ test "and whatever happens to it on the way" (solution: Solution) { expect_sizes
 fn expect_comparison(solutions: [Solution]) {
   scripts = List.filled_by(solutions.size, at => solutions[at].script("s{at}"))
   plan = plans.plan([], max_work)
-  found = study.compare(scripts, input(), plan)
+  found = comparisons.compare(scripts, input(), plan)
   alone = scripts.map(script => study.measure(script, input(), plan))
   expect found.studies == alone
   expect found.failed_checks.map(stop => Int(stop.size))
@@ -129,13 +130,17 @@ fn expect_comparison(solutions: [Solution]) {
         continue
       }
 
-      if not expected.any(known => known.first == "s{first}" and known.second == "s{other}") {
-        expected.push(Disagreement { size, first: "s{first}", second: "s{other}" })
+      if not expected.any(known => known.first == first and known.second == other) {
+        expected.push(Disagreement { size, first, second: other })
       }
     }
   }
 
   expect found.disagreements == expected
+  expect report.comparison_notes(found).filter(note => note.contains("different answers"))
+    == expected.map(
+      each => "s{each.first} and s{each.second} give different answers at n = {each.size}"
+    )
 }
 
 test "compare gives each solution its own sizes, and finds the first size where answers differ" (
