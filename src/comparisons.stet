@@ -1,9 +1,7 @@
 // Measures solutions side by side, and checks their answers against each other.
-import ./answers
-import ./machine { Outcome }
 import ./plans { InputSize, Plan, Step }
 import ./study { Stop, Study }
-import ./trial { Script }
+import ./trial { Script, Trial }
 
 // Two solutions, by their places in the list, whose answers differ at a size.
 pub data Disagreement { size: InputSize, first: Int, second: Int }
@@ -58,14 +56,14 @@ pub fn compare(solutions: [Script], input: Script, plan: Plan) -> Comparison {
 // Each solution gets its own copy of the input, and its answer is checked against that of the first
 // to finish.
 fn run_step(edit entrants: [Entrant], step: Step, input: Script, plan: Plan) -> List<Disagreement> {
-  var reference: (Int, Outcome)? = none, disagreements = List<Disagreement>()
+  var reference: (Int, Trial)? = none, disagreements = List<Disagreement>()
   for index in 0..entrants.size {
-    outcome = entrants[index].run(step, input, plan) else continue
+    finished = entrants[index].run(step, input, plan) else continue
     if reference is some((first, known)) {
-      if answers.are_same(known.heap, known.answer, outcome.heap, outcome.answer) { continue }
+      if known.has_same_answer(finished) { continue }
       disagreements.push(Disagreement { size: step.size, first, second: index })
     } else {
-      reference = (index, outcome)
+      reference = (index, finished)
     }
   }
 
@@ -83,21 +81,21 @@ fn smallest_for_each_pair(disagreements: [Disagreement]) -> List<Disagreement> {
 
 // Returns none if the solution has no answer at this size. Powers of two hide slips at odd sizes,
 // so a size that gets no row is still run, as a check.
-fn Entrant.run(edit self, step: Step, input: Script, plan: Plan) -> Outcome? {
-  finished = if @study.wants_row(step) {
+fn Entrant.run(edit self, step: Step, input: Script, plan: Plan) -> Trial? {
+  attempt = if @study.wants_row(step) {
     @study.add_row(step.size, input, plan)
   } else {
     @check(step.size, input, plan)
   }
 
-  outcome = try finished
-  if outcome.was_given_changeable { @was_given_changeable = true }
-  if outcome.answer is not :nil { @has_answered = true }
-  finished
+  finished = try attempt
+  if finished.was_given_changeable { @was_given_changeable = true }
+  if finished.outcome.answer is not :nil { @has_answered = true }
+  attempt
 }
 
 // Runs a size just for its answer. One that's too costly is skipped, and larger ones are still run.
-fn Entrant.check(edit self, size: InputSize, input: Script, plan: Plan) -> Outcome? {
+fn Entrant.check(edit self, size: InputSize, input: Script, plan: Plan) -> Trial? {
   // A check adds no row, drops none, and changes no figure.
   claim identical(@study, old @study)
 

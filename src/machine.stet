@@ -19,8 +19,6 @@ pub data OutOfWork { line: Size, max_work: Int }
 
 pub data Outcome {
   answer: Value,
-  is_in_place: Bool = false,           // The answer was left in the arguments, and not returned.
-  was_given_changeable: Bool = false,  // One of the arguments was an array or a map.
   heap: Heap,
   meter: Meter,
   graph: Graph?,

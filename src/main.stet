@@ -105,8 +105,8 @@ fn respond(options: Options) -> Response uses files.read {
   max_work: Int = options.max_work else Int.max_value()
   match options.command {
     :run(file, run) => {
-      outcome = trial.run(read_solution(file), read_input(options), run.size, max_work)
-      Response { report: report.one_run(outcome) }
+      finished = trial.run(read_solution(file), read_input(options), run.size, max_work)
+      Response { report: report.one_run(finished) }
     }
     :measure(file, measure) => {
       found =
@@ -127,14 +127,14 @@ fn respond(options: Options) -> Response uses files.read {
       }
     }
     :graph(file, wanted) => {
-      outcome = trial.run(
+      finished = trial.run(
         read_solution(file),
         read_input(options),
         wanted.size,
         max_work,
         wants_graph: true,
       )
-      graph = outcome.graph else panic("a graph was asked for")
+      graph = finished.outcome.graph else panic("a graph was asked for")
       Response {
         report: if wanted.dot { report.graph_dot(graph) } else { report.graph_table(graph) },
       }

@@ -4,9 +4,9 @@ import ./answers
 import ./comparisons { Comparison, Disagreement }
 import ./cost { Operation }
 import ./graph { Graph, Stretch }
-import ./machine { Outcome }
 import ./ranking { LineCost }
 import ./study { Measure, Stop, Study }
+import ./trial { Trial }
 
 pub fn cost_table() -> Text {
   var rows: List<List<Text>> = [["operation", "work", "chain"]]
@@ -41,9 +41,10 @@ pub fn cost_table() -> Text {
   "{unicode.format_table(rows, [:left, :left, :left])}\n{notes}\n"
 }
 
-pub fn one_run(outcome: Outcome) -> Text {
+pub fn one_run(finished: Trial) -> Text {
+  outcome = finished.outcome
   beyond_input = outcome.peak_words - outcome.input_words
-  remark = if outcome.is_in_place { " (in place)" } else { "" }
+  remark = if finished.is_in_place { " (in place)" } else { "" }
   """
     answer  {answers.text_of(outcome.heap, outcome.answer)}{remark}
     work    {outcome.meter.work.with_commas()}

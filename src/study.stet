@@ -2,7 +2,7 @@
 import ./growth { Growth, Point }
 import ./machine { Outcome }
 import ./plans { InputSize, Plan, Step }
-import ./trial { Failure, Script }
+import ./trial { Failure, Script, Trial }
 
 pub table Measure | title: Str     | heading: Str {
   work            | "work"         | "Total work"
@@ -73,17 +73,17 @@ fn Study.is_left_off_early(self) -> Bool {
 
 // Returns none if the study stops at this size. The size may be below some that have been run, and
 // then stopping at it drops those.
-pub fn Study.add_row(edit self, size: InputSize, input: Script, plan: Plan) -> Outcome? {
+pub fn Study.add_row(edit self, size: InputSize, input: Script, plan: Plan) -> Trial? {
   smaller = @rows.partition_point(row => row.size < size)
-  outcome = trial.run(@solution, input, size, plan.max_work) catch failure {
+  finished = trial.run(@solution, input, size, plan.max_work) catch failure {
     @rows.truncate(smaller)
     is_left_off = failure.is_out_of_work and plan.are_sizes_ours and not @rows.is_empty()
     @stop = Stop { size, failure, is_left_off }
     return none
   }
 
-  @rows.insert(smaller, row_of(size, outcome))
-  outcome
+  @rows.insert(smaller, row_of(size, finished.outcome))
+  finished
 }
 
 pub fn Study.cost_at(self, size: InputSize, measure: Measure) -> Int? {

@@ -1,6 +1,7 @@
 // Runs a solution on an input of one size. The input is made by a program in the same language,
 // which is run first and isn't charged to the solution.
 import printf
+import ./answers
 import ./code { Program }
 import ./compiler
 import ./heap { Heap }
@@ -10,6 +11,17 @@ import ./values { Value }
 
 // A compiled file, and the function that a run of it starts with.
 pub data Script { name: Text, lines: List<Text>, program: Program, entry: Size }
+
+// A run that finished.
+pub data Trial {
+  outcome: Outcome,
+  was_given_changeable: Bool,  // One of the arguments was an array or a map.
+  is_in_place: Bool,           // The answer was left in those, and not returned.
+}
+
+pub fn Trial.has_same_answer(self, other: Trial) -> Bool {
+  answers.are_same(@outcome.heap, @outcome.answer, other.outcome.heap, other.outcome.answer)
+}
 
 // Why there's no result. The message is ready for a terminal.
 pub data Failure { message: Text, is_out_of_work: Bool = false }
@@ -51,7 +63,7 @@ pub fn run(
   size: Size,
   max_work: Int,
   wants_graph: Bool = false,
-) -> Outcome {
+) -> Trial {
   var made = input.call(Heap(), [:number(size)], max_work, wants_graph: false)
   :array(array) = made.answer else {
     message =
@@ -63,13 +75,11 @@ pub fn run(
   solution.check_arguments(arguments.size)
   var outcome = solution.call(take made.heap, arguments, max_work, wants_graph)
   changeable = arguments.filter(argument => argument is :array(_) | :map(_))
-  outcome.was_given_changeable = not changeable.is_empty()
-  if outcome.was_given_changeable
-      and not solution.program.functions[solution.entry].has_return_value {
-    gather_in_place(edit outcome, changeable)
-  }
-
-  outcome
+  was_given_changeable = not changeable.is_empty()
+  is_in_place =
+    was_given_changeable and not solution.program.functions[solution.entry].has_return_value
+  if is_in_place { gather_in_place(edit outcome, changeable) }
+  Trial { outcome, was_given_changeable, is_in_place }
 }
 
 // Makes the answer the array or map that the caller passed, or an array of them if there are
@@ -81,7 +91,6 @@ fn gather_in_place(edit outcome: Outcome, changeable: [Value]) {
   claim outcome.input_words == old outcome.input_words
 
   outcome.answer = if changeable is [only] { only } else { outcome.heap.new_array(changeable) }
-  outcome.is_in_place = true
 }
 
 fn Script.call(

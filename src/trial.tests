@@ -13,7 +13,7 @@ const every_feature = `
   `
 
 fn run_on_default_input(source: Str) -> Outcome {
-  run(load_solution("test.ws", source), load_arguments("shuffle(range(n), 1)"), 4, 10_000)
+  run(load_solution("test.ws", source), load_arguments("shuffle(range(n), 1)"), 4, 10_000).outcome
 }
 
 test "a run always gives the same answer and costs" {

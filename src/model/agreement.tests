@@ -81,13 +81,14 @@ fn lines_with_steps(steps_by_line: [Int]) -> Set<Size> {
 
 fn real(source: Str, max_work: Int) -> Ending {
   (solution, input) = (trial.load_solution("test", source), trial.load_input_file("test", source))
-  outcome = trial.run(solution, input, size, max_work, wants_graph: true) catch failure {
+  finished = trial.run(solution, input, size, max_work, wants_graph: true) catch failure {
     line = failure.message.split(':').get(1)?.to_int() else panic("a failure has its line")
     if failure.is_out_of_work { return :stopped(Stop { line, reason: :too_long }) }
     is_race = failure.message.contains("parallel branch")
     return :stopped(Stop { line, reason: if is_race { :race } else { :mistake } })
   }
 
+  outcome = finished.outcome
   graph = outcome.graph else panic("a graph was asked for")
   longest = graph.longest_chain().keys().map(at => graph.stretches[at])
   expect graph.stretches.sum(stretch => stretch.work) == outcome.meter.work
