@@ -22,7 +22,7 @@ pub fn text_of(heap: Heap, root: Value, max_repeats: Size = 1_000_000) -> Text {
       :array(id) | :list(id) | :map(id) => {
         (opener, items, closer) = match value {
           :array(_) => ("[", copy heap.items(id), "]")
-          :map(_) => ("\{", heap.map_items(id), "}")
+          :map(_) => ("\{", heap.keys_and_values(id), "}")
           else => ("list(", heap.list_items(value), ")")
         }
 
@@ -74,9 +74,8 @@ pub fn are_same(left_heap: Heap, left: Value, right_heap: Heap, right: Value) ->
         if not matched.merge(:left(a), :right(b)) { continue }
         if left_heap.key_count(a) != right_heap.key_count(b) { return false }
         for entry in 0..left_heap.key_count(a) {
-          (key, value) = left_heap.entry(a, entry)
-          at = right_heap.find(b, key) else return false
-          waiting.push((value, right_heap.items(b)[at]))
+          other = right_heap.find(b, left_heap.key(a, entry)) else return false
+          waiting.push((left_heap.value(a, entry), right_heap.value(b, other)))
         }
       }
       (a, b) => if a != b { return false }

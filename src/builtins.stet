@@ -65,8 +65,8 @@ fn Machine.builtin(edit self, builtin: Builtin, is_marked: Bool) {
       @heap.new_map()
     }
     :has => :truth(@look_up(@map(first), last) is not none)
-    :get => if @look_up(@map(first), @stack[first_slot + 1]) is some(at) {
-      @read_item(@map(first), at)
+    :get => if @look_up(@map(first), @stack[first_slot + 1]) is some(entry) {
+      @read_value(@map(first), entry)
     } else {
       last
     }

@@ -34,6 +34,7 @@ pub type Heap {
 
 pub fn Heap.new() -> Heap { Heap {} }
 
+// Returns an array's items, or a cell's head and tail. A map is read by its entries.
 pub fn Heap.items(self, id: Id) -> [Value] { @objects[id].items }
 
 pub fn Heap.new_array(edit self, take items: List<Value>) -> Value {
@@ -97,17 +98,37 @@ pub fn Heap.new_map(edit self) -> Value {
 pub fn Heap.is_map(self, id: Id) -> Bool { @indexes.has(id) }
 pub fn Heap.key_count(self, map: Id) -> Size { @items(map).size / 2 }
 
-// Returns where the key's value is among the map's items.
-pub fn Heap.find(self, map: Id, key: Key) -> Size? { 2 * (try @indexes[map].find(key)) + 1 }
+// Where an entry's key and value are among a map's items. Other modules only know an entry by its
+// number, which is the one that the map's KeyIndex gives it.
+fn key_item(entry: Size) -> Size { 2 * entry }
+fn value_item(entry: Size) -> Size { 2 * entry + 1 }
 
-pub fn Heap.entry(self, map: Id, entry: Size) -> (Key, Value) {
-  (@indexes[map].key_of(entry), @items(map)[2 * entry + 1])
+// Returns the number of the key's entry. They go from 0 to just below `key_count`.
+pub fn Heap.find(self, map: Id, key: Key) -> Size? { @indexes[map].find(key) }
+
+pub fn Heap.key(self, map: Id, entry: Size) -> Key { @indexes[map].key_of(entry) }
+pub fn Heap.written_key(self, map: Id, entry: Size) -> Value { @items(map)[key_item(entry)] }
+pub fn Heap.value(self, map: Id, entry: Size) -> Value { @items(map)[value_item(entry)] }
+
+pub fn Heap.set_value(edit self, map: Id, entry: Size, value: Value) {
+  @set(map, value_item(entry), value)
 }
 
-// Returns each key followed by its value, in the order that the keys were added.
-pub fn Heap.map_items(self, map: Id) -> List<Value> {
+// Returns the keys in the order that they were added.
+pub fn Heap.written_keys(self, map: Id) -> List<Value> {
+  claim result.size == @key_count(map)
+
+  entries = @indexes[map].oldest_first()
+  List.filled_by(@key_count(map), at => @written_key(map, entries[at]))
+}
+
+// Returns each of those keys followed by its value.
+pub fn Heap.keys_and_values(self, map: Id) -> List<Value> {
   var items = List<Value>()
-  for entry in @indexes[map].oldest_first() { items.extend(@items(map)[2 * entry..2 * entry + 2]) }
+  for entry in @indexes[map].oldest_first() {
+    items.extend([@written_key(map, entry), @value(map, entry)])
+  }
+
   items
 }
 
@@ -120,15 +141,17 @@ pub fn Heap.add_entry(edit self, map: Id, key: Key, written: Value, value: Value
 
 // Does nothing if the key is missing. The map keeps its room.
 pub fn Heap.remove_entry(edit self, map: Id, key: Key) {
-  at = @find(map, key) else return
+  entry = @find(map, key) else return
   @indexes[map].remove(key)
 
   // The last entry fills the gap, as it does in the index.
-  for item in reverse at - 1..=at { @release(@objects[map].items.swap_remove(item)) }
+  for item in reverse key_item(entry)..=value_item(entry) {
+    @release(@objects[map].items.swap_remove(item))
+  }
 }
 
-// Notes a use of an object's item, or of its length if there's no index. The notes are kept with
-// the object so that they're forgotten when its Id is used again.
+// Notes a use of an array's item or a map's entry, or of its length if there's no index. The notes
+// are kept with the object so that they're forgotten when its Id is used again.
 pub fn Heap.touch(
   edit self,
   branches: Branches,
@@ -156,7 +179,7 @@ fn Heap.allocate(edit self, words: Size, take items: List<Value>) -> Id {
 
 // Has to be called whenever a root lets go of a value.
 pub inline fn Heap.release(edit self, value: Value) {
-  if value is :array(id) | :list(id) | :map(id) { @objects[id].released_at = @samples.size }
+  if value.object() is some(id) { @objects[id].released_at = @samples.size }
 }
 
 // Has to be called whenever the words in use may have risen. Anything that `roots` doesn't reach
@@ -187,7 +210,10 @@ fn Heap.collect(edit self, roots: [Value]) {
   claim @words <= old @words
 
   var is_seen = List.filled(@objects.size, false), found = List<Id>()
-  for root in roots { @find_unseen(root, edit is_seen, edit found) }
+  for root in roots {
+    if root.object() is some(id) { @find_unseen(id, edit is_seen, edit found) }
+  }
+
   for id in found { @objects[id].released_at = 0 }
 
   // An object lives as long as anything that reaches it, so the last to be released go first, and
@@ -201,7 +227,7 @@ fn Heap.collect(edit self, roots: [Value]) {
   var lost_before = List.filled(@samples.size + 1, 0)
   for id in reverse dead {
     found.clear()
-    @find_unseen(:array(id), edit is_seen, edit found)
+    @find_unseen(id, edit is_seen, edit found)
     lost_before[@objects[id].released_at] += found.sum(each => @objects[each].words)
   }
 
@@ -221,19 +247,21 @@ fn Heap.collect(edit self, roots: [Value]) {
   @indexes.retain((map, _) => @objects[map].words > 0)
 }
 
-// Marks the unseen objects that a value reaches, and adds them to `found`.
-fn Heap.find_unseen(self, start: Value, edit is_seen: [Bool], edit found: List<Id>) {
+// Marks an object and those that it reaches, and adds the ones that were unseen to `found`.
+fn Heap.find_unseen(self, start: Id, edit is_seen: [Bool], edit found: List<Id>) {
   var next = found.size
   note_if_unseen(start, edit is_seen, edit found)
   while next < found.size {
-    for item in @items(found[next]) { note_if_unseen(item, edit is_seen, edit found) }
+    for item in @items(found[next]) {
+      if item.object() is some(id) { note_if_unseen(id, edit is_seen, edit found) }
+    }
+
     next += 1
   }
 }
 
-fn note_if_unseen(value: Value, edit is_seen: [Bool], edit found: List<Id>) {
-  if value is :array(id) | :list(id) | :map(id) and not is_seen[id] {
-    is_seen[id] = true
-    found.push(id)
-  }
+fn note_if_unseen(id: Id, edit is_seen: [Bool], edit found: List<Id>) {
+  if is_seen[id] { return }
+  is_seen[id] = true
+  found.push(id)
 }

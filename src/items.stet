@@ -133,14 +133,14 @@ inline fn Machine.read_size(edit self, array: Id) -> Size {
   @heap.items(array).size
 }
 
-inline fn Machine.read_item(edit self, id: Id, index: Size) -> Value {
-  @touch(id, index, :read)
-  @heap.items(id)[index]
+inline fn Machine.read_item(edit self, array: Id, index: Size) -> Value {
+  @touch(array, index, :read)
+  @heap.items(array)[index]
 }
 
 // Every use of an array's item, or with no index its length, is reported here. Each use of an item
 // reads the length, so `push` and `pop` only have to write that. The same goes for a map, with its
-// values for items and the whole set of its keys for a length.
+// entries for items and the whole set of its keys for a length.
 inline fn Machine.touch(edit self, id: Id, index: Size?, access: Access) {
   if not @branches.is_forked() { return }
   clash = @heap.touch(@branches, id, index, access, @line) else return
@@ -151,8 +151,8 @@ fn Machine.race(self, id: Id, index: Size?, access: Access, clash: Clash) -> Mis
   place = match (@heap.is_map(id), index) {
     (false, some(item)) => "item {item} of an array"
     (false, none) => "the length of an array"
-    (true, some(at)) =>
-      "the value of key {answers.text_of(@heap, @heap.items(id)[at - 1])} in a map"
+    (true, some(entry)) =>
+      "the value of key {answers.text_of(@heap, @heap.written_key(id, entry))} in a map"
     (true, none) => "the keys of a map"
   }
 

@@ -12,9 +12,14 @@ spec fn key_price(heap: Heap, written: Value) -> Int {
 }
 
 fn Machine.read_entry(edit self, map: Id, written: Value) -> Value {
-  at = @look_up(map, written)
+  entry = @look_up(map, written)
     else fail @mistake("the key {answers.text_of(@heap, written)} isn't in the map")
-  @read_item(map, at)
+  @read_value(map, entry)
+}
+
+inline fn Machine.read_value(edit self, map: Id, entry: Size) -> Value {
+  @touch(map, entry, :read)
+  @heap.value(map, entry)
 }
 
 fn Machine.write_entry(edit self, map: Id, written: Value, value: Value) {
@@ -35,11 +40,11 @@ fn Machine.put(edit self, map: Id, key: Key, written: Value, value: Value) {
 
   claim if succeeds { @has_paid(old @meter, 1 + key.item_count() + moves) }
 
-  if @heap.find(map, key) is some(at) {
+  if @heap.find(map, key) is some(entry) {
     @charge(:map_write, key.item_count())
     @touch(map, none, :read)
-    @touch(map, at, :write)
-    @heap.set(map, at, value)
+    @touch(map, entry, :write)
+    @heap.set_value(map, entry, value)
   } else {
     moved = if @heap.is_full(map) { @heap.key_count(map) } else { 0 }
     @charge(:map_write, key.item_count() + moved)
@@ -66,11 +71,10 @@ fn Machine.keys(edit self, map: Id) -> Value {
 
   count = @read_key_count(map)
   @charge(:map_keys, count)
-  items = @heap.map_items(map)
-  @heap.new_array(List.filled_by(count, entry => items[2 * entry]))
+  @heap.new_array(@heap.written_keys(map))
 }
 
-// Returns where the key's value is among the map's items.
+// Returns the number of the key's entry.
 fn Machine.look_up(edit self, map: Id, written: Value) -> Size? {
   claim if succeeds { @has_paid(old @meter, key_price(old @heap, written)) }
 

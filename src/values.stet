@@ -6,6 +6,11 @@ pub type Id = Size
 // nil is also the empty list. Copying an array, a list or a map only copies its Id.
 pub type Value = number(Int) | truth(Bool) | nil | array(Id) | list(Id) | map(Id)
 
+// Returns none for a value that isn't in the heap.
+pub inline fn Value.object(self) -> Id? {
+  if self is :array(id) | :list(id) | :map(id) { id } else { none }
+}
+
 // Names the kind of a value, for a message.
 pub fn Value.description(self) -> Str {
   match self {

@@ -97,7 +97,7 @@ fn real(source: Str, max_work: Int) -> Ending {
   expect lines_in(longest) == lines_with_steps(outcome.meter.chain_by_line())
   :finished(Measured {
     answer: layout(outcome.answer, id => if outcome.heap.is_map(id) {
-      outcome.heap.map_items(id)
+      outcome.heap.keys_and_values(id)
     } else {
       copy outcome.heap.items(id)
     }),
