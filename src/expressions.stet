@@ -150,10 +150,11 @@ pub fn check_argument_count(name: Str, wanted: Size, given: Size, line: Size) {
 }
 
 // Compiles expressions with commas between them, and returns how many there were.
-fn Compiler.expressions_until(edit self, closer: Str) -> Size {
+fn Compiler.expressions_until(edit self, closer: Str, after_each: Op? = none) -> Size {
   var count: Size = 0
   while not @eat(closer) {
     @expression()
+    if after_each is some(op) { @emit(op) }
     count += 1
     if not @sees(closer) and not @eat(",") { fail @expected("`,` or `{closer}`") }
   }

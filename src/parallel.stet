@@ -3,7 +3,7 @@
 part of compiler
 
 fn Compiler.par_statement(edit self) {
-  if @eat("for") { return @par_for() }
+  if @eat("for") { return @for_statement(is_parallel: true) }
   if not @sees("(") { fail @expected("`(` or `for`") }
   @emit(:discard(@branches()))
 }
@@ -13,14 +13,7 @@ fn Compiler.par_statement(edit self) {
 fn Compiler.branches(edit self) -> Size {
   fork = @leave_room()
   @need("(")
-  var count: Size = 0
-  while not @eat(")") {
-    @expression()
-    @emit(:end_branch)
-    count += 1
-    if not @sees(")") and not @eat(",") { fail @expected("`,` or `)`") }
-  }
-
+  count = @expressions_until(")", after_each: :end_branch)
   @fill(fork, :fork(branches: count))
   @emit(:join)
   count
@@ -28,25 +21,6 @@ fn Compiler.branches(edit self) -> Size {
 
 fn Compiler.eat_par_before_branches(edit self) -> Bool {
   @sees("par") and @tokens[@at + 1].text == "(" and @eat("par")
-}
-
-// As in `for`, two slots with no name hold what the loop goes over, and how far it has got.
-fn Compiler.par_for(edit self) {
-  line = @last_line()
-  outer_slots = @slots.size
-  variable = @name()
-  @need("in")
-  @expression()
-  is_range = @eat("..")
-  if is_range { @expression() }
-  @emit(if is_range { :fork_over_range } else { :fork_over_items }, line)
-  @slots.append(["", ""])
-  start = @leave_room(line)
-  @loop_body(start, variable, is_parallel: true)
-  exit = @here()
-  @fill(start, if is_range { :next_branch(exit) } else { :next_item_branch(exit) })
-  @emit(:join, line)
-  @end_scope(outer_slots)
 }
 
 fn Compiler.innermost_par_for(self) -> read Loop? { @loops.last_where(each => each.is_parallel) }

@@ -42,7 +42,7 @@ fn Compiler.statement(edit self) {
   } else if @eat("while") {
     @while_statement()
   } else if @eat("for") {
-    @for_statement()
+    @for_statement(is_parallel: false)
   } else if @eat("par") {
     @par_statement()
   } else if @eat("break") {
@@ -168,20 +168,40 @@ fn Compiler.while_statement(edit self) {
   @fill(exit, :jump_unless(@here()))
 }
 
-// Two slots with no name hold what the loop goes over, and how far it has got.
-fn Compiler.for_statement(edit self) {
+// Compiles a `for` or a `par for`. Two slots with no name hold its state, which is:
+// - over a range, the next number and the range's end
+// - over items, the array or the rest of the list, and then an array's next index in a `for`, or
+//   how many turns are left in a `par for`
+fn Compiler.for_statement(edit self, is_parallel: Bool) {
   line = @last_line()
   outer_slots = @slots.size
   variable = @name()
   @need("in")
   @expression()
   is_range = @eat("..")
-  if is_range { @expression() } else { @emit(:number(0)) }
+  if is_range { @expression() }
+  if before_turns(is_parallel, is_range) is some(op) { @emit(op, line) }
   @slots.append(["", ""])
   start = @leave_room(line)
-  @loop_body(start, variable)
-  @fill(start, if is_range { :next_number(exit: @here()) } else { :next_item(exit: @here()) })
+  @loop_body(start, variable, is_parallel)
+  @fill(start, next_turn(is_parallel, is_range, exit: @here()))
+  if is_parallel { @emit(:join, line) }
   @end_scope(outer_slots)
+}
+
+// A range has filled both slots already. Over items, this fills the second.
+table before_turns(is_parallel: Bool, is_range: Bool) -> Op? {
+  false | true  => none
+  false | false => :number(0)
+  true  | true  => :fork_over_range
+  true  | false => :fork_over_items
+}
+
+table next_turn(is_parallel: Bool, is_range: Bool, exit: Size) -> Op {
+  false | true  | _ => :next_number(exit)
+  false | false | _ => :next_item(exit)
+  true  | true  | _ => :next_branch(exit)
+  true  | false | _ => :next_item_branch(exit)
 }
 
 fn Compiler.loop_body(edit self, start: Size, variable: Str?, is_parallel: Bool = false) {
