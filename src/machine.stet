@@ -1,5 +1,5 @@
 // Runs a compiled program, and charges each operation as it goes.
-part builtins, items, maps
+part builtins, clashes, forks, items, loops, maps
 
 import random
 import ./answers
@@ -88,6 +88,11 @@ pub fn run(
 // A list cell, or a map's room for a key, takes the most words for one step of work, which is 2.
 spec fn Machine.unpaid_words(self) -> Int { @heap.words - 2 * @meter.work }
 
+// Just this many steps were charged, and they all went on the chain.
+spec fn Machine.has_paid(self, before: Meter, steps: Int) -> Bool {
+  @meter.work == before.work + steps and @meter.chain == before.chain + steps
+}
+
 inline fn Machine.execute(edit self, op: Op) {
   // Nothing is made or copied for free.
   claim if succeeds { @unpaid_words() <= (old self).unpaid_words() }
@@ -149,16 +154,8 @@ inline fn Machine.execute(edit self, op: Op) {
     :next_branch(exit) => @next_number(exit)
     :fork_over_items => @fork_over_items()
     :next_item_branch(exit) => @next_item_branch(exit)
-    :end_branch => {
-      @meter.end_branch()
-      @branches.end_branch()
-      if edit @graph is some(graph) { graph.end_branch() }
-    }
-    :join => {
-      @meter.join()
-      @branches.join()
-      if edit @graph is some(graph) { graph.join() }
-    }
+    :end_branch => @end_branch()
+    :join => @join()
   }
 }
 
@@ -199,32 +196,20 @@ fn Machine.compare(edit self, comparison: Comparison) {
   @stack.push(:truth(holds))
 }
 
-// The top two slots are the next number and the range's end.
-fn Machine.next_number(edit self, exit: Size) {
-  slot = @stack.size - 2
-  next = @number(@stack[slot])
-  if next >= @number(@top()) {
-    @at = exit
-    return
-  }
-
-  @overwrite(slot, :number(next + 1))
-  @stack.push(:number(next))
+// `a[i]` and `m[k]` compile to the same instructions, so these tell them apart.
+fn Machine.get_item(edit self) {
+  subscript = @pop()
+  target = @pop()
+  if target is :map(map) { return @stack.push(@read_entry(map, subscript)) }
+  @stack.push(@load_item(target, subscript))
 }
 
-fn Machine.range_size(self) -> Size {
-  start = @number(@stack[@stack.size - 2])
-  end = @number(@top())
-  if end <= start { return 0 }
-  if end.checked_sub(start) is some(count) and Size.of(count) is some(size) { return size }
-  fail @mistake("{start}..{end} has too many numbers to count their cost")
-}
-
-fn Machine.fork(edit self, branches: Size, operation: Operation = :fork) {
-  @charge(operation, branches)
-  @meter.fork()
-  @branches.fork()
-  if edit @graph is some(graph) { graph.fork() }
+fn Machine.set_item(edit self) {
+  value = @pop()
+  subscript = @pop()
+  target = @pop()
+  if target is :map(map) { return @write_entry(map, subscript, value) }
+  @store_item(target, subscript, value)
 }
 
 // The function's arguments are on the stack, where they become its first slots.

@@ -1,11 +1,6 @@
 // The operations on maps. What they're charged never depends on how long a lookup really took.
 part of machine
 
-// Just this many steps were charged, and they all went on the chain.
-spec fn Machine.has_paid(self, before: Meter, steps: Int) -> Bool {
-  @meter.work == before.work + steps and @meter.chain == before.chain + steps
-}
-
 // Only a key's length affects its price, and not the numbers in it.
 spec fn key_price(heap: Heap, written: Value) -> Int {
   if written is :list(_) { 1 + heap.list_items(written).size } else { 1 }
