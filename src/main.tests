@@ -1,19 +1,10 @@
 // These tests run the real main on a simulated machine.
 import server/scenarios { CommandResult, run_command, start_command, write_file }
-
-const sum = `
-  fn solve(xs) {
-    let total = 0
-    for x in xs { total += x }
-    return total
-  }
-  `
+import ./commands/solutions { pairs, squares, sum }
 
 fn with_tool(scene: fn()) {
   scenarios.run(main, autostart: false, files: [("sum.ws", sum)], scene)
 }
-
-fn failed(message: Str) -> CommandResult { CommandResult { exit_code: 1, stderr: "{message}\n" } }
 
 test "costs prints the table" with scenarios {
   with_tool(() => {
@@ -22,88 +13,11 @@ test "costs prints the table" with scenarios {
   })
 }
 
-test "run prints the answer and its costs" with scenarios {
-  expected = """
-    answer  6
-    work    11
-    chain   11
-    memory  8 words at the peak, 4 beyond the input
-
-    """
-  with_tool(() => {
-    expect run_command("run sum.ws --input '[1, 2, 3]'") == CommandResult { stdout: expected }
-    expect run_command("run sum.ws -n 100").stdout.starts_with("answer  4950\n")
-  })
-}
-
-test "making the input isn't charged, and nor is its garbage" with scenarios {
-  with_tool(() => {
-    write_file("input.ws", `fn input(n) { let big = range(9999); return [slice(big, 1, n + 1)] }`)
-    expect run_command("run sum.ws --input-file input.ws -n 3")
-      == run_command("run sum.ws --input '[1, 2, 3]'")
-  })
-}
-
-test "making the input has the same limit on work, counted separately" with scenarios {
-  with_tool(() => {
-    expect run_command("run sum.ws -i 'slice(range(5), 0, 3)' --max-work 12").exit_code == 0
-    expect run_command("run sum.ws -i 'slice(range(6), 0, 3)' --max-work 12")
-      == failed("--input:1: stopped, as the work would pass 12\n    slice(range(6), 0, 3)")
-  })
-}
-
-test "a failure names its file and shows its line" with scenarios {
-  with_tool(() => {
-    expect run_command("run sum.ws -i '[nil]'")
-      == failed("sum.ws:3: expected a number, but found nil\n    for x in xs \{ total += x }")
-    expect run_command("run sum.ws -i 'n, n'")
-      == failed("sum.ws:1: `solve` takes 1 argument, but is given 2\n    fn solve(xs) \{")
-    expect run_command("run sum.ws -i m")
-      == failed("--input:1: there's no variable called `m`\n    m")
-    expect run_command("run sum.ws --max-work 20")
-      == failed("sum.ws:3: stopped, as the work would pass 20\n    for x in xs \{ total += x }")
-    expect run_command("run sum.ws --input-file sum.ws")
-      == failed("sum.ws: there's no function called `input`")
-    write_file("input.ws", `fn input(n) { return n }`)
-    expect run_command("run sum.ws --input-file input.ws").stderr
-      .starts_with("input.ws:1: `input` has to return an array of arguments, but returned a number")
-  })
-}
-
-test "a solution can't send escapes to the interviewer's terminal" with scenarios {
-  with_tool(() => {
-    write_file("red.ws", "\u{1b}[31m")
-    expect run_command("run red.ws")
-      == failed("red.ws:1: `\u{fffd}` isn't part of the language\n    \u{fffd}[31m")
-  })
-}
-
 test "a wrong command line or a missing file exits with 2" with scenarios {
   arguments =
     each("run x.ws", "run sum.ws -n -1 --max-work 99", "run sum.ws -i n --input-file sum.ws", "")
   with_tool(() => { expect run_command(arguments).exit_code == 2 })
 }
-
-test "the input's branches aren't mistaken for the solution's" with scenarios {
-  with_tool(() => {
-    write_file(
-      "input.ws",
-      `fn input(n) { let a = range(n); par for i in 0..n { a[i] = 1 }; return [a] }`,
-    )
-    write_file("look.ws", `fn solve(a) { let x, y = par(a[1], a[0]); return x + y }`)
-    expect run_command("run look.ws --input-file input.ws").stdout.starts_with("answer  2\n")
-  })
-}
-
-const pairs = `
-  fn solve(xs) {
-    let total = 1000 * len(array(1000, 0))
-    par for i in 0..len(xs) {
-      for x in xs {}
-    }
-    return total
-  }
-  `
 
 test "measure shows each size, the estimates, and the lines that grow fastest" with scenarios {
   expected = """
@@ -132,20 +46,6 @@ test "measure shows each size, the estimates, and the lines that grow fastest" w
   with_tool(() => {
     write_file("pairs.ws", pairs)
     expect run_command("measure pairs.ws --sizes 32,4,8,16,8") == CommandResult { stdout: expected }
-  })
-}
-
-test "run gives the same four costs as measure" with scenarios {
-  expected = """
-    answer  1000000
-    work    1,030
-    chain   1,014
-    memory  1,011 words at the peak, 1,006 beyond the input
-
-    """
-  with_tool(() => {
-    write_file("pairs.ws", pairs)
-    expect run_command("run pairs.ws -n 4") == CommandResult { stdout: expected }
   })
 }
 
@@ -261,38 +161,11 @@ test "compare carries on with the solutions that are still going" with scenarios
   })
 }
 
-test "graph shows what each stretch waits for, as a table or for Graphviz" with scenarios {
-  as_table = """
-       stretch  work  chain  lines  waits for
-    *        0     3      3  2      -
-             1     1      1  2      0
-    *        2     2      2  2      0
-    *        3     3      3  2 3    1 2
-
-    A stretch is the steps between one fork or join and the next. * marks the longest chain.
-
-    """
-  with_tool(() => {
-    write_file("two.ws", "fn solve(n) \{\nlet a, b = par(n + 1, n * n * n)\nreturn a + b\n}")
-    expect run_command("graph two.ws -i n") == CommandResult { stdout: as_table }
-    dot = run_command("graph two.ws -i n --dot").stdout
-    expect dot.starts_with("digraph") and dot.ends_with("  s1 -> s3\n  s2 -> s3 [color=red]\n}\n")
-  })
-}
-
 test "a reader that goes away ends the tool quietly" with scenarios {
   with_tool(() => {
     process = start_command("costs")
     process.close_output()
     expect process.wait_for_exit(1m) == 141
-  })
-}
-
-test "run reports the costs of an answer that shares too much to write out" with scenarios {
-  with_tool(() => {
-    write_file("tree.ws", `fn solve(n) { let t = nil; for i in 0..n { t = [t, t] }; return t }`)
-    result = run_command("run tree.ws -i n -n 40 --max-work 1000")
-    expect result.exit_code == 0 and result.stdout.lines()[1] == "work    202"
   })
 }
 
@@ -417,52 +290,6 @@ test "a solution that works in place agrees with one that returns the same answe
     write_file("copy.ws", `fn solve(xs) { return reverse(xs) }`)
     expect run_command("compare swap.ws copy.ws -i 'range(n)' --sizes 2,4,8,16")
       == CommandResult { stdout: expected }
-  })
-}
-
-test "run shows the arrays that a solution leaves its caller, and charges nothing for that"
-    with scenarios {
-  source = `
-    fn solve(xs, k, ys) {
-      xs[0] = twice(k)
-      ys = reverse(ys)
-      return
-    }
-
-    fn twice(k) { return 2 * k }
-    `
-  expected = """
-    answer  [[8, 2], [5, 6]] (in place)
-    work    8
-    chain   8
-    memory  13 words at the peak, 7 beyond the input
-
-    """
-  with_tool(() => {
-    write_file("two.ws", source)
-    expect run_command("run two.ws -i '[1, 2], 4, [5, 6]'") == CommandResult { stdout: expected }
-  })
-}
-
-test "only a solution that's given an array works in place" with scenarios {
-  with_tool(() => {
-    write_file("idle.ws", `fn solve(x) {}`)
-    expect run_command("run idle.ws -i '[]'").stdout.starts_with("answer  [] (in place)\n")
-    expect run_command("run idle.ws -i 'list([1])'").stdout.starts_with("answer  nil\n")
-  })
-}
-
-test "a solution that returns nil isn't in place" with scenarios {
-  expected = """
-    answer  nil
-    work    1
-    chain   1
-    memory  5 words at the peak, 2 beyond the input
-
-    """
-  with_tool(() => {
-    write_file("empty.ws", `fn solve(xs) { xs[0] = 9; return nil }`)
-    expect run_command("run empty.ws -i '[1, 2]'") == CommandResult { stdout: expected }
   })
 }
 
@@ -599,6 +426,7 @@ test "1,500 is still two sizes" with scenarios {
 }
 
 type Padding = Int where 0 <= it <= 2
+
 type WrittenNumber = Int where 0 <= it <= 2000
 
 // One of the sizes in a list, as someone might type it.
@@ -622,31 +450,6 @@ test "a list of sizes is read as written, and refused just if one of them starts
       expect sizes.values.map(size => Int(size)) == written.map(size => Int(size.number))
     }
   }
-}
-
-test "two-sum looks its numbers up in a map" with scenarios {
-  two_sum = `
-    fn solve(xs, target) {
-      let seen = map()
-      for i in 0..len(xs) {
-        let want = target - xs[i]
-        if has(seen, want) { return [seen[want], i] }
-        seen[xs[i]] = i
-      }
-      return nil
-    }
-    `
-  expected = """
-    answer  [1, 3]
-    work    40
-    chain   40
-    memory  23 words at the peak, 18 beyond the input
-
-    """
-  with_tool(() => {
-    write_file("two_sum.ws", two_sum)
-    expect run_command("run two_sum.ws -i '[8, 2, 11, 7], 9'") == CommandResult { stdout: expected }
-  })
 }
 
 test "a map costs the same on multiples of 65,536 as it would on any keys" with scenarios {
@@ -686,107 +489,6 @@ test "a map costs the same on multiples of 65,536 as it would on any keys" with 
     expect run_command(
       "measure dup.ws --input-file wide.ws --sizes 32,64,128,256,512,1024 --lines 0"
     ) == CommandResult { stdout: expected }
-  })
-}
-
-test "counting with a map, where a key that's removed and added again goes last" with scenarios {
-  count = `
-    fn solve(xs) {
-      let m = map()
-      for x in xs { m[x] = get(m, x, 0) + 1 }
-      remove(m, 5)
-      remove(m, 99)
-      m[5] = 0
-      m[-1] += 10
-      return [m, keys(m), len(m), map()]
-    }
-    `
-  expected = """
-    answer  [\{-1: 11, 3: 1, 7: 1, 5: 0}, [-1, 3, 7, 5], 4, \{}]
-    work    44
-    chain   44
-    memory  30 words at the peak, 24 beyond the input
-
-    """
-  with_tool(() => {
-    write_file("count.ws", count)
-    expect run_command("run count.ws -i '[5, -1, 5, 3, 7]'") == CommandResult { stdout: expected }
-  })
-}
-
-test "lists are keys by their items, and a map may hold itself" with scenarios {
-  lists = `
-    fn solve(n) {
-      let m = map()
-      m[list(1, 2)] = array(n, 0)
-      m[1] = 4
-      m[list(1)] = 5
-      m[nil] = m
-      m[cons(1, list(2))] = true
-      m[list(1)] *= 3
-      let spare = array(n, 0)
-      return m
-    }
-    `
-  expected = """
-    answer  \{list(1, 2): true, 1: 4, list(1): 15, nil: ...}
-    work    233
-    chain   233
-    memory  124 words at the peak, 124 beyond the input
-
-    """
-  with_tool(() => {
-    write_file("lists.ws", lists)
-    expect run_command("run lists.ws -i 100") == CommandResult { stdout: expected }
-  })
-}
-
-test "branches replace the values of different keys, in a map that's left in place" with scenarios {
-  scale = `
-    fn solve(m) {
-      let ks = keys(m)
-      par for i in 0..len(ks) {
-        if has(m, ks[i] + 1) { m[ks[i]] *= len(m) }
-      }
-    }
-    `
-  made = `
-    fn input(n) {
-      let m = map()
-      for i in 0..n { m[n - i] = 10 + i }
-      return [m]
-    }
-    `
-  expected = """
-    answer  \{3: 10, 2: 33, 1: 36} (in place)
-    work    32
-    chain   18
-    memory  17 words at the peak, 8 beyond the input
-
-    """
-  with_tool(() => {
-    write_file("scale.ws", scale)
-    write_file("made.ws", made)
-    expect run_command("run scale.ws --input-file made.ws -n 3")
-      == CommandResult { stdout: expected }
-  })
-}
-
-test "branches can't both add keys to a map" with scenarios {
-  race = `
-    fn solve(xs) {
-      let m = map()
-      par for i in 0..len(xs) {
-        m[xs[i]] = i
-      }
-      return len(m)
-    }
-    `
-  with_tool(() => {
-    write_file("race.ws", race)
-    expect run_command("run race.ws -i '[4, 5]'") == failed(
-      "race.ws:4: this changes the keys of a map, which a parallel branch changes at line 4\n    m[xs[i]] = i"
-    )
   })
 }
 
@@ -849,21 +551,6 @@ test "maps that were filled in different orders agree" with scenarios {
   })
 }
 
-test "reading a missing key names the line and the key" with scenarios {
-  missing = `
-    fn solve(xs) {
-      let m = map()
-      for x in xs { m[x] += 1 }
-      return m
-    }
-    `
-  with_tool(() => {
-    write_file("missing.ws", missing)
-    expect run_command("run missing.ws -i '[417]'")
-      == failed("missing.ws:3: the key 417 isn't in the map\n    for x in xs \{ m[x] += 1 }")
-  })
-}
-
 test "compare catches a wrong map that's left in place" with scenarios {
   with_tool(() => {
     write_file("made.ws", `fn input(n) { let m = map(); for i in 0..n { m[i] = i }; return [m] }`)
@@ -873,123 +560,6 @@ test "compare catches a wrong map that's left in place" with scenarios {
     result = run_command("compare keep.ws move.ws drop.ws --input-file made.ws --sizes 2,4")
     expect result.exit_code == 1
     expect result.stderr == "keep.ws and drop.ws give different answers at n = 4\n"
-  })
-}
-
-const squares = `
-  fn solve(xs) {
-    let out = par array(len(xs), 0)
-    par for x in xs { out[x] = x * x }
-    return out
-  }
-  `
-
-test "par for goes over an array, with a branch for each item" with scenarios {
-  expected = """
-    answer  [0, 1, 4, 9]
-    work    20
-    chain   12
-    memory  14 words at the peak, 9 beyond the input
-
-    """
-  with_tool(() => {
-    write_file("squares.ws", squares)
-    expect run_command("run squares.ws -i '[2, 0, 3, 1]'") == CommandResult { stdout: expected }
-  })
-}
-
-test "the rows that par for goes over are shared, and can be left in place" with scenarios {
-  rows = `
-    fn solve(grid) {
-      par for row in grid {
-        for j in 0..len(row) { row[j] *= 2 }
-      }
-    }
-    `
-  expected = """
-    answer  [[2], [4, 6, 8], []] (in place)
-    work    26
-    chain   17
-    memory  15 words at the peak, 4 beyond the input
-
-    """
-  with_tool(() => {
-    write_file("rows.ws", rows)
-    expect run_command("run rows.ws -i '[[1], [2, 3, 4], []]'")
-      == CommandResult { stdout: expected }
-  })
-}
-
-test "par for goes over a map's keys, and a turn may continue" with scenarios {
-  counts = `
-    fn solve(xs) {
-      let m = map()
-      for x in xs { m[x] = get(m, x, 0) + 1 }
-      par for k in keys(m) {
-        if k < 0 { continue }
-        m[k] *= 10
-      }
-      return m
-    }
-    `
-  expected = """
-    answer  \{5: 20, -1: 1, 3: 10}
-    work    42
-    chain   34
-    memory  23 words at the peak, 18 beyond the input
-
-    """
-  with_tool(() => {
-    write_file("counts.ws", counts)
-    expect run_command("run counts.ws -i '[5, -1, 5, 3]'") == CommandResult { stdout: expected }
-  })
-}
-
-test "loops over items nest, and assigning to an item's variable changes nothing else"
-    with scenarios {
-  nested = `
-    fn solve(groups) {
-      let out = array(5, 0)
-      par for group in groups {
-        par for x in group {
-          x -= 1
-          out[x] = len(group)
-        }
-      }
-      return [out, groups]
-    }
-    `
-  expected = """
-    answer  [[2, 3, 3, 2, 3], [[1, 4], [], [5, 2, 3]]]
-    work    42
-    chain   20
-    memory  26 words at the peak, 14 beyond the input
-
-    """
-  with_tool(() => {
-    write_file("nested.ws", nested)
-    expect run_command("run nested.ws -i '[[1, 4], [], [5, 2, 3]]'")
-      == CommandResult { stdout: expected }
-  })
-}
-
-test "with no items, par for has no turns and costs 1" with scenarios {
-  divide = `
-    fn solve(xs) {
-      par for x in xs { x = 1 / 0 }
-      return 7
-    }
-    `
-  expected = """
-    answer  7
-    work    1
-    chain   1
-    memory  4 words at the peak, 3 beyond the input
-
-    """
-  with_tool(() => {
-    write_file("none.ws", divide)
-    expect run_command("run none.ws -i '[]'") == CommandResult { stdout: expected }
   })
 }
 
@@ -1011,49 +581,6 @@ test "measure shows that par for over an array has a short chain" with scenarios
     write_file("squares.ws", squares)
     expect run_command("measure squares.ws -i 'range(n)' --sizes 32,64,128,256,512,1024 --lines 0")
       == CommandResult { stdout: expected }
-  })
-}
-
-test "par for over a map names its line, and points to keys" with scenarios {
-  with_tool(() => {
-    write_file("over_map.ws", "fn solve(m) \{\n  par for k in m \{ m[k] = 0 }\n}\n")
-    expect run_command("run over_map.ws -i 'map()'") == failed(
-      "over_map.ws:2: `for` can't go over a map, but it can go over `keys(m)`\n    par for k in m \{ m[k] = 0 }"
-    )
-  })
-}
-
-test "a turn for an item can't assign to an outer variable" with scenarios {
-  with_tool(() => {
-    write_file("outer.ws", sum.replace("for x", "par for x"))
-    expect run_command("run outer.ws -i '[1, 2, 3]'") == failed(
-      "outer.ws:3: a `par for` can't assign to `total`, which all its turns share\n    par for x in xs \{ total += x }"
-    )
-  })
-}
-
-test "par for goes over items in graph, in compare and in making an input" with scenarios {
-  as_table = """
-       stretch  work  chain  lines  waits for
-    *        0     8      8  2 3    -
-    *        1     2      2  3      0
-             2     2      2  3      0
-    *        3     0      0  -      1 2
-
-    A stretch is the steps between one fork or join and the next. * marks the longest chain.
-
-    """
-  with_tool(() => {
-    write_file("squares.ws", squares)
-    write_file("serial.ws", squares.replace("par ", ""))
-    write_file(
-      "input.ws",
-      `fn input(n) { let a = range(n); par for x in a { a[x] = n - 1 - x }; return [a] }`,
-    )
-    expect run_command("graph squares.ws -n 2") == CommandResult { stdout: as_table }
-    expect run_command("compare squares.ws serial.ws --sizes 1,2,50").exit_code == 0
-    expect run_command("run squares.ws --input-file input.ws -n 4")
-      == run_command("run squares.ws -i '[3, 2, 1, 0]'")
   })
 }
 
@@ -1639,5 +1166,13 @@ test "the help says which sizes are run" with scenarios {
     help = run_command("{command} --help").stdout.words().list().join(" ")
     expect help.contains("1, 2, 4 and so on up to 4096") and help.contains("in between")
     expect help.contains("every n from 1 to 31") == (command != "measure")
+  })
+}
+
+test "a par for over items gives the same answers as a for" with scenarios {
+  with_tool(() => {
+    write_file("squares.ws", squares)
+    write_file("serial.ws", squares.replace("par ", ""))
+    expect run_command("compare squares.ws serial.ws --sizes 1,2,50").exit_code == 0
   })
 }

@@ -1,5 +1,37 @@
 import server/scenarios
+import ./solutions { squares }
 import ./tool { graph, printed }
+
+test "graph shows what each stretch waits for, as a table or for Graphviz" with scenarios {
+  two = "fn solve(n) \{\nlet a, b = par(n + 1, n * n * n)\nreturn a + b\n}"
+  as_table = """
+       stretch  work  chain  lines  waits for
+    *        0     3      3  2      -
+             1     1      1  2      0
+    *        2     2      2  2      0
+    *        3     3      3  2 3    1 2
+
+    A stretch is the steps between one fork or join and the next. * marks the longest chain.
+
+    """
+  expect graph(two, "-i n") == printed(as_table)
+  dot = graph(two, "-i n --dot").stdout
+  expect dot.starts_with("digraph") and dot.ends_with("  s1 -> s3\n  s2 -> s3 [color=red]\n}\n")
+}
+
+test "graph has a stretch for each turn of a par for over items" with scenarios {
+  expected = """
+       stretch  work  chain  lines  waits for
+    *        0     8      8  2 3    -
+    *        1     2      2  3      0
+             2     2      2  3      0
+    *        3     0      0  -      1 2
+
+    A stretch is the steps between one fork or join and the next. * marks the longest chain.
+
+    """
+  expect graph(squares, "-n 2") == printed(expected)
+}
 
 const nested_forks = `
   fn solve(n) {

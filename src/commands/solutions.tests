@@ -1,0 +1,27 @@
+// The solutions that the tests of more than one command use.
+
+pub const sum = `
+  fn solve(xs) {
+    let total = 0
+    for x in xs { total += x }
+    return total
+  }
+  `
+
+pub const pairs = `
+  fn solve(xs) {
+    let total = 1000 * len(array(1000, 0))
+    par for i in 0..len(xs) {
+      for x in xs {}
+    }
+    return total
+  }
+  `
+
+pub const squares = `
+  fn solve(xs) {
+    let out = par array(len(xs), 0)
+    par for x in xs { out[x] = x * x }
+    return out
+  }
+  `
