@@ -1,6 +1,6 @@
 // These tests run the real main on a simulated machine.
 import server/scenarios { CommandResult, run_command, start_command, write_file }
-import ./commands/solutions { pairs, squares, sum }
+import ./commands/solutions { looping_fibonacci, pairs, squares, sum }
 
 fn with_tool(scene: fn()) {
   scenarios.run(main, autostart: false, files: [("sum.ws", sum)], scene)
@@ -17,36 +17,6 @@ test "a wrong command line or a missing file exits with 2" with scenarios {
   arguments =
     each("run x.ws", "run sum.ws -n -1 --max-work 99", "run sum.ws -i n --input-file sum.ws", "")
   with_tool(() => { expect run_command(arguments).exit_code == 2 })
-}
-
-test "measure shows each size, the estimates, and the lines that grow fastest" with scenarios {
-  expected = """
-           n   work  chain  peak memory  beyond input
-           4  1,030  1,014        1,011         1,006
-           8  1,086  1,019        1,015         1,006
-          16  1,294  1,028        1,023         1,006
-          32  2,094  1,045        1,039         1,006
-    estimate   ~n^2     ~n           ~n            ~1
-
-    Lines whose work grows fastest, with their costs at n = 32:
-    line  estimate   work  share  source
-       4  ~n^2      1,056    50%  for x in xs \{}
-       3  ~n           34     2%  par for i in 0..len(xs) \{
-       2  ~1        1,004    48%  let total = 1000 * len(array(1000, 0))
-
-    Lines whose chain grows fastest, with their costs at n = 32:
-    line  estimate  chain  share  source
-       4  ~n           33     3%  for x in xs \{}
-       3  ~log n        8    <1%  par for i in 0..len(xs) \{
-       2  ~1        1,004    96%  let total = 1000 * len(array(1000, 0))
-
-    ~ marks an estimate from the largest sizes that were run. It isn't a proof.
-
-    """
-  with_tool(() => {
-    write_file("pairs.ws", pairs)
-    expect run_command("measure pairs.ws --sizes 32,4,8,16,8") == CommandResult { stdout: expected }
-  })
 }
 
 test "compare shows each measure of each solution, and says that its labels are estimates"
@@ -92,27 +62,6 @@ test "compare shows each measure of each solution, and says that its labels are 
     write_file("none.ws", `fn solve(xs) { return 1000000 }`)
     expect run_command("compare pairs.ws none.ws --sizes 4,8,16,32")
       == CommandResult { stdout: expected }
-  })
-}
-
-test "measure keeps the sizes that worked, and says where it failed" with scenarios {
-  with_tool(() => {
-    write_file("zero.ws", `fn solve(xs) { return 1 / (len(xs) - 4) }`)
-    result = run_command("measure zero.ws --lines 0")
-    expect result.exit_code == 1
-      and result.stdout.lines()[3].trim().starts_with("estimate  unclear")
-    expect result.stderr.starts_with("Failed at n = 4: zero.ws:1: 1 / 0 divides by zero\n")
-  })
-}
-
-test "running out of work is only a failure at a size that was asked for, or the first"
-    with scenarios {
-  with_tool(() => {
-    ours = run_command("measure sum.ws --max-work 100")
-    expect ours.exit_code == 0 and ours.stderr.starts_with("Left off at n = 64: ")
-    expect run_command("measure sum.ws --max-work 100 --sizes 1,64").exit_code == 1
-    expect run_command("measure sum.ws --max-work 1").exit_code == 1
-    expect run_command("measure sum.ws --sizes 1,0").exit_code == 2
   })
 }
 
@@ -300,19 +249,6 @@ const recursive_fibonacci = `
   }
   `
 
-const looping_fibonacci = `
-  fn solve(n) {
-    let a = 0
-    let b = 1
-    for i in 0..n {
-      let c = (a + b) % 1000000007
-      a = b
-      b = c
-    }
-    return a
-  }
-  `
-
 test "a solution that doubling leaves off early gets every size, whatever it's compared with"
     with scenarios {
   expected = """
@@ -385,28 +321,6 @@ test "a solution that doubling leaves off early gets every size, whatever it's c
   })
 }
 
-test "a solution that finishes six doubling sizes gets no others" with scenarios {
-  expected = """
-           n  work  chain  peak memory  beyond input
-           1     9      9            6             6
-           2    15     15            6             6
-           4    27     27            6             6
-           8    51     51            6             6
-          16    99     99            6             6
-          32   195    195            6             6
-    estimate    ~n     ~n           ~1            ~1
-
-    ~ marks an estimate from the largest sizes that were run. It isn't a proof.
-
-    """
-  with_tool(() => {
-    write_file("loop.ws", looping_fibonacci)
-    result = run_command("measure loop.ws -i n --max-work 195 --lines 0")
-    expect result.exit_code == 0 and result.stdout == expected
-    expect result.stderr.starts_with("Left off at n = 64: ")
-  })
-}
-
 test "sizes that are copied with their commas are refused" with scenarios {
   command = each("measure swap.ws", "compare swap.ws swap.ws")
   with_tool(() => {
@@ -414,14 +328,6 @@ test "sizes that are copied with their commas are refused" with scenarios {
     result = run_command("{command} --sizes 1,024,2,048")
     expect result.exit_code == 2 and result.stdout == ""
     expect result.stderr.contains("--sizes") and result.stderr.contains("write 1024 and not 1,024")
-  })
-}
-
-test "1,500 is still two sizes" with scenarios {
-  with_tool(() => {
-    result = run_command("measure sum.ws --sizes 1,500")
-    expect result.exit_code == 0
-    expect result.stdout.lines()[1..3].map(line => line.words().list()[0]) == ["1", "500"]
   })
 }
 
@@ -450,46 +356,6 @@ test "a list of sizes is read as written, and refused just if one of them starts
       expect sizes.values.map(size => Int(size)) == written.map(size => Int(size.number))
     }
   }
-}
-
-test "a map costs the same on multiples of 65,536 as it would on any keys" with scenarios {
-  dup = `
-    fn solve(xs) {
-      let seen = map()
-      for x in xs {
-        if has(seen, x) { return true }
-        seen[x] = true
-      }
-      return false
-    }
-    `
-  wide = `
-    fn input(n) {
-      let xs = range(n)
-      for i in 0..n { xs[i] *= 65536 }
-      return [xs]
-    }
-    `
-  expected = """
-           n   work  chain  peak memory  beyond input
-          32    162    162          102            69
-          64    322    322          198           133
-         128    642    642          390           261
-         256  1,282  1,282          774           517
-         512  2,562  2,562        1,542         1,029
-       1,024  5,122  5,122        3,078         2,053
-    estimate     ~n     ~n           ~n            ~n
-
-    ~ marks an estimate from the largest sizes that were run. It isn't a proof.
-
-    """
-  with_tool(() => {
-    write_file("dup.ws", dup)
-    write_file("wide.ws", wide)
-    expect run_command(
-      "measure dup.ws --input-file wide.ws --sizes 32,64,128,256,512,1024 --lines 0"
-    ) == CommandResult { stdout: expected }
-  })
 }
 
 test "maps that were filled in different orders agree" with scenarios {
@@ -560,27 +426,6 @@ test "compare catches a wrong map that's left in place" with scenarios {
     result = run_command("compare keep.ws move.ws drop.ws --input-file made.ws --sizes 2,4")
     expect result.exit_code == 1
     expect result.stderr == "keep.ws and drop.ws give different answers at n = 4\n"
-  })
-}
-
-test "measure shows that par for over an array has a short chain" with scenarios {
-  expected = """
-           n   work   chain  peak memory  beyond input
-          32    132      18           70            37
-          64    260      20          134            69
-         128    516      22          262           133
-         256  1,028      24          518           261
-         512  2,052      26        1,030           517
-       1,024  4,100      28        2,054         1,029
-    estimate     ~n  ~log n           ~n            ~n
-
-    ~ marks an estimate from the largest sizes that were run. It isn't a proof.
-
-    """
-  with_tool(() => {
-    write_file("squares.ws", squares)
-    expect run_command("measure squares.ws -i 'range(n)' --sizes 32,64,128,256,512,1024 --lines 0")
-      == CommandResult { stdout: expected }
   })
 }
 
@@ -1035,128 +880,6 @@ test "compare refuses just the solutions whose answers could only be in what the
     write_file("b.ws", `fn solve(n, x) { return n }`)
     beside = run_command("compare b.ws a.ws {options}").stderr
     expect beside.contains(only_nil("a.ws")) == is_refused and not beside.contains(only_nil("b.ws"))
-  })
-}
-
-test "a map of n keys isn't ~1, though its room is the same at the last four sizes" with scenarios {
-  source = `
-    fn solve(xs) {
-      let seen = map()
-      for x in xs {
-        if has(seen, x) { return true }
-        seen[x] = true
-      }
-      return false
-    }
-    `
-  expected = """
-           n    work   chain  peak memory  beyond input
-       1,000   5,026   5,026        3,054         2,053
-       2,000  10,050  10,050        6,102         4,101
-       3,000  16,098  16,098       11,198         8,197
-       4,000  20,098  20,098       12,198         8,197
-       5,000  28,194  28,194       21,390        16,389
-       6,000  32,194  32,194       22,390        16,389
-       7,000  36,194  36,194       23,390        16,389
-       8,000  40,194  40,194       24,390        16,389
-    estimate      ~n      ~n           ~n       unclear
-
-    ~ marks an estimate from the largest sizes that were run. It isn't a proof.
-
-    """
-  with_tool(() => {
-    write_file("map.ws", source)
-    expect run_command(
-      "measure map.ws -i 'range(n)' --sizes 1000,2000,3000,4000,5000,6000,7000,8000 --lines 0"
-    ) == CommandResult { stdout: expected }
-  })
-}
-
-test "backtracking's memory gets no rate from close sizes at which its array doubled"
-    with scenarios {
-  bits = `
-    fn solve(n) { return go([], n) }
-    fn go(cur, n) {
-      if len(cur) == n { return 1 }
-      let t = 0
-      for b in 0..2 {
-        push(cur, b)
-        t += go(cur, n)
-        pop(cur)
-      }
-      return t
-    }
-    `
-  expected = """
-           n          work         chain  peak memory  beyond input
-           1            31            31           14            14
-           2            80            80           20            20
-           3           178           178           27            27
-           4           370           370           32            32
-           5           758           758           41            41
-           6         1,526         1,526           46            46
-           7         3,062         3,062           51            51
-           8         6,134         6,134           56            56
-           9        12,286        12,286           69            69
-          10        24,574        24,574           74            74
-          11        49,150        49,150           79            79
-          12        98,302        98,302           84            84
-          13       196,606       196,606           89            89
-          14       393,214       393,214           94            94
-          15       786,430       786,430           99            99
-          16     1,572,862     1,572,862          104           104
-          17     3,145,742     3,145,742          125           125
-          18     6,291,470     6,291,470          130           130
-          19    12,582,926    12,582,926          135           135
-    estimate  ~exponential  ~exponential      unclear       unclear
-
-    ~ marks an estimate from the largest sizes that were run. It isn't a proof.
-
-    """
-  with_tool(() => {
-    write_file("bits.ws", bits)
-    result = run_command("measure bits.ws -i n --lines 0")
-    expect result.exit_code == 0 and result.stdout == expected
-    expect result.stderr.starts_with("Left off at n = 20: ")
-  })
-}
-
-test "a parallel matrix product's chain and memory are ~n^2" with scenarios {
-  set_time_limit(120s)
-  product = `
-    fn solve(a, b, n) {
-      let c = array(n * n, 0)
-      par for i in 0..n {
-        par for j in 0..n { c[i * n + j] = dot(a, b, n, i, j, 0, n) }
-      }
-      return c
-    }
-    fn dot(a, b, n, i, j, l, h) {
-      if h - l == 1 { return a[i * n + l] * b[l * n + j] }
-      let m = (l + h) / 2
-      let x, y = par(dot(a, b, n, i, j, l, m), dot(a, b, n, i, j, m, h))
-      return x + y
-    }
-    `
-  expected = """
-           n       work  chain  peak memory  beyond input
-           1         29     29           24            20
-           2        252     54           44            34
-           4      2,204     88           91            57
-           8     18,516    158          246           116
-          16    151,844    372          833           319
-          32  1,229,892  1,162        3,148         1,098
-          64  9,900,164  4,256       12,375         4,181
-    estimate       ~n^3   ~n^2         ~n^2          ~n^2
-
-    ~ marks an estimate from the largest sizes that were run. It isn't a proof.
-
-    """
-  with_tool(() => {
-    write_file("product.ws", product)
-    result = run_command("measure product.ws -i 'array(n * n, 1), array(n * n, 2), n' --lines 0")
-    expect result.exit_code == 0 and result.stdout == expected
-    expect result.stderr.starts_with("Left off at n = 128: ")
   })
 }
 

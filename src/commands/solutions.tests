@@ -25,3 +25,16 @@ pub const squares = `
     return out
   }
   `
+
+pub const looping_fibonacci = `
+  fn solve(n) {
+    let a = 0
+    let b = 1
+    for i in 0..n {
+      let c = (a + b) % 1000000007
+      a = b
+      b = c
+    }
+    return a
+  }
+  `
