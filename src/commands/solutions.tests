@@ -8,6 +8,15 @@ pub const sum = `
   }
   `
 
+// Adds up its input as `sum` does, but empties it, and is wrong from 5 items on.
+pub const draining_sum = `
+  fn solve(xs) {
+    let total = 0
+    for i in 0..min(len(xs), 4) { total += pop(xs) }
+    return total
+  }
+  `
+
 pub const pairs = `
   fn solve(xs) {
     let total = 1000 * len(array(1000, 0))
