@@ -13,28 +13,27 @@ pub fn workspan(arguments: Str, files: [(Str, Str)] = []) -> CommandResult {
   result
 }
 
-// Saves the source as solution.ws, and any input program as input.ws.
-fn on_solution(command: Str, source: Str, options: Str, input: Str?) -> CommandResult {
-  arguments = "{command} solution.ws {options}"
-  program = input else return workspan(arguments, [("solution.ws", source)])
-  workspan("{arguments} --input-file input.ws", [("solution.ws", source), ("input.ws", program)])
+// Each solution is a file's name and its source. Any input program is saved as input.ws.
+fn on_solutions(command: Str, solutions: [(Str, Str)], options: Str, input: Str?) -> CommandResult {
+  arguments = "{command} {solutions.map(((name, _)) => name).join(" ")} {options}"
+  program = input else return workspan(arguments, solutions)
+  workspan("{arguments} --input-file input.ws", solutions + [("input.ws", program)])
 }
 
 pub fn run(source: Str, options: Str = "", input: Str? = none) -> CommandResult {
-  on_solution("run", source, options, input)
+  on_solutions("run", [("solution.ws", source)], options, input)
 }
 
 pub fn measure(source: Str, options: Str = "", input: Str? = none) -> CommandResult {
-  on_solution("measure", source, options, input)
+  on_solutions("measure", [("solution.ws", source)], options, input)
 }
 
 pub fn graph(source: Str, options: Str = "") -> CommandResult {
-  on_solution("graph", source, options, input: none)
+  on_solutions("graph", [("solution.ws", source)], options, input: none)
 }
 
-// Each solution is a file's name and its source.
-pub fn compare(solutions: [(Str, Str)], options: Str = "") -> CommandResult {
-  workspan("compare {solutions.map(((name, _)) => name).join(" ")} {options}", solutions)
+pub fn compare(solutions: [(Str, Str)], options: Str = "", input: Str? = none) -> CommandResult {
+  on_solutions("compare", solutions, options, input)
 }
 
 // What a command gives when it succeeds with this report and no notes.
