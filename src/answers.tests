@@ -29,7 +29,7 @@ test "an answer's text is bounded by its memory, however it's shared" {
   expect text_of(made.heap, made.answer).size <= 22 * (made.peak_words + 1_000_000)
 }
 
-test "and so it is for a map whose keys share their tails" {
+test "an answer's text is bounded by its memory for a map whose keys share their tails" {
   made = built_by("if i == 0 \{ t = map() }; l = cons(i, l); t[l] = 0", 1000)
   text = text_of(made.heap, made.answer, max_repeats: 0)
   expect text.starts_with("\{list(0): 0, list(1, 0): 0, ") and text.ends_with("that's shared)")
@@ -56,7 +56,7 @@ fn ring_of(node: Str, nodes: Int) -> Outcome {
 }
 
 // A ring of like nodes looks the same whatever its length, and every node meets every other.
-test "so is the time to compare it with one that's shared differently" {
+test "the time to compare two answers is bounded by their memory, however each is shared" {
   node = each("[t]", "[t, t]", "[0, list(t)]", "[[t], list(t, t)]", "[holding(t), holding(t)]")
   (a, b) = (ring_of(node, 20_000), ring_of(node, 20_001))
   expect are_same(a.heap, a.answer, b.heap, b.answer)

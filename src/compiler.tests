@@ -68,7 +68,7 @@ test "the turns of a par for can't affect each other through a variable or by le
     == "accepted"
 }
 
-test "a par for over items has the same limits, and its variable belongs to its turn" {
+test "a par for over items has the limits of one over a range, and its variable belongs to its turn" {
   expect body_refusal(`par for x in a { a = x }`)
     == "1: a `par for` can't assign to `a`, which all its turns share"
   expect body_refusal(`par for x in a { par for y in x { x = y } }`)

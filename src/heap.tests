@@ -109,7 +109,7 @@ fn expect_same_peak(steps: [Step]) {
 
 test "the peak is what a trace at every step finds" (steps: List<Step>) { expect_same_peak(steps) }
 
-test "and so it is over many collections" (steps: List<Step>) {
+test "the peak is what a trace at every step finds, over many collections" (steps: List<Step>) {
   set_time_limit(120s)
   expect_same_peak(List.filled(8, steps).join([Step.make(0, :large)]))
 }

@@ -23,7 +23,7 @@ test "expressions have their usual values" {
   expect answer("second(1, 2)") == "nil"
 }
 
-test "and and or skip a right side that can't matter, and its cost" {
+test "`and` and `or` skip a right side that can't matter, and its cost" {
   expect answer("return false and 1 / 0 == 0") == "false"
   expect work("return true or 1 < 2") == 1 and work("return false or 1 < 2") == 2
 }
@@ -255,7 +255,7 @@ test "a loop over a list lets go of the cells that it has passed" {
   expect peak(`for x in list(1, 2, 3) { array(100 * x, 0) }`) == 2 + 301
 }
 
-test "so does a par for, which holds an array until it ends" {
+test "a par for lets go of the list cells that it has passed, but holds an array until it ends" {
   expect peak(`par for x in list(1, 2, 3) { array(100, 0) }`) == 2 + 4 + 101
   expect peak(`par for x in list(1, 2, 3) { array(100 * x, 0) }`) == 2 + 301
   expect peak(`par for x in [1, 2, 3] { array(100 * x, 0) }`) == 2 + 4 + 301
@@ -310,12 +310,12 @@ test "par for works out its items once, and gives each a turn that it doesn't pa
   expect costs(`par for x in [7, 7, 7, 7] { x = 1 }`) == (5 + 5 + 4, 5 + 4 + 1)
 }
 
-test "its turns go from left to right" {
+test "a par for's turns go from left to right" {
   items = each("[4, 5]", "list(4, 5)")
   expect answer("par for x in {items} \{ x = x / 0 }") == "4 / 0 divides by zero"
 }
 
-test "each item gets exactly one turn" (count: u8, seed: Int) {
+test "a par for gives each item exactly one turn" (count: u8, seed: Int) {
   items = each("shuffle(range({count}), {seed})", "to_list(shuffle(range({count}), {seed}))")
   body = "let turns = array({count}, 0); par for x in {items} \{ turns[x] += 1 }; return turns"
   expect answer(body) == answer("return array({count}, 1)")
@@ -343,7 +343,7 @@ test "a turn may change its own item, but can't pass anything to another through
     == "this changes item 0 of an array, which a parallel branch reads at line 3"
 }
 
-test "a push or a pop never adds a turn or loses one" {
+test "a push or a pop never adds a turn to a par for, or loses one" {
   expect answer(`let a = [1]; par for x in a { push(a, x + 1) }; return a`) == "[1, 2]"
   expect answer(`let a = [1]; par for x in a { pop(a) }; return a`) == "[]"
   change = each("push(a, 5)", "pop(a)")
@@ -461,7 +461,7 @@ test "keys come in the order that they were added, in an array of their own" {
   expect work("{setup}; keys(m)") == work(setup) + 1 + 5
 }
 
-test "removing frees a place, keeps the room and lets go of the value" {
+test "removing a key frees a place, keeps the room and lets go of the value" {
   body = "let m = map(); m[0] = range(100); m[1] = 0; remove(m, 0); m[2] = 0; range(150)"
   expect work(body) == 2 + 102 + 2 + 1 + 1 + 151 and peak(body) == 2 + 5 + 151
 }
@@ -487,7 +487,7 @@ test "two keys are the same just if they have the same numbers" {
   }
 }
 
-test "any other key stops the run, in any operation" {
+test "a key that isn't a number or a list of numbers stops the run, in any operation" {
   use = each("let x = m[k]", "m[k] = 0", "m[k] += 1", "has(m, k)", "get(m, k, 0)", "remove(m, k)")
   (key, message) = each(
     ("true", "a number or a list of numbers as a key, but found true or false"),

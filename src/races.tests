@@ -73,7 +73,7 @@ test "a run is refused just when two parallel branches depend on each other" (ta
   expect is_refused(task) == uses_of(task).has_race
 }
 
-test "and so it is for every three steps, however they're arranged" {
+test "any three steps are refused just when they race, however they're arranged" {
   steps: List<Task> = [:get(0), :set(0), :set(1), :length, :grow]
   (a, b, c) = (each(steps), each(steps), each(steps))
   shapes: List<Task> = [

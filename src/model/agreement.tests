@@ -132,7 +132,7 @@ fn solving(body: Str) -> Text {
     """
 }
 
-test "every operator agrees with the model, on every pair of these operands" {
+test "every operator agrees with the model, on every pair of some awkward operands" {
   values: List<Text> = [
     "0", "2", "-1", "-7", "9223372036854775807", "-9223372036854775808", "true", "false", "nil",
   ]
@@ -204,7 +204,7 @@ test "every built-in agrees with the model, on every choice of operands" {
   }
 }
 
-test "and on operands of a thousand items and more" {
+test "the built-ins agree with the model on operands of a thousand items and more" {
   call = each(
     "len(big)",
     "len(long)",
@@ -321,7 +321,7 @@ const map_uses: List<Text> = [
   "remove(m, 2); m[2] = 0",
 ]
 
-test "and so are any two uses of a map" {
+test "any two uses of a map are refused in parallel just when the model finds that they clash" {
   first = each(map_uses)
   for second in map_uses {
     branches = "if i == 0 \{ {first} }\nif i == 1 \{ {second} }"
@@ -336,7 +336,7 @@ test "a generated program agrees with the model" (seed: Int) {
   _ = expect_agreement(programs.program(seed))
 }
 
-test "so does one whose solution may work in place" (seed: Int) {
+test "a generated program that may work in place agrees with the model" (seed: Int) {
   _ = expect_agreement(programs.program(seed, has_bare_returns: true))
 }
 
@@ -368,7 +368,7 @@ test "the answer agrees with the model's, for every kind of argument and place f
 }
 
 // The counts keep this from passing on programs that all stop early, or that leave something out.
-test "so do 3,000 fixed ones, which use every built-in and end in every way" {
+test "3,000 fixed programs agree with the model, and they use every built-in and end in every way" {
   set_time_limit(120s)
   batch = each(0..3)
   var finished = List<Text>(), reasons = List<Reason>()

@@ -91,7 +91,11 @@ test "a solution gets the sizes that the rules give it, however far it reaches" 
   expect_sizes(Solution { quirks: [], reach: Reach(each(0..=70)), is_in_place: false })
 }
 
-test "and whatever happens to it on the way" (solution: Solution) { expect_sizes(solution) }
+test "a solution gets the sizes that the rules give it, whatever goes wrong at the small ones" (
+  solution: Solution,
+) {
+  expect_sizes(solution)
+}
 
 fn expect_comparison(solutions: [Solution]) {
   scripts = List.filled_by(solutions.size, at => solutions[at].script("s{at}"))
@@ -149,7 +153,7 @@ test "compare gives each solution its own sizes, and finds the first size where 
   expect_comparison(solutions)
 }
 
-test "and does so wherever a wrong answer falls, before or after the solution stops" {
+test "compare finds the first wrong answer wherever it falls, before or after the solution stops" {
   (first, second) = (SmallSize(each(2..=9)), SmallSize(each(2..=9)))
   quirks: Quirks = [
     Quirk { size: first, fate: :wrong },
