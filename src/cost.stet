@@ -47,6 +47,9 @@ pub fn price(operation: Operation, items: Size = 0, is_marked: Bool = false) -> 
   claim result.chain
     == 1 + if runs_in_parallel(operation, is_marked) { items.bit_width() } else { items }
 
+  // The last two follow from the first two, but don't read `runs_in_parallel` or the formula. They
+  // guard against a change to the table that is made here and in the code alike.
+  //
   // Nothing runs in parallel unless the program says so.
   claim if operation is not :fork and not is_marked { result.chain == result.work }
 

@@ -262,7 +262,6 @@ test "a par for lets go of the list cells that it has passed, but holds an array
   expect peak(`par for x in [1, 2, 3] {}; array(100, 0)`) == 2 + 101
 }
 
-// NOTES.md has this as an open question.
 test "a par holds its branches' results until it joins, even if they aren't kept" {
   expect peak("par(range(100), range(100))") == 1 + 202
   expect peak("par(range(100), range(100)); range(150)") == 1 + 202
