@@ -34,7 +34,6 @@
 - A `for` or a `par for` over a list lets go of the cells that it has passed. One over an array holds the array until it ends.
 - A turn of a `par for` over an array reads its item at the loop's line, even if it never uses it. So a run is refused if a turn pushes or pops that array while there's another turn. What a lone turn pushes gets no turn.
 - A value that an expression is still working on is reachable, but takes no word of its own.
-- "Beyond input" is the peak less what the input took at the start.
 - Making an input has the same limit on work as the solution, counted separately.
 - `--sizes` are sorted, and repeats are dropped. After a solution fails at one size, it isn't run at larger ones.
 - A solution that fails while doubling gets no rows in between. One that's left off early, and then fails at a size in between, has failed, and has only the rows below that.

@@ -55,9 +55,13 @@ diff /dev/null err
 expect_exit 0 "$PROGRAM" costs
 sed -n '/^operation  /,/^```/p' "$project/LANGUAGE.md" | sed '$d' | diff - out
 
-# The README's sample was recorded on another day and machine, and has to come out the same.
-expect_exit 0 "$PROGRAM" measure "$examples/merge_sort.ws" --sizes 256,512,1024,2048,4096 --lines 2
-sed -n '/^\$ tmp\/workspan measure/,/^```/p' "$project/README.md" | sed '1d;$d' | diff - out
+# The README's samples were recorded on another day and machine, and have to come out the same.
+for command in compare measure; do
+  sed -n "/^\$ tmp\/workspan $command/,/^\`\`\`/p" "$project/README.md" > sample
+  arguments=$(sed -n '1s/^\$ tmp\/workspan //p' sample)
+  (cd "$project" && "$PROGRAM" $arguments) > out
+  sed '1d;$d' sample | diff - out
+done
 
 # Backtracking only finishes four doubling sizes, which are too few for its labels.
 expect_exit 0 "$PROGRAM" measure "$examples/queens.ws" -i n --lines 1
